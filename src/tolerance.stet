@@ -1,0 +1,66 @@
+// What a packed picture has to live up to: the error limit, and the swatches that are exact.
+import ./picture { Picture, Pixel, error_between }
+
+// `swatches` has one mark for each pixel.
+pub data Tolerance { limit: u8, swatches: List<Bool> }
+
+pub fn Tolerance.without_swatches(limit: u8, pixel_count: Size) -> Tolerance {
+  Tolerance { limit, swatches: List.filled(pixel_count, false) }
+}
+
+pub inline fn Tolerance.limit_at(self, at: Int) -> u8 {
+  if @swatches[at] { 0 } else { @limit }
+}
+
+pub spec fn is_within(original: Pixel, decoded: Pixel, limit: Int) -> Bool {
+  every channel in 0..4 {
+    -limit <= Int(original[channel]) - Int(decoded[channel]) <= limit
+  }
+}
+
+// The promise to the user, in the spec's words.
+pub spec fn is_faithful(original: Picture, decoded: Picture, tolerance: Tolerance) -> Bool {
+  decoded.width == original.width
+    and decoded.height == original.height
+    and decoded.pixels.size == original.pixels.size
+    and tolerance.swatches.size == original.pixels.size
+    and every at in 0..original.pixels.size {
+      is_within(original.pixels[at], decoded.pixels[at], tolerance.limit)
+        and (not tolerance.swatches[at] or is_within(original.pixels[at], decoded.pixels[at], 0))
+    }
+}
+
+// Returns the largest error in the decoded picture, or none if it breaks the promise.
+pub fn Tolerance.check(self, original: Picture, decoded: Picture) -> u8? {
+  require @swatches.size == original.pixels.size
+  claim if result is not none { is_faithful(original, decoded, self) }
+
+  if decoded.width != original.width or decoded.height != original.height { return none }
+
+  var worst: u8 = 0
+  for at in 0..original.pixels.size {
+    error = error_between(original.pixels[at], decoded.pixels[at])
+    if error > @limit_at(at) { return none }
+    worst = max(worst, error)
+  }
+
+  worst
+}
+
+// Returns the correction that brings `guess` within the limit of `wanted`. One step of a
+// correction is 2 * limit + 1 levels, which is the widest that can't jump over the target.
+pub inline fn correction(guess: u8, wanted: u8, limit: u8) -> Int {
+  claim (Int(corrected(guess, result, limit)) - Int(wanted)).abs() <= limit
+  claim (result == 0) == ((Int(guess) - Int(wanted)).abs() <= limit)
+  claim -255 <= result <= 255
+
+  gap = u32(picture.difference(guess, wanted))
+  if gap <= limit { return 0 }
+  steps = Int((gap + u32(limit)) / (2 * u32(limit) + 1))
+  if wanted > guess { steps } else { -steps }
+}
+
+// The last step may pass black or white, and stopping there only brings it closer to the target.
+pub inline fn corrected(guess: u8, steps: Int, limit: u8) -> u8 {
+  u8((Int(guess) + steps * (2 * Int(limit) + 1)).clamp(0, 255))
+}
