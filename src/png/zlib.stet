@@ -1,7 +1,7 @@
 // The compression inside a PNG file (RFC 1950 and 1951). This file has what both directions share.
 import cursor/low_bits
 
-part inflate
+part deflate, inflate
 
 const end_of_block = 256
 const first_length_symbol = 257

@@ -34,3 +34,19 @@ test "a changed byte is refused or makes no difference" (position: u8, byte: u8)
 test "the checksum is right past the end of a chunk" {
   expect adler32(List.filled(10_000, u8(255))) == 0xb623eb2b
 }
+
+test "inflating undoes deflating" (runs: List<(u8, u8)>) {
+  bytes = runs.flat_map(((byte, count)) => List.filled(count, byte))
+  expect inflate(deflate(bytes), bytes.size) == bytes
+}
+
+test "a run of any length comes back" {
+  bytes = List.filled(each(0..530), u8(7))
+  expect inflate(deflate(bytes), bytes.size) == bytes
+}
+
+test "very uneven counts still get codes that fit" {
+  lengths = code_lengths(List.filled_by(literal_symbols, symbol => 1 << (symbol % 40)))
+  expect lengths.all(length => 1 <= length <= max_code_length)
+  expect lengths.sum(length => 1 << (max_code_length - Int(length))) == 1 << max_code_length
+}
