@@ -1,0 +1,180 @@
+// Reads and writes PNG files. Chunks that don't hold pixels, such as color profiles, are skipped.
+import crc
+import cursor
+import ../picture { Picture, Pixel, Side }
+import ./filters
+import ./zlib
+
+const signature: [u8; 8] = [0x89, 'P', 'N', 'G', '\r', '\n', 0x1a, '\n']
+
+pub table Unreadable | message: Str {
+  not_png            | "it isn't a PNG file"
+  damaged            | "the PNG file is damaged"
+  too_large          | "a side is longer than 16,384 pixels"
+  sixteen_bits       | "it has 16 bits a channel, and only 8 can be kept"
+}
+
+table ColorType | code: u8 | channels: Int {
+  gray          | 0        | 1
+  rgb           | 2        | 3
+  palette       | 3        | 1
+  gray_alpha    | 4        | 2
+  rgba          | 6        | 4
+}
+
+data Header { width: Side, height: Side, depth: Int, color: ColorType, is_interlaced: Bool }
+
+// `transparency` has the palette's alphas, or else the one color that's transparent.
+data Chunks { header: Header, palette: [u8], transparency: [u8], compressed: List<u8> }
+
+pub fn decode(file: [u8]) -> Picture fails Unreadable {
+  body = file.strip_prefix(signature) else fail Unreadable.not_png
+  chunks = read_chunks(body) catch cursor.Error(_) { fail Unreadable.damaged }
+  header = chunks.header
+  passes = passes_of(header)
+  size = passes.sum(pass => pass.rows * (1 + header.row_size(pass.columns)))
+  var rows = zlib.inflate(chunks.compressed, size) catch _ { fail Unreadable.damaged }
+
+  var decoded = Picture.filled(header.width, header.height, [0; 4]), at = 0
+  for pass in passes {
+    row_size = header.row_size(pass.columns)
+    end = at + pass.rows * (1 + row_size)
+    if not filters.undo(edit rows[at..end], row_size, header.row_size(1)) {
+      fail Unreadable.damaged
+    }
+
+    for row in 0..pass.rows {
+      start = (pass.top + row * pass.down) * header.width
+      edit pixels = decoded.pixels[start + pass.left..start + header.width]
+      chunks.read_row(rows[at + 1..at + 1 + row_size], edit pixels, pass.across)
+      at += 1 + row_size
+    }
+  }
+
+  decoded
+}
+
+fn read_chunks(body: [u8]) -> Chunks {
+  var input = cursor.new(body)
+  first = read_chunk(edit input)
+  header = read_header(first.strip_prefix("IHDR") else fail Unreadable.damaged)
+
+  var chunks = Chunks { header, palette: [], transparency: [], compressed: [] }
+  loop {
+    chunk = read_chunk(edit input)
+    match chunk[..4].utf8() else "" {
+      "PLTE" => chunks.palette = chunk[4..]
+      "tRNS" => chunks.transparency = chunk[4..]
+      "IDAT" => chunks.compressed.extend(chunk[4..])
+      "IEND" => return chunks
+
+      // A name that starts with a capital is one that a reader mustn't skip.
+      else => if chunk[0] is not 'a'..='z' { fail Unreadable.damaged }
+    }
+  }
+}
+
+// Returns a chunk's four-letter name and its contents together.
+fn read_chunk(edit input: cursor.Cursor) -> [u8] {
+  size = input.be32()
+  chunk = input.bytes(Int(size) + 4)
+  if input.be32() != crc.crc32(0, chunk) { fail Unreadable.damaged }
+  chunk
+}
+
+fn read_header(bytes: [u8]) -> Header {
+  [_, _, _, _, _, _, _, _, depth, code, 0, 0, interlace] = bytes else fail Unreadable.damaged
+  color = ColorType.all.first_where(color => color.code == code) else fail Unreadable.damaged
+  if depth == 16 { fail Unreadable.sixteen_bits }
+  is_packed = depth is 1 | 2 | 4 and color.channels == 1
+  if not (depth == 8 or is_packed) or interlace > 1 { fail Unreadable.damaged }
+
+  width = read_side(bytes.load_be32(0))
+  height = read_side(bytes.load_be32(4))
+  Header { width, height, depth, color, is_interlaced: interlace == 1 }
+}
+
+fn read_side(length: u32) -> Side {
+  if length == 0 { fail Unreadable.damaged }
+  Side.of(length) else fail Unreadable.too_large
+}
+
+fn Header.row_size(self, columns: Int) -> Int { (columns * @color.channels * @depth).ceil_div(8) }
+
+// A grid of pixels that's stored as a picture of its own. An interlaced file has up to seven.
+data Pass { left: Int, top: Int, across: Int, down: Int, columns: Int, rows: Int }
+
+const interlaced_grids: List<[Int; 4]> = [
+  [0, 0, 8, 8],
+  [4, 0, 8, 8],
+  [0, 4, 4, 8],
+  [2, 0, 4, 4],
+  [0, 2, 2, 4],
+  [1, 0, 2, 2],
+  [0, 1, 1, 2],
+]
+
+fn passes_of(header: Header) -> List<Pass> {
+  grids: List<[Int; 4]> = if header.is_interlaced { interlaced_grids } else { [[0, 0, 1, 1]] }
+  grids.filter_map(grid => {
+    [left, top, across, down] = grid
+    if left >= header.width or top >= header.height { return none }
+    columns = (header.width - left).ceil_div(across)
+    Pass { left, top, across, down, columns, rows: (header.height - top).ceil_div(down) }
+  })
+}
+
+// Sets the first pixel, and each one that's `stride` further on.
+fn Chunks.read_row(self, row: [u8], edit pixels: [Pixel], stride: Int) {
+  count = pixels.size.ceil_div(stride)
+  match @header.color {
+    :rgba => for x in 0..count { pixels[x * stride] = row.load_le32(4 * x).le_bytes() }
+    :rgb => for x in 0..count {
+      (red, green, blue) = (row[3 * x], row[3 * x + 1], row[3 * x + 2])
+      is_clear = @transparency.size == 6 and @transparency == [0, red, 0, green, 0, blue]
+      pixels[x * stride] = [red, green, blue, if is_clear { 0 } else { 255 }]
+    }
+    :gray_alpha => for x in 0..count {
+      pixels[x * stride] = [row[2 * x], row[2 * x], row[2 * x], row[2 * x + 1]]
+    }
+    :gray => for x in 0..count {
+      value = packed_value(row, x, @header.depth)
+      gray = u8(value * 255 / ((1 << @header.depth) - 1))
+      pixels[x * stride] = [gray, gray, gray, if @transparency == [0, u8(value)] { 0 } else { 255 }]
+    }
+    :palette => for x in 0..count {
+      index = packed_value(row, x, @header.depth)
+      [red, green, blue] = @palette.slice(3 * index, 3 * index + 3) else fail Unreadable.damaged
+
+      // A file may leave out the alphas of its last entries, which are then opaque.
+      pixels[x * stride] = [red, green, blue, @transparency.get(index) else 255]
+    }
+  }
+}
+
+inline fn packed_value(row: [u8], x: Int, depth: Int) -> Int {
+  bit = x * depth
+  (Int(row[bit / 8]) >> (8 - depth - bit % 8)) & ((1 << depth) - 1)
+}
+
+pub fn encode(image: Picture) -> List<u8> {
+  color: ColorType = if image.pixels.all(pixel => pixel[3] == 255) { :rgb } else { :rgba }
+  channels = color.channels
+  var samples = List.filled(image.pixels.size * channels + 1, u8(0))
+  for at, pixel in image.pixels { samples[at * channels..at * channels + 4].copy_from(pixel) }
+  rows = filters.apply(samples[..samples.size - 1], image.width * channels, channels)
+
+  var file = copy signature[..]
+  sides = concat([u32(image.width).be_bytes(), u32(image.height).be_bytes()])
+  put_chunk(edit file, "IHDR", concat([sides, [8, color.code, 0, 0, 0]]))
+  for piece in zlib.deflate(rows).chunks(1 << 20) { put_chunk(edit file, "IDAT", piece) }
+  put_chunk(edit file, "IEND", [])
+  file
+}
+
+fn put_chunk(edit file: List<u8>, name: [u8], contents: [u8]) {
+  file.put_be32(u32(contents.size))
+  file.extend(name)
+  file.extend(contents)
+  file.put_be32(crc.crc32(crc.crc32(0, name), contents))
+}
