@@ -1,0 +1,232 @@
+// Patches turn a base picture into one that meets the tolerance. The base is what the common part
+// and the ramps give, or a blank picture if the variant is independent.
+//
+// Each row of tiles has its tiles' modes, and then the pixels of those that aren't kept, a whole
+// line at a time. A pixel has a guess, which depends on the mode, and a correction to that guess.
+import ../picture { Picture, Pixel, error_between }
+import ../tolerance { Tolerance, corrected, correction }
+import ./coder { Coder, NumberOdds, Odds, Reader, Writer, code_number, code_symbol }
+
+part tile_choice
+
+const tile_side = 8
+
+type Mode =
+  | keep     // The base is good enough.
+  | nudge    // The guess is the base. It suits noise and stray pixels.
+  | follow   // The guess is the base, changed as its neighbors were. It suits a shaded print.
+  | repaint  // The guess comes from the neighbors alone.
+
+data Tile { mode: Mode = :keep, has_swatches: Bool = false }
+
+// What a Writer is aiming at. A Reader has only the limit.
+data Target { limit: u8, pixels: [Pixel] = [], swatches: [Bool] = [], has_base: Bool = true }
+
+// Stops early if the writer passes its budget.
+pub fn write(edit writer: Writer, original: Picture, tolerance: Tolerance, take base: Picture?) {
+  has_base = base is not none
+  var canvas = base else blank(original.width, original.height)
+  (pixels, swatches) = (original.pixels[..], tolerance.swatches[..])
+  code_patches(edit writer, edit canvas, Target {
+    limit: tolerance.limit,
+    pixels,
+    swatches,
+    has_base,
+  })
+}
+
+pub fn read(edit reader: Reader, limit: u8, edit canvas: Picture) {
+  code_patches(edit reader, edit canvas, Target { limit })
+}
+
+pub fn blank(width: picture.Side, height: picture.Side) -> Picture {
+  Picture.filled(width, height, [0; 4])
+}
+
+// What a pixel leaves for its neighbors: how far it moved from the base, and its corrections' size.
+data Trace { change: [i16; 4] = [0; 4], effort: u8 = 0, is_swatch: Bool = false }
+
+const effort_levels = 8
+const slope_levels = 4
+const contexts = 2 * 3 * effort_levels * slope_levels
+
+data PixelOdds {
+  is_corrected: Odds = Odds {},
+
+  // By channel, and by the size and sign of the correction before.
+  corrections: [[NumberOdds; 6]; 4] = [[NumberOdds {}; 6]; 4],
+}
+
+type Model {
+  modes: [[Odds; 4]; 16] = [[Odds {}; 4]; 16],
+  has_swatches: [Odds; 4] = [Odds {}; 4],
+  is_swatch: [Odds; 4] = [Odds {}; 4],
+  pixels: List<PixelOdds> = List.filled(contexts, PixelOdds {}),
+
+  // These have a spare item at each end, so pixel x is at x + 1.
+  above: List<Trace>,
+  line: List<Trace>,
+}
+
+fn code_patches<C: Coder>(edit coder: C, edit canvas: Picture, target: Target) {
+  traces = List.filled(canvas.width + 2, Trace {})
+  var model = Model { above: traces, line: traces }
+  var tiles = List.filled(canvas.width.ceil_div(tile_side), Tile {})
+  for top in 0..canvas.height by tile_side {
+    if coder.is_overrun() { return }
+    model.code_tiles(edit coder, edit tiles, canvas, target, top)
+    if tiles.all(tile => tile.mode is :keep) {
+      model.line.fill(Trace {})
+      continue
+    }
+
+    for y in top..min(top + tile_side, canvas.height) {
+      swap(edit model.above, edit model.line)
+      model.code_line(edit coder, tiles, edit canvas.pixels, canvas.width, target, y)
+    }
+  }
+}
+
+// `tiles` holds the row above, and is replaced by this one.
+fn Model.code_tiles<C: Coder>(
+  edit self,
+  edit coder: C,
+  edit tiles: [Tile],
+  canvas: Picture,
+  target: Target,
+  top: Int,
+) {
+  var left = Tile {}
+  for column, edit tile in tiles {
+    chosen = if C.is_writer {
+      choose_tile(canvas, target, column * tile_side, top)
+    } else {
+      Tile {}
+    }
+
+    modes_around = 4 * Int(left.mode) + Int(tile.mode)
+    mode = Mode.all[code_symbol(edit coder, edit @modes[modes_around], Int(chosen.mode))]
+    swatches_around = 2 * Int(left.has_swatches) + Int(tile.has_swatches)
+    has_swatches =
+      mode is not :keep and coder.bit(edit @has_swatches[swatches_around], chosen.has_swatches)
+    tile = Tile { mode, has_swatches }
+    left = tile
+  }
+}
+
+fn Model.code_line<C: Coder>(
+  edit self,
+  edit coder: C,
+  tiles: [Tile],
+  edit canvas: [Pixel],
+  width: Int,
+  target: Target,
+  y: Int,
+) {
+  for column, tile in tiles {
+    (start, end) = (column * tile_side, min((column + 1) * tile_side, width))
+    if tile.mode is :keep {
+      @line[start + 1..end + 1].fill(Trace {})
+      continue
+    }
+
+    for x in start..end {
+      at = y * width + x
+      (left, up) = (@line[x], @above[x + 1])
+      is_swatch = tile.has_swatches
+        and coder.bit(
+          edit @is_swatch[2 * Int(left.is_swatch) + Int(up.is_swatch)],
+          C.is_writer and target.swatches[at],
+        )
+
+      limit = if is_swatch { 0 } else { target.limit }
+      base = canvas[at]
+      (guess, slope) = match tile.mode {
+        :keep | :nudge => (base, 0)
+        :follow => guess_from_changes(base, left.change, up.change, @above[x].change)
+        :repaint => guess_from_neighbors(canvas, width, x, y)
+      }
+
+      effort_around = 2 * (Int(left.effort) + up.effort) + @above[x].effort + @above[x + 2].effort
+      context = context_of(tile.mode, is_swatch, effort_around, slope, limit)
+      wanted = if C.is_writer { target.pixels[at] } else { guess }
+      (pixel, effort) =
+        code_pixel(edit coder, edit @pixels[context], guess, wanted, limit, tile.mode is not :nudge)
+      canvas[at] = pixel
+      @line[x + 1] = Trace { change: change_between(base, pixel), effort, is_swatch }
+    }
+  }
+}
+
+inline fn context_of(mode: Mode, is_swatch: Bool, effort: Int, slope: Int, limit: u8) -> Int {
+  step = 2 * Int(limit) + 1
+  slope_level = Int(slope > 0) + Int(slope > 2 * step) + Int(slope > 8 * step)
+  kind = 2 * (Int(mode) - 1) + Int(is_swatch)
+  (kind * effort_levels + min(effort.bit_width(), effort_levels - 1)) * slope_levels + slope_level
+}
+
+// Green goes first. If `is_linked`, the guesses for red and blue then move as far as green's did.
+inline fn code_pixel<C: Coder>(
+  edit coder: C,
+  edit odds: PixelOdds,
+  guess: Pixel,
+  wanted: Pixel,
+  limit: u8,
+  is_linked: Bool,
+) -> (Pixel, u8) {
+  if not coder.bit(edit odds.is_corrected, error_between(guess, wanted) > limit) {
+    return (guess, 0)
+  }
+
+  var pixel = guess, effort = 0, previous = 0
+  for channel in [1, 0, 2, 3] {
+    if is_linked and channel is 0 | 2 {
+      pixel[channel] = u8((Int(guess[channel]) + pixel[1] - guess[1]).clamp(0, 255))
+    }
+
+    history = if effort == 0 { 5 } else { previous.clamp(-2, 2) + 2 }
+    needed = if C.is_writer { correction(pixel[channel], wanted[channel], limit) } else { 0 }
+    previous = code_number(edit coder, edit odds.corrections[channel][history], needed)
+    pixel[channel] = corrected(pixel[channel], previous, limit)
+    effort += previous.abs()
+  }
+
+  (pixel, u8(min(effort, 255)))
+}
+
+// Continues the slope between three neighbors, but stops at an edge. It's JPEG-LS's guess.
+pub inline fn continued(left: i16, up: i16, corner: i16) -> i16 {
+  max(min(left, up), min(max(left, up), left + up - corner))
+}
+
+inline fn change_between(base: Pixel, pixel: Pixel) -> [i16; 4] {
+  var change = [i16(0); 4]
+  for c in 0..4 { change[c] = i16(pixel[c]) - i16(base[c]) }
+  change
+}
+
+// Each guess comes with how steep the neighbors' green is, which says how far to trust it.
+inline fn guess_from_changes(
+  base: Pixel,
+  left: [i16; 4],
+  up: [i16; 4],
+  corner: [i16; 4],
+) -> (Pixel, Int) {
+  var guess = base
+  for c in 0..4 {
+    guess[c] = u8((i16(base[c]) + continued(left[c], up[c], corner[c])).clamp(0, 255))
+  }
+
+  (guess, (Int(left[1]) - corner[1]).abs() + (Int(up[1]) - corner[1]).abs())
+}
+
+inline fn guess_from_neighbors(pixels: [Pixel], width: Int, x: Int, y: Int) -> (Pixel, Int) {
+  at = y * width + x
+  if y == 0 { return (pixels[max(at - 1, 0)], 0) }
+  if x == 0 { return (pixels[at - width], 0) }
+  (left, up, corner) = (pixels[at - 1], pixels[at - width], pixels[at - width - 1])
+
+  var guess = left
+  for c in 0..4 { guess[c] = u8(continued(left[c], up[c], corner[c])) }
+  (guess, (Int(left[1]) - corner[1]).abs() + (Int(up[1]) - corner[1]).abs())
+}

@@ -1,0 +1,77 @@
+// The writer's choice of a mode for each tile. Any mode but `keep` can meet any tolerance, so a
+// poor estimate here only costs bytes.
+part of patches
+
+fn choose_tile(base: Picture, target: Target, left: Int, top: Int) -> Tile {
+  (right, bottom) = (min(left + tile_side, base.width), min(top + tile_side, base.height))
+
+  var has_swatches = false, misses = 0
+  for y in top..bottom {
+    (start, end) = (y * base.width + left, y * base.width + right)
+    has_swatches = has_swatches or (target.limit > 0 and target.swatches[start..end].has(true))
+    if target.has_base { misses += count_misses(base.pixels, target, start, end) }
+  }
+
+  if not target.has_base { return Tile { mode: :repaint, has_swatches } }
+  if misses == 0 { return Tile {} }
+  if misses <= tile_side { return Tile { mode: :nudge, has_swatches } }
+  Tile { mode: cheapest_mode(base, target, left, top, right, bottom), has_swatches }
+}
+
+inline fn count_misses(base: [Pixel], target: Target, start: Int, end: Int) -> Int {
+  var misses = 0
+  for at in start..end {
+    limit = if target.swatches[at] { 0 } else { target.limit }
+    misses += Int(error_between(base[at], target.pixels[at]) > limit)
+  }
+
+  misses
+}
+
+// The neighbors that a reader sees are off by up to the limit, while the originals that stand in
+// for them here aren't. So those modes are charged as if each guess were that much worse.
+fn cheapest_mode(
+  base: Picture,
+  target: Target,
+  left: Int,
+  top: Int,
+  right: Int,
+  bottom: Int,
+) -> Mode {
+  width = base.width
+  step = 2 * Int(target.limit) + 1
+
+  var nudge = 0, follow = 0, repaint = 0
+
+  // The first line is left out, because the base above it has been patched already.
+  for y in top + 1..bottom {
+    for x in max(left, 1)..right {
+      at = y * width + x
+      wanted = target.pixels[at]
+      (followed, _) = guess_from_changes(
+        base.pixels[at],
+        change_between(base.pixels[at - 1], target.pixels[at - 1]),
+        change_between(base.pixels[at - width], target.pixels[at - width]),
+        change_between(base.pixels[at - width - 1], target.pixels[at - width - 1]),
+      )
+
+      (painted, _) = guess_from_neighbors(target.pixels, width, x, y)
+      nudge += rough_cost(error_between(base.pixels[at], wanted), step)
+      follow += rough_cost(Int(error_between(followed, wanted)) + step / 4, step)
+      repaint += rough_cost(Int(error_between(painted, wanted)) + step / 4, step)
+    }
+  }
+
+  if nudge <= min(follow, repaint) {
+    :nudge
+  } else if follow <= repaint {
+    :follow
+  } else {
+    :repaint
+  }
+}
+
+// Grows with the logarithm of the correction.
+inline fn rough_cost(error: Int, step: Int) -> Int {
+  if 2 * error < step { 0 } else { 1 + (2 * error).bit_width() - step.bit_width() }
+}
