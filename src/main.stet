@@ -2,13 +2,31 @@
 import cli
 import cores
 import io
-import ./picture { Side }
+import system
+import ./format/addition
+import ./format/envelope
+import ./packer { Pack }
+import ./picture { Picture, Side }
 import ./png/png
 import ./sample { Sneaker }
+import ./tolerance { Tolerance }
 
 // Stores a product's color variants as one common part and a small addition for each.
 type Command =
+  | pack(pictures: PictureFiles, PackOptions)  // pack aligned PNG pictures of one product
+  | unpack(addition: cli.File, UnpackOptions)  // decode one variant
   | sample(SampleOptions)  // draw a sneaker in many colors, to try the packer on
+
+type PictureFiles = List<cli.File> where it.size > 0
+
+data PackOptions {
+  out: cli.File,  // the folder for the pack
+  limit: u8 = 3,  // how many levels of 255 any channel of any pixel may be off by
+}
+
+data UnpackOptions {
+  out: cli.File,  // the picture to write
+}
 
 data SampleOptions {
   out: cli.File,       // the folder to make
@@ -20,7 +38,71 @@ data SampleOptions {
 type Count = Int where 1 <= it <= 999
 
 Command is cli.Cli
+PackOptions is cli.Cli { out as "-o --out FOLDER", limit as "-e --limit LEVELS" }
+UnpackOptions is cli.Cli { out as "-o --out PNG" }
 SampleOptions is cli.Cli { out as "-o --out FOLDER" }
+
+// A file that can't be used, and why.
+data BadInput { file: Text, reason: Text }
+
+BadInput is Shown {
+  fn text(self) -> Text { "{@file}: {@reason}" }
+}
+
+fn bad_input(file: cli.File, reason: Str) -> BadInput { BadInput { file: file.text(), reason } }
+
+fn read_picture(file: cli.File) -> Picture {
+  png.decode(io.read(file.path())) catch png.Unreadable(e) { fail bad_input(file, e.message) }
+}
+
+fn require_size(file: cli.File, image: Picture, first: Picture) {
+  if image.width == first.width and image.height == first.height { return }
+  sizes = "{image.width}x{image.height}, but the first picture is {first.width}x{first.height}"
+  fail bad_input(file, "it's {sizes}")
+}
+
+// Returns a file's name without its folder or its extension.
+fn stem_of(path: Str) -> Str {
+  name = path.cut_last('/').1 else path
+  name.cut_last('.').0
+}
+
+// Names that differ only in case are refused too, since many disks can't tell them apart.
+fn addition_names(files: [cli.File]) -> List<Text> {
+  var seen = Set<Text>()
+  files.map(file => {
+    name = "{stem_of(file.text())}.cwa"
+    if not seen.add(name.lower_ascii()) { fail bad_input(file, "two pictures would be {name}") }
+    name
+  })
+}
+
+fn pack(files: PictureFiles, options: PackOptions) {
+  names = addition_names(files)
+  pictures = cores.map(files, file => read_picture(file))
+  for at, image in pictures { require_size(files[at], image, pictures[0]) }
+  tolerance = Tolerance.without_swatches(options.limit, pictures[0].pixels.size)
+
+  packed = packer.pack(pictures, tolerance)
+  folder = options.out.path()
+  io.make_folders(folder)
+  for at, name in names { io.save_new("{folder}/{name}", packed.additions[at].file) }
+  print_report(names, packed)
+}
+
+fn print_report(names: [Text], packed: Pack) {
+  for at, added in packed.additions {
+    Console.print("{names[at]}  {added.file.size} bytes, worst error {added.worst_error}")
+  }
+}
+
+fn unpack(file: cli.File, options: UnpackOptions) {
+  decoded = addition.decode(io.read(file.path())) catch envelope.Refusal(refusal) {
+    fail bad_input(file, refusal.message)
+  }
+
+  io.save_new(options.out.path(), png.encode(decoded))
+}
 
 fn draw_samples(options: SampleOptions) {
   folder = options.out.path()
@@ -34,12 +116,17 @@ fn draw_samples(options: SampleOptions) {
 
 fn run(command: Command) {
   match command {
+    :pack(files, options) => pack(files, options)
+    :unpack(file, options) => unpack(file, options)
     :sample(options) => draw_samples(options)
   }
 }
 
 fn main() -> u8 {
   command = cli.read<Command>("colorway") catch e { return cli.report(e) }
-  run(command) catch e { return io.report(1, "colorway: {e}") }
+  run(command) catch e {
+    return io.report(1, "colorway: {system.unquoted_line("{e}")}")
+  }
+
   0
 }

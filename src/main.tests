@@ -1,6 +1,5 @@
 // These tests run the real main on a simulated machine.
-import server/scenarios { CommandResult, read_file_bytes, run_command }
-import ./picture { Picture }
+import server/scenarios { CommandResult, read_file_bytes, run_command, write_file }
 
 fn picture_at(path: Str) -> Picture { png.decode(read_file_bytes(path) else panic("no {path}")) }
 
@@ -11,5 +10,57 @@ test "sample draws different colorways, and replaces no file" with scenarios {
     expect picture_at("in/sneaker-01.png") != picture_at("in/sneaker-02.png")
     expect run_command("sample -o in --count 1 --width 9").exit_code == 1
     expect picture_at("in/sneaker-01.png").height == 20
+  })
+}
+
+// Starts with three small colorways: red.png, green.png and blue.png.
+fn with_pictures(scene: fn()) {
+  scenarios.run(main, autostart: false, () => {
+    sneaker = Sneaker(24)
+    for number, name in ["red", "green", "blue"] {
+      write_file("{name}.png", png.encode(sneaker.colorway(number)))
+    }
+
+    scene()
+  })
+}
+
+fn refusal(message: Str) -> CommandResult {
+  CommandResult { exit_code: 1, stderr: "colorway: {message}\n" }
+}
+
+test "a variant comes back within the limit" with scenarios {
+  limit = each(0, 5)
+  with_pictures(() => {
+    expect run_command("pack red.png green.png blue.png -o pack -e {limit}").exit_code == 0
+    expect run_command("unpack pack/green.cwa -o out.png") == CommandResult {}
+    tolerance = Tolerance.without_swatches(u8(limit), 24 * 16)
+    expect tolerance.check(picture_at("green.png"), picture_at("out.png")) == u8(limit)
+  })
+}
+
+test "bad input is refused, with the file's name" with scenarios {
+  with_pictures(() => {
+    write_file("small.png", png.encode(Picture.filled(2, 2, [0; 4])))
+    write_file("notes.png", "hello")
+    expect run_command("pack red.png small.png -o pack")
+      == refusal("small.png: it's 2x2, but the first picture is 24x16")
+    expect run_command("pack notes.png -o pack") == refusal("notes.png: it isn't a PNG file")
+    expect run_command("pack red.png old/RED.png -o pack")
+      == refusal("old/RED.png: two pictures would be RED.cwa")
+    expect run_command("unpack red.png -o out.png")
+      == refusal("red.png: it isn't an addition, or is from another version")
+    expect run_command("pack gone.png -o pack").exit_code == 1
+    expect run_command("pack -o pack").exit_code == 2
+    expect run_command("pack red.png -o pack -e 256").exit_code == 2
+  })
+}
+
+test "unpack never replaces a file" with scenarios {
+  with_pictures(() => {
+    original = read_file_bytes("red.png")
+    expect run_command("pack red.png -o pack").exit_code == 0
+    expect run_command("unpack pack/red.cwa -o red.png").exit_code == 1
+    expect read_file_bytes("red.png") == original
   })
 }
