@@ -9,6 +9,7 @@ import ./packer { Pack }
 import ./picture { Picture, Side }
 import ./png/png
 import ./sample { Sneaker }
+import ./swatches { Rectangle }
 import ./tolerance { Tolerance }
 
 // Stores a product's color variants as one common part and a small addition for each.
@@ -20,8 +21,10 @@ type Command =
 type PictureFiles = List<cli.File> where it.size > 0
 
 data PackOptions {
-  out: cli.File,  // the folder for the pack
-  limit: u8 = 3,  // how many levels of 255 any channel of any pixel may be off by
+  out: cli.File,            // the folder for the pack
+  limit: u8 = 3,            // how many levels of 255 any channel of any pixel may be off by
+  swatch: List<Rectangle>,  // keep this rectangle exact; may be repeated
+  swatch_mask: cli.File?,   // keep exact each pixel that isn't black or clear in this picture
 }
 
 data UnpackOptions {
@@ -38,18 +41,25 @@ data SampleOptions {
 type Count = Int where 1 <= it <= 999
 
 Command is cli.Cli
-PackOptions is cli.Cli { out as "-o --out FOLDER", limit as "-e --limit LEVELS" }
+
+PackOptions is cli.Cli {
+  out as "-o --out FOLDER",
+  limit as "-e --limit LEVELS",
+  swatch as "--swatch LEFT,TOP,WIDTH,HEIGHT",
+  swatch_mask as "--swatch-mask PNG"
+}
+
 UnpackOptions is cli.Cli { out as "-o --out PNG" }
 SampleOptions is cli.Cli { out as "-o --out FOLDER" }
 
-// A file that can't be used, and why.
-data BadInput { file: Text, reason: Text }
+// A file or an option that can't be used, and why.
+data BadInput { name: Text, reason: Text }
 
 BadInput is Shown {
-  fn text(self) -> Text { "{@file}: {@reason}" }
+  fn text(self) -> Text { "{@name}: {@reason}" }
 }
 
-fn bad_input(file: cli.File, reason: Str) -> BadInput { BadInput { file: file.text(), reason } }
+fn bad_input(file: cli.File, reason: Str) -> BadInput { BadInput { name: file.text(), reason } }
 
 fn read_picture(file: cli.File) -> Picture {
   png.decode(io.read(file.path())) catch png.Unreadable(e) { fail bad_input(file, e.message) }
@@ -59,6 +69,25 @@ fn require_size(file: cli.File, image: Picture, first: Picture) {
   if image.width == first.width and image.height == first.height { return }
   sizes = "{image.width}x{image.height}, but the first picture is {first.width}x{first.height}"
   fail bad_input(file, "it's {sizes}")
+}
+
+fn read_tolerance(options: PackOptions, first: Picture) -> Tolerance {
+  var tolerance = Tolerance.without_swatches(options.limit, first.pixels.size)
+  if options.swatch_mask is some(file) {
+    mask = read_picture(file)
+    require_size(file, mask, first)
+    tolerance.swatches = swatches.marked_by(mask)
+  }
+
+  for rectangle in options.swatch {
+    if not rectangle.fits(first.width, first.height) {
+      fail BadInput { name: "--swatch {rectangle}", reason: "it isn't inside the pictures" }
+    }
+
+    rectangle.mark(edit tolerance.swatches, first.width)
+  }
+
+  tolerance
 }
 
 // Returns a file's name without its folder or its extension.
@@ -81,7 +110,7 @@ fn pack(files: PictureFiles, options: PackOptions) {
   names = addition_names(files)
   pictures = cores.map(files, file => read_picture(file))
   for at, image in pictures { require_size(files[at], image, pictures[0]) }
-  tolerance = Tolerance.without_swatches(options.limit, pictures[0].pixels.size)
+  tolerance = read_tolerance(options, pictures[0])
 
   packed = packer.pack(pictures, tolerance)
   folder = options.out.path()

@@ -64,3 +64,33 @@ test "unpack never replaces a file" with scenarios {
     expect read_file_bytes("red.png") == original
   })
 }
+
+test "swatches are exact, whether a rectangle or a mask marks them" with scenarios {
+  with_pictures(() => {
+    var mask = Picture.filled(24, 16, [0, 0, 0, 255])
+    mask.pixels[11 * 24 + 17] = [255; 4]
+    write_file("mask.png", png.encode(mask))
+    marks = "--swatch 5,8,3,1 --swatch 23,15,1,1 --swatch-mask mask.png"
+    expect run_command("pack red.png green.png blue.png -o pack -e 40 {marks}").exit_code == 0
+    expect run_command("unpack pack/blue.cwa -o out.png") == CommandResult {}
+
+    (original, decoded) = (picture_at("blue.png"), picture_at("out.png"))
+    expect original != decoded
+    for (x, y) in [(5, 8), (6, 8), (7, 8), (23, 15), (17, 11)] {
+      expect decoded.row(y)[x] == original.row(y)[x]
+    }
+  })
+}
+
+test "a swatch that doesn't fit the pictures is refused" with scenarios {
+  with_pictures(() => {
+    write_file("mask.png", png.encode(Picture.filled(16, 24, [0; 4])))
+    expect run_command("pack red.png -o pack --swatch-mask mask.png")
+      == refusal("mask.png: it's 16x24, but the first picture is 24x16")
+    expect run_command("pack red.png -o pack --swatch 20,0,5,1")
+      == refusal("--swatch 20,0,5,1: it isn't inside the pictures")
+    expect run_command(
+      "pack red.png -o pack --swatch {each("1,2,3", "1,2,0,4", "1,-2,3,4")}"
+    ).exit_code == 2
+  })
+}
