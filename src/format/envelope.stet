@@ -4,6 +4,7 @@ import ../picture { Side }
 
 pub table Refusal | message: Str {
   not_addition    | "it isn't an addition, or is from another version"
+  not_common      | "it isn't a common part, or is from another version"
   damaged         | "it's damaged"
 }
 

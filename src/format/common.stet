@@ -1,0 +1,74 @@
+// The part that all variants share: for each pixel, its material, its shade and its alpha.
+import crc
+import ../picture { Picture, Pixel, Side }
+import ./coder { Coder, NumberOdds, Odds, Reader, Writer, code_number, code_symbol }
+import ./envelope { Refusal }
+import ./patches { continued }
+import ./ramp { Ramp, ShadeCount, max_shades }
+
+part cells
+
+const magic = "CWC1"
+
+pub const max_materials = 32
+
+// A point on a material's ramp.
+pub data Tone { material: u8 = 0, shade: u8 = 0 }
+
+pub data Cell { tone: Tone = Tone {}, alpha: u8 = 255 }
+
+// `materials` has the number of shades in each.
+pub data Layout { width: Side, height: Side, materials: List<ShadeCount>, cells: List<Cell> }
+  where cells.size == width * height and 1 <= materials.size <= max_materials
+
+// A layout that was read from a file. Additions name the file by `id`, which is its CRC-64.
+pub type Common { pub readonly layout: Layout, pub readonly id: u64 }
+
+pub fn encode(layout: Layout) -> List<u8> {
+  var header = copy magic.bytes
+  envelope.put_sides(edit header, layout.width, layout.height)
+  header.push(u8(layout.materials.size))
+  header.extend(layout.materials.map(shades => u8(shades - 1)))
+
+  var writer = Writer(header)
+  _ = code_cells(edit writer, layout.width, layout.height, layout.materials, layout.cells) catch _ {
+    panic("a cell's material or shade is out of range")
+  }
+
+  envelope.seal(writer.finish())
+}
+
+pub fn decode(file: [u8]) -> Common fails Refusal {
+  (width, height, rest) = envelope.read_sides(envelope.open(file, magic, :not_common))
+  count = Int(rest.first() else fail Refusal.damaged)
+  if count == 0 or count > max_materials or count >= rest.size { fail Refusal.damaged }
+  materials = rest[1..1 + count].map(last_shade => ShadeCount(Int(last_shade) + 1))
+
+  var reader = Reader(rest[1 + count..])
+  cells = code_cells(edit reader, width, height, materials, [])
+  if not reader.is_at_end() { fail Refusal.damaged }
+  Common { layout: Layout { width, height, materials, cells }, id: crc.crc64(0, file) }
+}
+
+// Returns the picture that a variant's ramps give, before any patches.
+pub fn Layout.paint(self, ramps: [Ramp]) -> Picture {
+  require ramps.size == @materials.size
+
+  var palette = List.filled(@materials.size * max_shades, [u8(0); 4])
+  for material, shades in @materials {
+    for shade in 0..shades {
+      palette[material * max_shades + shade][..3].copy_from(ramps[material].color_at(shade, shades))
+    }
+  }
+
+  pixels = @cells.map(cell => {
+    var pixel = palette[cell.tone.index()]
+    pixel[3] = cell.alpha
+    pixel
+  })
+
+  Picture { width: @width, height: @height, pixels }
+}
+
+// The tone's position in a table that has room for every shade of each material.
+pub inline fn Tone.index(self) -> Int { Int(@material) * max_shades + @shade }
