@@ -126,7 +126,7 @@ fn print_report(names: [Text], packed: Pack) {
 }
 
 fn unpack(file: cli.File, options: UnpackOptions) {
-  decoded = addition.decode(io.read(file.path())) catch envelope.Refusal(refusal) {
+  decoded = addition.decode(io.read(file.path()), none) catch envelope.Refusal(refusal) {
     fail bad_input(file, refusal.message)
   }
 

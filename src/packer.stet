@@ -21,7 +21,7 @@ pub fn pack(pictures: [Picture], tolerance: Tolerance) -> Pack {
 }
 
 fn checked(take file: List<u8>, original: Picture, tolerance: Tolerance) -> Packed {
-  decoded = addition.decode(file) catch e { panic("a new addition was refused: {e.message}") }
+  decoded = addition.decode(file, none) catch e { panic("a new addition was refused: {e.message}") }
   worst_error = tolerance.check(original, decoded) else panic("a new addition broke the limit")
   Packed { file, worst_error }
 }

@@ -2,11 +2,14 @@
 import ../picture { Picture }
 import ../tolerance { Tolerance }
 import ./coder { Reader, Writer }
+import ./common { Common }
 import ./envelope { Refusal }
 import ./patches
+import ./ramp { Ramp, code_ramps }
 
 const magic = "CWA1"
 const independent_tag = 0
+const shared_tag = 1
 
 // Returns none if the file would be larger than `budget`, and stops working as soon as it knows.
 pub fn encode_independent(original: Picture, tolerance: Tolerance, budget: Int) -> List<u8>? {
@@ -19,13 +22,38 @@ pub fn encode_independent(original: Picture, tolerance: Tolerance, budget: Int) 
   if file.size <= budget { file } else { none }
 }
 
-pub fn decode(file: [u8]) -> Picture fails Refusal {
+pub fn encode_shared(
+  original: Picture,
+  tolerance: Tolerance,
+  shared: Common,
+  ramps: [Ramp],
+) -> List<u8> {
+  var writer = Writer(concat([magic, [shared_tag, tolerance.limit], shared.id.be_bytes()]))
+  _ = code_ramps(edit writer, shared.layout.materials, ramps) catch _ { panic("a stop is a byte") }
+  patches.write(edit writer, original, tolerance, shared.layout.paint(ramps))
+  envelope.seal(writer.finish())
+}
+
+// An independent variant ignores the common part, and needs none.
+pub fn decode(file: [u8], shared: read Common?) -> Picture fails Refusal {
   body = envelope.open(file, magic, :not_addition)
   [tag, limit, ..] = body else fail Refusal.damaged
-  if tag != independent_tag { fail Refusal.damaged }
-  (width, height, stream) = envelope.read_sides(body[2..])
+  if tag == independent_tag {
+    (width, height, stream) = envelope.read_sides(body[2..])
+    return patched(patches.blank(width, height), Reader(stream), limit)
+  }
 
-  var reader = Reader(stream), canvas = patches.blank(width, height)
+  if tag != shared_tag { fail Refusal.damaged }
+  id = body.be64(2) else fail Refusal.damaged
+  given = shared else fail Refusal.needs_common
+  if given.id != id { fail Refusal.other_pack }
+
+  var reader = Reader(body[10..])
+  ramps = code_ramps(edit reader, given.layout.materials, [])
+  patched(given.layout.paint(ramps), reader, limit)
+}
+
+fn patched(take canvas: Picture, take reader: Reader, limit: u8) -> Picture {
   patches.read(edit reader, limit, edit canvas)
   if not reader.is_at_end() { fail Refusal.damaged }
   canvas

@@ -10,14 +10,58 @@ test "a budget is met to the byte" {
   expect independent(each(0, file.size / 2, file.size - 1)) is none
 }
 
+// Two pixels of one material, which has three shades.
+fn small_common(second_shade: u8) -> Common {
+  cells: List<common.Cell> = [
+    common.Cell {},
+    common.Cell { tone: common.Tone { shade: second_shade } },
+  ]
+  common.decode(common.encode(common.Layout { width: 2, height: 1, materials: [3], cells }))
+}
+
+// The ramp is within the limit of the first pixel, and far from the second.
+fn sharing(shared: Common) -> List<u8> {
+  original = Picture { width: 2, height: 1, pixels: [[11, 11, 11, 255], [90, 20, 20, 255]] }
+  ramps = [Ramp { stops: [[10, 10, 10], [30, 30, 30]] }]
+  encode_shared(original, Tolerance.without_swatches(2, 2), shared, ramps)
+}
+
+test "a shared addition has ramps and patches" {
+  shared = small_common(1)
+  expect decode(sharing(shared), shared).pixels == [[10, 10, 10, 255], [90, 20, 20, 255]]
+}
+
+test "a shared addition needs its own common part" {
+  file = sharing(small_common(1))
+  expect decode(file, none) fails :needs_common
+  expect decode(file, small_common(2)) fails :other_pack
+}
+
+fn file_of_kind(is_shared: Bool) -> List<u8> {
+  if is_shared { return sharing(small_common(1)) }
+  independent(coder.no_budget) else panic("there's no budget")
+}
+
 test "a file that's cut short, extended or changed anywhere is refused" {
-  file = independent(coder.no_budget) else panic("there's no budget")
-  expect decode(file).width == 18
-  expect decode(file + [0]) fails :damaged
+  (file, shared) = (file_of_kind(each(false, true)), small_common(1))
+  _ = decode(file, shared)
+  expect decode(file + [0], shared) fails :damaged
   for at in 0..file.size {
     var changed = copy file
     changed[at] ^= 0x10
-    expect decode(changed) fails _
-    expect decode(file[..at]) fails _
+    expect decode(changed, shared) fails _
+    expect decode(file[..at], shared) fails _
   }
+}
+
+test "a forged file with a right checksum is refused or decoded" (
+  is_shared: Bool,
+  position: u8,
+  byte: u8,
+) {
+  var file = file_of_kind(is_shared)
+  file.truncate(file.size - 4)
+  file[Int(position) % file.size] = byte
+  decoded = decode(envelope.seal(file), small_common(1)) catch _ { return }
+  expect decoded.pixels.size >= 1
 }

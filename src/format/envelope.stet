@@ -6,6 +6,8 @@ pub table Refusal | message: Str {
   not_addition    | "it isn't an addition, or is from another version"
   not_common      | "it isn't a common part, or is from another version"
   damaged         | "it's damaged"
+  needs_common    | "it needs its pack's common part, which --common names"
+  other_pack      | "it belongs with another common part"
 }
 
 pub fn seal(take file: List<u8>) -> List<u8> {
