@@ -1,0 +1,122 @@
+// Fits ramps to pixels whose shades are known, for all of a panel's variants at once.
+//
+// It's least squares, repeated with less and less weight on the pixels that fit badly. Each channel
+// of each variant has its own weights, so a print in one variant doesn't bend any ramp.
+import ../format/ramp { ShadeCount, place_of, stop_count }
+import ./signature { Signature, dimensions }
+
+pub data Member { shade: Int, signature: Signature }
+
+pub type Point = [F32; dimensions]
+
+// The error at which a pixel counts for half, in each round. The first treats all alike.
+const scales: [F32; 6] = [1000.0, 24.0, 10.0, 5.0, 3.0, 3.0]
+
+// A faint pull between neighboring stops, which draws a straight line across shades with no pixels.
+const stiffness: F32 = 0.01
+
+// One stop's row of the normal equations, which involves only it and the stops on either side.
+data Equation {
+  own: Point = [0.0; dimensions],
+  with_next: Point = [0.0; dimensions],
+  total: Point = [0.0; dimensions],
+}
+
+// Returns the stops of a ramp with this many shades.
+pub fn fit_stops(members: [Member], shades: ShadeCount) -> List<Point> {
+  require members.size > 0
+
+  var stops = List.filled(stop_count(shades), [F32(0); dimensions])
+  for scale in scales { stops = solve(equations_for(members, shades, stops, scale)) }
+  stops
+}
+
+simd fn equations_for(
+  members: [Member],
+  shades: ShadeCount,
+  stops: [Point],
+  scale: F32,
+) -> List<Equation> {
+  var equations = List.filled(stops.size, Equation {})
+  for member in members {
+    place = place_of(member.shade, shades)
+    far = F32(place.fraction) / 256.0
+    near = 1.0 - far
+    (low, high) = (stops[place.stop], stops[place.next])
+
+    var weights = [F32(0); dimensions], weighted = [F32(0); dimensions]
+    for k in 0..dimensions {
+      level = F32(member.signature.levels[k])
+      error = level - (near * low[k] + far * high[k])
+      weights[k] = scale * scale / (scale * scale + error * error)
+      weighted[k] = weights[k] * level
+    }
+
+    edit first = equations[place.stop]
+    for k in 0..dimensions {
+      first.own[k] += weights[k] * (near * near)
+      first.with_next[k] += weights[k] * (near * far)
+      first.total[k] += weighted[k] * near
+    }
+
+    edit second = equations[place.next]
+    for k in 0..dimensions {
+      second.own[k] += weights[k] * (far * far)
+      second.total[k] += weighted[k] * far
+    }
+  }
+
+  equations
+}
+
+// Thomas's algorithm: eliminate forward, and then substitute backward.
+simd fn solve(take equations: List<Equation>) -> List<Point> {
+  last = equations.size - 1
+  for at in 0..last {
+    var row = equations[at]
+    edit next = equations[at + 1]
+    for k in 0..dimensions {
+      row.own[k] += stiffness
+      row.with_next[k] -= stiffness
+      factor = row.with_next[k] / row.own[k]
+      next.own[k] += stiffness - factor * row.with_next[k]
+      next.total[k] -= factor * row.total[k]
+    }
+
+    equations[at] = row
+  }
+
+  var stops = List.filled(equations.size, [F32(0); dimensions]), after = [F32(0); dimensions]
+  for at, row in reverse equations {
+    for k in 0..dimensions {
+      // The clamp keeps a stop to a byte's range. It also stands in where rounding left no answer.
+      level = (row.total[k] - row.with_next[k] * after[k]) / row.own[k]
+      after[k] = if level > 0.0 { min(level, 255.0) } else { 0.0 }
+    }
+
+    stops[at] = after
+  }
+
+  stops
+}
+
+pub fn rounded(point: Point) -> Signature {
+  var signature = Signature {}
+  for k in 0..dimensions {
+    signature.levels[k] = u8((point[k] + 0.5).to_int_clamped(0, 255))
+  }
+
+  signature
+}
+
+// Returns about `budget` of the items, spread evenly over the shades so that rare ones are heard.
+pub fn spread<T: Copy>(items: [T], budget: Int, shade_of: fn(T) -> Int) -> List<T> {
+  var counts = [0; ramp.max_shades], seen = [0; ramp.max_shades]
+  for item in items { counts[shade_of(item)] += 1 }
+  quota = max(budget / max(counts.count(count => count > 0), 1), 2)
+  items.filter(item => {
+    shade = shade_of(item)
+    seen[shade] += 1
+    seen[shade] * quota % counts[shade] < quota
+  })
+}
