@@ -16,10 +16,10 @@ pub fn stop_count(shades: ShadeCount) -> Int { min(shades / 2 + 1, max_stops) }
 // A shade lies `fraction` 256ths of the way from one stop to the next.
 pub data Place { stop: Int, next: Int, fraction: u8 }
 
-pub fn place_of(shade: Int, shades: ShadeCount) -> Place {
-  require 0 <= shade < shades
+pub fn place_of(shade: Int, shades: ShadeCount, stops: Int) -> Place {
+  require 0 <= shade < shades, stops >= 1
 
-  last = stop_count(shades) - 1
+  last = stops - 1
   position = 256 * shade * last / max(shades - 1, 1)
   Place { stop: position / 256, next: min(position / 256 + 1, last), fraction: u8(position % 256) }
 }
@@ -32,7 +32,7 @@ pub inline fn between(a: u8, b: u8, fraction: u8) -> u8 {
 }
 
 pub fn Ramp.color_at(self, shade: Int, shades: ShadeCount) -> Color {
-  place = place_of(shade, shades)
+  place = place_of(shade, shades, @stops.size)
   var color = @stops[place.stop]
   for c in 0..3 {
     color[c] = between(color[c], @stops[place.next][c], place.fraction)

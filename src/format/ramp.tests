@@ -6,8 +6,8 @@ test "a ramp runs in straight lines from its first stop to its last" {
 
 test "the ends of the shades are the ends of the ramp" (shades: ShadeCount) {
   last = stop_count(shades) - 1
-  expect place_of(0, shades) == Place { stop: 0, next: min(1, last), fraction: 0 }
-  expect place_of(shades - 1, shades) == Place { stop: last, next: last, fraction: 0 }
+  expect place_of(0, shades, last + 1) == Place { stop: 0, next: min(1, last), fraction: 0 }
+  expect place_of(shades - 1, shades, last + 1) == Place { stop: last, next: last, fraction: 0 }
 }
 
 test "ramps are read back as they were written" (materials: List<ShadeCount>, colors: [Color; 7]) {

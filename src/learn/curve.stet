@@ -20,7 +20,7 @@ fn Curve.of(take shades: List<Signature>) -> Curve {
 // Has exactly the colors that a decoder gets from these stops.
 pub fn Curve.from_stops(stops: [Signature], count: ShadeCount) -> Curve {
   Curve.of(List.filled_by(count, shade => {
-    place = place_of(shade, count)
+    place = place_of(shade, count, stops.size)
     var signature = stops[place.stop]
     for k, edit level in signature.levels {
       level = between(level, stops[place.next].levels[k], place.fraction)

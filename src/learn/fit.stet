@@ -9,11 +9,25 @@ pub data Member { shade: Int, signature: Signature }
 
 pub type Point = [F32; dimensions]
 
-// The error at which a pixel counts for half, in each round. The first treats all alike.
-const scales: [F32; 6] = [1000.0, 24.0, 10.0, 5.0, 3.0, 3.0]
+// `scale` is about the error beyond which a pixel stops counting.
+data Round { max_stops: Int, scale: F32 }
+
+// The first rounds fit a straight line. With more stops, a print that covers about half of a
+// material would win some of them and lose others, and the ramp would zigzag.
+const rounds: List<Round> = [
+  (2, 1000.0),
+  (2, 30.0),
+  (2, 20.0),
+  (2, 15.0),
+  (2, 15.0),
+  (5, 15.0),
+  (17, 10.0),
+  (17, 5.0),
+  (17, 4.0),
+].map(((max_stops, scale)) => Round { max_stops, scale: F32(scale) })
 
 // A faint pull between neighboring stops, which draws a straight line across shades with no pixels.
-const stiffness: F32 = 0.01
+const stiffness: F32 = 0.002
 
 // One stop's row of the normal equations, which involves only it and the stops on either side.
 data Equation {
@@ -26,8 +40,8 @@ data Equation {
 pub fn fit_stops(members: [Member], shades: ShadeCount) -> List<Point> {
   require members.size > 0
 
-  var stops = List.filled(stop_count(shades), [F32(0); dimensions])
-  for scale in scales { stops = solve(equations_for(members, shades, stops, scale)) }
+  var stops: List<Point> = [[0.0; dimensions]]
+  for round in rounds { stops = solve(equations_for(members, shades, stops, round)) }
   stops
 }
 
@@ -35,23 +49,27 @@ simd fn equations_for(
   members: [Member],
   shades: ShadeCount,
   stops: [Point],
-  scale: F32,
+  round: Round,
 ) -> List<Equation> {
-  var equations = List.filled(stops.size, Equation {})
+  var equations = List.filled(min(stop_count(shades), round.max_stops), Equation {})
+  squared_scale = round.scale * round.scale
   for member in members {
-    place = place_of(member.shade, shades)
-    far = F32(place.fraction) / 256.0
-    near = 1.0 - far
-    (low, high) = (stops[place.stop], stops[place.next])
+    before = place_of(member.shade, shades, stops.size)
+    share = F32(before.fraction) / 256.0
+    (low, high) = (stops[before.stop], stops[before.next])
 
     var weights = [F32(0); dimensions], weighted = [F32(0); dimensions]
     for k in 0..dimensions {
       level = F32(member.signature.levels[k])
-      error = level - (near * low[k] + far * high[k])
-      weights[k] = scale * scale / (scale * scale + error * error)
+      error = level - (low[k] + share * (high[k] - low[k]))
+      closeness = squared_scale / (squared_scale + error * error)
+      weights[k] = closeness * closeness
       weighted[k] = weights[k] * level
     }
 
+    place = place_of(member.shade, shades, equations.size)
+    far = F32(place.fraction) / 256.0
+    near = 1.0 - far
     edit first = equations[place.stop]
     for k in 0..dimensions {
       first.own[k] += weights[k] * (near * near)

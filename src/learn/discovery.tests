@@ -1,0 +1,56 @@
+import ../picture { Picture }
+import ../sample { Part, Sneaker }
+
+fn materials_of(pictures: [Picture]) -> (Panel, List<Curve>) {
+  first = pictures[0]
+  panel = Panel {
+    width: first.width,
+    height: first.height,
+    variants: pictures.map(image => image.pixels[..]),
+  }
+
+  (panel, find_materials(panel, 3).map(material => material.curve))
+}
+
+fn nearest_material(curves: [Curve], signature: Signature) -> Int? {
+  curves.find_min_by(curve => errors(signature, curve.shades[curve.nearest(signature)]).sum())
+}
+
+test "each part of the sneaker gets a material of its own" {
+  sneaker = Sneaker(90)
+  grain = each(u8(0), u8(3))
+  pictures = List.filled_by(12, number => sneaker.colorway(number, grain))
+  (panel, curves) = materials_of(pictures)
+
+  var owners = Map<Int, Part>(), sizes = Map<Int, Int>()
+  for at, part in sneaker.parts() {
+    drawn = part else continue
+    material = nearest_material(curves, panel.signature(at)) else panic("there's a material")
+    expect owners.get_or_insert(material, drawn) == drawn
+    sizes.increment(material)
+  }
+
+  // A smooth edge can pass for a material too, and take a few pixels of the part beside it.
+  for part in Part.all {
+    counts =
+      sizes.filter_map((material, size) => if owners[material] == part { size } else { none })
+    expect counts.any(size => 100 * size >= 98 * counts.sum())
+  }
+}
+
+// The left half of a shaded square has another color in the first `changed` variants of six.
+fn halves(changed: Int) -> List<Picture> {
+  List.filled_by(6, variant => {
+    pixels: List<picture.Pixel> = List.filled_by(400, at => {
+      light = 100 + at / 4
+      is_changed = variant < changed and at % 20 < 10
+      [u8(light * (variant + 1) / 6), u8(if is_changed { light / 8 } else { light }), 0, 255]
+    })
+
+    Picture { width: 20, height: 20, pixels }
+  })
+}
+
+test "what one variant has is a print, and what several have is a material" {
+  expect [0, 1, 3].map(changed => materials_of(halves(changed)).1.size) == [1, 1, 2]
+}
