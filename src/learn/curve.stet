@@ -38,10 +38,22 @@ pub fn Curve.fitted(members: [Member], spacing: Spacing) -> Curve {
   darkest = members.map(member => member.shade).min() else panic("a curve needs members")
   lightest = members.map(member => member.shade).max() else panic("a curve needs members")
   shifted = members.map(member => Member { ..member, shade: member.shade - darkest })
-  stops = fit_stops(shifted, lightest - darkest + 1)
+  stops = dark_to_light(fit_stops(shifted, lightest - darkest + 1))
   dark_end = continuation(stops.reversed(), spacing.margin, -1.0)
   light_end = continuation(stops, spacing.margin, 1.0)
   Curve.of(evenly_spaced(dark_end.reversed() + stops + light_end, spacing.step))
+}
+
+// Lets no channel fall as the light rises. Otherwise a growing curve could follow the mixed pixels
+// at its material's edge, and carry on into the next material.
+fn dark_to_light(take stops: List<Point>) -> List<Point> {
+  middle = stops.size / 2
+  for k in 0..dimensions {
+    for at in middle + 1..stops.size { stops[at][k] = max(stops[at][k], stops[at - 1][k]) }
+    for at in reverse 0..middle { stops[at][k] = min(stops[at][k], stops[at + 1][k]) }
+  }
+
+  stops
 }
 
 // Carries a line on past its last point. If it's too short to have a direction, it goes the way

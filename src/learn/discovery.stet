@@ -9,7 +9,7 @@ import random
 import ../format/common { max_materials }
 import ./curve { Curve, Spacing }
 import ./fit { Member, fit_stops, rounded, spread }
-import ./signature { Lanes, Panel, Signature, errors }
+import ./signature { Lanes, Panel, Signature, errors, errors_apart_from_shading }
 
 part simplify
 
@@ -19,7 +19,11 @@ const max_fruitless_rounds = 4
 const growth_steps = 8
 const members_in_a_fit = 600
 const members_in_last_fit = 4000
+const least_variants_for_prints = 6
 const growing = Spacing { step: 1, margin: 48 }
+
+// How far apart two neighbors of one material can be, in levels for each variant.
+const inner_reach = 10
 
 // Errors this small come from rounding, and say nothing about materials.
 const least_limit = 2
@@ -29,12 +33,12 @@ const negligible_cost = 24
 const ramp_cost = 300
 const unexplained_cost = 1 << 20
 
-// `material` and `shade` are the best that's known for the sample, and `cost` is what they leave.
+// `material` is the best that's known for the sample, and `cost` is what it leaves to patch.
 data Sample {
   at: Int,
   signature: Signature,
+  is_inner: Bool,
   material: Int = 0,
-  shade: Int = 0,
   cost: Int = unexplained_cost,
   may_seed: Bool = true,
 }
@@ -42,7 +46,13 @@ data Sample {
 // How a sample lies against one curve.
 data Match { sample: Int, shade: Int, distance: Int, cost: Int }
 
-type Search { panel: read Panel, limit: u8, samples: List<Sample>, curves: List<Curve> = [] }
+type Search {
+  panel: read Panel,
+  limit: u8,
+  drawn: Int,
+  samples: List<Sample> = [],
+  curves: List<Curve> = [],
+}
 
 // A material in its final form. The curve has exactly the colors that the stops decode to.
 pub data Material { stops: List<Signature>, curve: Curve }
@@ -50,21 +60,34 @@ pub data Material { stops: List<Signature>, curve: Curve }
 // Returns at least one material. The same pictures always give the same answer.
 pub fn find_materials(panel: Panel, limit: u8) -> List<Material> {
   var rng = random.new(1)
-  var search = Search {
-    panel,
-    limit: max(limit, least_limit),
-    samples: draw_samples(panel, edit rng),
+  samples = draw_samples(panel, edit rng)
+
+  // Pixels at a border mix two materials, and would lead a curve astray. So they come second, when
+  // what's left to find is thin, such as laces and stitches.
+  var search = Search { panel, limit: max(limit, least_limit), drawn: samples.size }
+  for is_inner in [true, false] {
+    search.add_samples(samples.filter(sample => sample.is_inner == is_inner))
+    search.explore(edit rng)
+    search.simplify()
   }
 
-  var fruitless_rounds = 0
-  while search.curves.size < max_materials and fruitless_rounds < max_fruitless_rounds {
-    seeds = search.pick_seeds(edit rng)
-    if seeds.is_empty() { break }
-    fruitless_rounds = if search.try_seeds(seeds) { 0 } else { fruitless_rounds + 1 }
-  }
-
-  search.simplify()
   parallel.filled_by(search.curves.size, material => search.finish(material, limit))
+}
+
+simd fn Search.add_samples(edit self, samples: [Sample]) {
+  for sample in samples {
+    @samples.push(sample)
+    for material in 0..@curves.size { @offer(material, @samples.size - 1) }
+  }
+}
+
+fn Search.explore(edit self, edit rng: random.Rng) {
+  var fruitless_rounds = 0
+  while @curves.size < max_materials and fruitless_rounds < max_fruitless_rounds {
+    seeds = @pick_seeds(edit rng)
+    if seeds.is_empty() { return }
+    fruitless_rounds = if @try_seeds(seeds) { 0 } else { fruitless_rounds + 1 }
+  }
 }
 
 // Takes one pixel from each of many equal stretches of the picture.
@@ -73,19 +96,37 @@ fn draw_samples(panel: Panel, edit rng: random.Rng) -> List<Sample> {
   count = min(pixels, max_samples)
   positions =
     List.filled_by(count, n => rng.between(n * pixels / count, (n + 1) * pixels / count - 1))
-  parallel.map(positions, at => Sample { at, signature: panel.signature(at) })
+  parallel.map(positions, at => sample_at(panel, at))
 }
 
-// With two variants, there's no telling a print from a material.
-inline fn Search.total(self, by_variant: Lanes) -> Int {
-  by_variant.sum() - if @panel.variants.size > 2 { by_variant.max() } else { 0 }
+// A pixel is inner if shading alone, more or less, sets it apart from its four neighbors.
+simd fn sample_at(panel: Panel, at: Int) -> Sample {
+  signature = panel.signature(at)
+  is_inner = [(-1, 0), (1, 0), (0, -1), (0, 1)].all(((across, down)) => {
+    neighbor = panel.beside(at, across, down) else return true
+    apart = errors_apart_from_shading(signature, panel.signature(neighbor))
+    total_of(apart, panel) <= inner_reach * panel.variants.size
+  })
+
+  Sample { at, signature, is_inner }
+}
+
+// Among only a few variants, two real materials often differ in just one, so none is ignored.
+inline fn total_of(by_variant: Lanes, panel: Panel) -> Int {
+  ignores_worst = panel.variants.size >= least_variants_for_prints
+  by_variant.sum() - if ignores_worst { by_variant.max() } else { 0 }
 }
 
 inline fn Search.match_of(self, curve: Curve, sample: Int) -> Match {
   signature = @samples[sample].signature
   shade = curve.nearest(signature)
   found = errors(signature, curve.shades[shade])
-  Match { sample, shade, distance: @total(found), cost: @total(found.patch_costs(@limit)) }
+  Match {
+    sample,
+    shade,
+    distance: total_of(found, @panel),
+    cost: total_of(found.patch_costs(@limit), @panel),
+  }
 }
 
 // Noise makes any second curve a little better for some pixels, so a little isn't enough.
@@ -149,7 +190,7 @@ fn Search.saving_of(self, found: Match) -> Int {
 
 fn Search.is_worth_a_ramp(self, saving: Int, member_count: Int) -> Bool {
   pixels = @panel.width * @panel.height
-  member_count >= 4 and saving * pixels / @samples.size > ramp_cost * @panel.variants.size
+  member_count >= 4 and saving * pixels / @drawn > ramp_cost * @panel.variants.size
 }
 
 // Returns the curve that grows from a seed, and the samples that are close to it.
@@ -194,16 +235,16 @@ fn Search.members_of(self, matches: [Match]) -> List<Member> {
 }
 
 simd fn Search.adopt(edit self, take curve: Curve) {
-  for index in 0..@samples.size {
-    if @samples[index].cost == 0 { continue }
-    found = @match_of(curve, index)
-    edit sample = @samples[index]
-    if found.cost < sample.cost {
-      (sample.material, sample.shade, sample.cost) = (@curves.size, found.shade, found.cost)
-    }
-  }
-
   @curves.push(curve)
+  for index in 0..@samples.size { @offer(@curves.size - 1, index) }
+}
+
+// Moves a sample to this material if it fits there better.
+inline fn Search.offer(edit self, material: Int, index: Int) {
+  if @samples[index].cost == 0 { return }
+  cost = @match_of(@curves[material], index).cost
+  edit sample = @samples[index]
+  if cost < sample.cost { (sample.material, sample.cost) = (material, cost) }
 }
 
 // Fits a material to all that it has won, with shades as far apart as the limit allows. Coarser
@@ -214,9 +255,11 @@ simd fn Search.finish(self, material: Int, limit: u8) -> Material {
     if sample.material == material { won.push(@match_of(@curves[material], index)) }
   }
 
-  reach = 3 * distance_at_rank(won, won.size / 2) + 2 * @panel.variants.size
-  close =
-    spread(won.filter(found => found.distance <= reach), members_in_last_fit, found => found.shade)
+  // A pixel at a border has to be closer to count, since it may hold a little of its neighbor.
+  reach = 2 * distance_at_rank(won, won.size / 2) + @panel.variants.size
+  trusted =
+    won.filter(found => found.distance <= reach * (1 + Int(@samples[found.sample].is_inner)))
+  close = spread(trusted, members_in_last_fit, found => found.shade)
   spacing = Spacing { step: max(F32(limit), 0.7), margin: 8 }
   draft = Curve.fitted(@members_of(close), spacing)
 

@@ -17,7 +17,7 @@ fn nearest_material(curves: [Curve], signature: Signature) -> Int? {
 }
 
 test "each part of the sneaker gets a material of its own" {
-  sneaker = Sneaker(90)
+  sneaker = Sneaker(150)
   grain = each(u8(0), u8(3))
   pictures = List.filled_by(12, number => sneaker.colorway(number, grain))
   (panel, curves) = materials_of(pictures)

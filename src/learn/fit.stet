@@ -9,22 +9,19 @@ pub data Member { shade: Int, signature: Signature }
 
 pub type Point = [F32; dimensions]
 
-// `scale` is about the error beyond which a pixel stops counting.
-data Round { max_stops: Int, scale: F32 }
-
 // The first rounds fit a straight line. With more stops, a print that covers about half of a
-// material would win some of them and lose others, and the ramp would zigzag.
-const rounds: List<Round> = [
-  (2, 1000.0),
-  (2, 30.0),
-  (2, 20.0),
-  (2, 15.0),
-  (2, 15.0),
-  (5, 15.0),
-  (17, 10.0),
-  (17, 5.0),
-  (17, 4.0),
-].map(((max_stops, scale)) => Round { max_stops, scale: F32(scale) })
+// material would win some of them and lose others, and the ramp would zigzag. `scale` is about the
+// error beyond which a pixel stops counting, and `lean` breaks a tie between two such halves.
+table Round | max_stops: Int | scale: F32 | lean: F32 {
+  average   | 2              | 1000.0     | 0.0
+  leaning   | 2              | 30.0       | 4.0
+  line      | 2              | 20.0       | 2.0
+  settled   | 2              | 15.0       | 0.0
+  bent      | 5              | 15.0       | 0.0
+  curved    | 17             | 10.0       | 0.0
+  close     | 17             | 5.0        | 0.0
+  final     | 17             | 4.0        | 0.0
+}
 
 // A faint pull between neighboring stops, which draws a straight line across shades with no pixels.
 const stiffness: F32 = 0.002
@@ -41,7 +38,7 @@ pub fn fit_stops(members: [Member], shades: ShadeCount) -> List<Point> {
   require members.size > 0
 
   var stops: List<Point> = [[0.0; dimensions]]
-  for round in rounds { stops = solve(equations_for(members, shades, stops, round)) }
+  for round in Round.all { stops = solve(equations_for(members, shades, stops, round)) }
   stops
 }
 
@@ -52,7 +49,7 @@ simd fn equations_for(
   round: Round,
 ) -> List<Equation> {
   var equations = List.filled(min(stop_count(shades), round.max_stops), Equation {})
-  squared_scale = round.scale * round.scale
+  (squared_scale, lean) = (round.scale * round.scale, round.lean)
   for member in members {
     before = place_of(member.shade, shades, stops.size)
     share = F32(before.fraction) / 256.0
@@ -61,7 +58,7 @@ simd fn equations_for(
     var weights = [F32(0); dimensions], weighted = [F32(0); dimensions]
     for k in 0..dimensions {
       level = F32(member.signature.levels[k])
-      error = level - (low[k] + share * (high[k] - low[k]))
+      error = level - lean - (low[k] + share * (high[k] - low[k]))
       closeness = squared_scale / (squared_scale + error * error)
       weights[k] = closeness * closeness
       weighted[k] = weights[k] * level

@@ -34,6 +34,34 @@ pub fn Panel.signature(self, at: Int) -> Signature {
   signature
 }
 
+// Returns the position of a nearby pixel, if it's inside the picture.
+pub inline fn Panel.beside(self, at: Int, across: Int, down: Int) -> Int? {
+  (x, y) = (at % @width + across, at / @width + down)
+  if 0 <= x < @width and 0 <= y < @height { y * @width + x } else { none }
+}
+
+// Does what `signature` does for a run of pixels, but reads each variant's in order.
+pub simd fn Panel.read_signatures(self, start: Int, edit signatures: [Signature]) {
+  var block = [[u32(0); lanes]; 16]
+  for first in 0..signatures.size by 16 {
+    count = min(16, signatures.size - first)
+    for lane, pixels in @variants {
+      for k, pixel in pixels[start + first..start + first + count] {
+        block[k][lane] = pixel.load_le32(0)
+      }
+    }
+
+    for k in 0..count {
+      edit levels = signatures[first + k].levels
+      for c in 0..3 {
+        for lane in 0..lanes {
+          levels[c * lanes + lane] = u8.wrap(block[k][lane] >> (8 * c))
+        }
+      }
+    }
+  }
+}
+
 // A number for each variant.
 pub data Lanes { values: [u8; lanes] }
 
@@ -48,6 +76,16 @@ pub inline fn errors(a: Signature, b: Signature) -> Lanes {
   }
 
   Lanes { values }
+}
+
+// Returns the errors once the lighter of the two is dimmed to match the other.
+pub inline fn errors_apart_from_shading(a: Signature, b: Signature) -> Lanes {
+  (dark, light) = if a.brightness() <= b.brightness() { (a, b) } else { (b, a) }
+  factor = u16(256 * dark.brightness() / max(light.brightness(), 1))
+
+  var dimmed = light
+  for edit level in dimmed.levels { level = u8.wrap((u16(level) *% factor +% 128) >> 8) }
+  errors(dark, dimmed)
 }
 
 // Estimates what each variant would pay to patch its error, in half bits.

@@ -1,0 +1,77 @@
+// Works out the common part's layout, and every variant's ramps, from the pictures alone.
+import parallel
+import ../format/common { Layout }
+import ../format/ramp { Ramp, ShadeCount }
+import ../picture { Picture }
+import ./assignment
+import ./discovery
+import ./fit { Member, fit_stops, rounded, spread }
+import ./signature { Panel, Signature, lanes }
+
+const pixels_to_fit_from = 200_000
+const members_in_a_fit = 4000
+
+// `ramps` has a list for each variant, with a ramp for each material.
+pub data Learned { layout: Layout, ramps: List<List<Ramp>> }
+
+// The layout suits the variants whose indexes are in `teachers`. If there are more than a signature
+// holds, it's learned from an even spread of them, and the rest get ramps that are fitted to it.
+pub fn learn(pictures: [Picture], teachers: [Int], limit: u8) -> Learned {
+  count = min(teachers.size, lanes)
+  chosen = List.filled_by(count, at => teachers[at * teachers.size / count])
+  panel = panel_of(pictures, chosen)
+  materials = discovery.find_materials(panel, limit)
+  curves = materials.map(material => material.curve)
+  layout = Layout {
+    width: pictures[0].width,
+    height: pictures[0].height,
+    materials: curves.map(curve => ShadeCount(curve.shades.size)),
+    cells: assignment.assign(panel, curves, limit),
+  }
+
+  var ramps = List.filled(pictures.size, List<Ramp>())
+  for material in materials { deal(material.stops, chosen, edit ramps) }
+
+  others = List.filled_by(pictures.size, at => at).filter(variant => not chosen.has(variant))
+  for batch in others.chunks(lanes) {
+    for stops in fit_to_layout(panel_of(pictures, batch), layout) { deal(stops, batch, edit ramps) }
+  }
+
+  Learned { layout, ramps }
+}
+
+fn panel_of(pictures: [Picture], variants: [Int]) -> Panel {
+  from pictures
+
+  first = pictures[0]
+  Panel {
+    width: first.width,
+    height: first.height,
+    variants: variants.map(at => pictures[at].pixels[..]),
+  }
+}
+
+// Gives each of a panel's variants its lane of one material's stops.
+fn deal(stops: [Signature], variants: [Int], edit ramps: [List<Ramp>]) {
+  for lane, variant in variants {
+    ramps[variant].push(Ramp { stops: stops.map(stop => stop.color(lane)) })
+  }
+}
+
+// Returns the stops of each material.
+fn fit_to_layout(panel: Panel, layout: Layout) -> List<List<Signature>> {
+  var pixels = List.filled(layout.materials.size, List<Int>())
+
+  // An odd stride is unlikely to stay in the same few columns.
+  for at in 0..layout.cells.size by (layout.cells.size / pixels_to_fit_from) | 1 {
+    pixels[layout.cells[at].tone.material].push(at)
+  }
+
+  parallel.filled_by(pixels.size, material => {
+    shades = layout.materials[material]
+    if pixels[material].is_empty() { return List.filled(ramp.stop_count(shades), Signature {}) }
+    members = spread(pixels[material], members_in_a_fit, at => layout.cells[at].tone.shade)
+      .map(at => Member { shade: layout.cells[at].tone.shade, signature: panel.signature(at) })
+    fit_stops(members, shades).map(rounded)
+  })
+}
