@@ -4,6 +4,7 @@ import cores
 import io
 import system
 import ./format/addition
+import ./format/common { Common }
 import ./format/envelope
 import ./packer { Pack }
 import ./picture { Picture, Side }
@@ -11,6 +12,8 @@ import ./png/png
 import ./sample { Sneaker }
 import ./swatches { Rectangle }
 import ./tolerance { Tolerance }
+
+const common_name = "common.cwc"
 
 // Stores a product's color variants as one common part and a small addition for each.
 type Command =
@@ -28,7 +31,8 @@ data PackOptions {
 }
 
 data UnpackOptions {
-  out: cli.File,  // the picture to write
+  out: cli.File,      // the picture to write
+  common: cli.File?,  // the pack's common.cwc, unless the variant is independent
 }
 
 data SampleOptions {
@@ -49,7 +53,7 @@ PackOptions is cli.Cli {
   swatch_mask as "--swatch-mask PNG"
 }
 
-UnpackOptions is cli.Cli { out as "-o --out PNG" }
+UnpackOptions is cli.Cli { out as "-o --out PNG", common as "-c --common FILE" }
 SampleOptions is cli.Cli { out as "-o --out FOLDER" }
 
 // A file or an option that can't be used, and why.
@@ -113,20 +117,55 @@ fn pack(files: PictureFiles, options: PackOptions) {
   tolerance = read_tolerance(options, pictures[0])
 
   packed = packer.pack(pictures, tolerance)
-  folder = options.out.path()
-  io.make_folders(folder)
-  for at, name in names { io.save_new("{folder}/{name}", packed.additions[at].file) }
+  save_pack(options.out.path(), names, packed)
   print_report(names, packed)
 }
 
-fn print_report(names: [Text], packed: Pack) {
-  for at, added in packed.additions {
-    Console.print("{names[at]}  {added.file.size} bytes, worst error {added.worst_error}")
+// The common part is saved last, and marks the pack as finished. So a run that was interrupted can
+// be repeated, while a pack that pages may be using is never changed.
+fn save_pack(folder: Path, names: [Text], packed: Pack) {
+  io.make_folders(folder)
+  _lock = io.lock("{folder}/")
+  if io.exists("{folder}/{common_name}") {
+    fail BadInput { name: folder.display(), reason: "it already holds a pack" }
   }
+
+  for at, name in names { io.save("{folder}/{name}", packed.additions[at].file) }
+  io.save_new("{folder}/{common_name}", packed.common)
+}
+
+fn print_report(names: [Text], packed: Pack) {
+  width = names.map(name => name.char_count()).max() else 0
+  for at, added in packed.additions {
+    print_line(
+      names[at],
+      width,
+      added.file.size,
+      "{added.storage.name}, worst error {added.worst_error}",
+    )
+  }
+
+  print_line(common_name, width, packed.common.size, packed.material_count.with_noun("material"))
+  total = packed.common.size + packed.additions.sum(added => added.file.size)
+  print_line("total", width, total, names.size.with_noun("variant"))
+}
+
+fn print_line(name: Str, width: Int, size: Int, note: Str) {
+  Console.print(
+    "{name.pad_end(max(width, common_name.size))} {size.with_commas().pad_start(11)} bytes  {note}"
+  )
+}
+
+// Returns none for the empty common part of a pack in which nothing is shared.
+fn read_common(file: cli.File) -> Common? {
+  bytes = io.read(file.path())
+  if bytes.is_empty() { return none }
+  common.decode(bytes) catch refusal { fail bad_input(file, refusal.message) }
 }
 
 fn unpack(file: cli.File, options: UnpackOptions) {
-  decoded = addition.decode(io.read(file.path()), none) catch envelope.Refusal(refusal) {
+  shared = if options.common is some(named) { read_common(named) } else { none }
+  decoded = addition.decode(io.read(file.path()), shared) catch envelope.Refusal(refusal) {
     fail bad_input(file, refusal.message)
   }
 

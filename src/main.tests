@@ -1,5 +1,7 @@
 // These tests run the real main on a simulated machine.
-import server/scenarios { CommandResult, read_file_bytes, run_command, write_file }
+import server/scenarios {
+  CommandResult, check_concurrent, read_file_bytes, run_command, write_file,
+}
 
 fn picture_at(path: Str) -> Picture { png.decode(read_file_bytes(path) else panic("no {path}")) }
 
@@ -16,7 +18,7 @@ test "sample draws different colorways, and replaces no file" with scenarios {
 // Starts with three small colorways: red.png, green.png and blue.png.
 fn with_pictures(scene: fn()) {
   scenarios.run(main, autostart: false, () => {
-    sneaker = Sneaker(24)
+    sneaker = Sneaker(96)
     for number, name in ["red", "green", "blue"] {
       write_file("{name}.png", png.encode(sneaker.colorway(number)))
     }
@@ -33,8 +35,8 @@ test "a variant comes back within the limit" with scenarios {
   limit = each(0, 5)
   with_pictures(() => {
     expect run_command("pack red.png green.png blue.png -o pack -e {limit}").exit_code == 0
-    expect run_command("unpack pack/green.cwa -o out.png") == CommandResult {}
-    tolerance = Tolerance.without_swatches(u8(limit), 24 * 16)
+    expect run_command("unpack pack/green.cwa -c pack/common.cwc -o out.png") == CommandResult {}
+    tolerance = Tolerance.without_swatches(u8(limit), 96 * 64)
     expect tolerance.check(picture_at("green.png"), picture_at("out.png")) == u8(limit)
   })
 }
@@ -44,7 +46,7 @@ test "bad input is refused, with the file's name" with scenarios {
     write_file("small.png", png.encode(Picture.filled(2, 2, [0; 4])))
     write_file("notes.png", "hello")
     expect run_command("pack red.png small.png -o pack")
-      == refusal("small.png: it's 2x2, but the first picture is 24x16")
+      == refusal("small.png: it's 2x2, but the first picture is 96x64")
     expect run_command("pack notes.png -o pack") == refusal("notes.png: it isn't a PNG file")
     expect run_command("pack red.png old/RED.png -o pack")
       == refusal("old/RED.png: two pictures would be RED.cwa")
@@ -67,16 +69,16 @@ test "unpack never replaces a file" with scenarios {
 
 test "swatches are exact, whether a rectangle or a mask marks them" with scenarios {
   with_pictures(() => {
-    var mask = Picture.filled(24, 16, [0, 0, 0, 255])
-    mask.pixels[11 * 24 + 17] = [255; 4]
+    var mask = Picture.filled(96, 64, [0, 0, 0, 255])
+    mask.pixels[44 * 96 + 68] = [255; 4]
     write_file("mask.png", png.encode(mask))
-    marks = "--swatch 5,8,3,1 --swatch 23,15,1,1 --swatch-mask mask.png"
+    marks = "--swatch 20,32,3,1 --swatch 95,63,1,1 --swatch-mask mask.png"
     expect run_command("pack red.png green.png blue.png -o pack -e 40 {marks}").exit_code == 0
-    expect run_command("unpack pack/blue.cwa -o out.png") == CommandResult {}
+    expect run_command("unpack pack/blue.cwa -c pack/common.cwc -o out.png") == CommandResult {}
 
     (original, decoded) = (picture_at("blue.png"), picture_at("out.png"))
     expect original != decoded
-    for (x, y) in [(5, 8), (6, 8), (7, 8), (23, 15), (17, 11)] {
+    for (x, y) in [(20, 32), (21, 32), (22, 32), (95, 63), (68, 44)] {
       expect decoded.row(y)[x] == original.row(y)[x]
     }
   })
@@ -86,11 +88,50 @@ test "a swatch that doesn't fit the pictures is refused" with scenarios {
   with_pictures(() => {
     write_file("mask.png", png.encode(Picture.filled(16, 24, [0; 4])))
     expect run_command("pack red.png -o pack --swatch-mask mask.png")
-      == refusal("mask.png: it's 16x24, but the first picture is 24x16")
-    expect run_command("pack red.png -o pack --swatch 20,0,5,1")
-      == refusal("--swatch 20,0,5,1: it isn't inside the pictures")
+      == refusal("mask.png: it's 16x24, but the first picture is 96x64")
+    expect run_command("pack red.png -o pack --swatch 92,0,5,1")
+      == refusal("--swatch 92,0,5,1: it isn't inside the pictures")
     expect run_command(
       "pack red.png -o pack --swatch {each("1,2,3", "1,2,0,4", "1,-2,3,4")}"
     ).exit_code == 2
+  })
+}
+
+test "a shared variant is refused without its own common part" with scenarios {
+  with_pictures(() => {
+    expect run_command("pack red.png green.png blue.png -o pack -e 0").stdout.contains("shared")
+    expect run_command("pack red.png green.png blue.png -o other -e 1").exit_code == 0
+    expect run_command("unpack pack/red.cwa -o out.png")
+      == refusal("pack/red.cwa: it needs its pack's common part, which --common names")
+    expect run_command("unpack pack/red.cwa -c other/common.cwc -o out.png")
+      == refusal("pack/red.cwa: it belongs with another common part")
+    expect run_command("unpack pack/red.cwa -c pack/red.cwa -o out.png")
+      == refusal("pack/red.cwa: it isn't a common part, or is from another version")
+    expect read_file_bytes("out.png") is none
+  })
+}
+
+test "a finished pack is never changed" with scenarios {
+  with_pictures(() => {
+    expect run_command("pack red.png -o pack").exit_code == 0
+    before = read_file_bytes("pack/red.cwa")
+    expect run_command("pack red.png -o pack -e 9") == refusal("pack: it already holds a pack")
+    expect read_file_bytes("pack/red.cwa") == before
+    expect run_command("unpack pack/red.cwa -c pack/common.cwc -o out.png") == CommandResult {}
+  })
+}
+
+fn with_tiny_pictures(scene: fn()) {
+  scenarios.run(main, autostart: false, () => {
+    write_file("a.png", png.encode(Picture.filled(1, 1, [10; 4])))
+    write_file("b.png", png.encode(Picture.filled(1, 1, [99; 4])))
+    scene()
+  })
+}
+
+test "of two packs into one folder at once, one is saved whole and the other refused"
+    with scenarios {
+  with_tiny_pictures(() => {
+    check_concurrent("pack a.png b.png -o pack -e 0", "pack a.png b.png -o pack -e 7")
   })
 }

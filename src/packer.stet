@@ -1,27 +1,106 @@
-// Turns a product's pictures into files, and checks each by decoding it.
+// Turns a product's pictures into files, decides which of them share, and checks each by decoding
+// it.
 import parallel
 import ./format/addition
 import ./format/coder { no_budget }
+import ./format/common { Common }
+import ./learn/learn
 import ./picture { Picture }
 import ./tolerance { Tolerance }
 
-pub data Packed { file: List<u8>, worst_error: u8 }
+pub type Storage = shared | independent
 
-pub data Pack { additions: List<Packed> }
+pub data Packed { file: List<u8>, storage: Storage, worst_error: u8 }
+
+// `common` is empty if no variant shares.
+pub data Pack { common: List<u8>, material_count: Int, additions: List<Packed> }
+
+// A pack that hasn't been checked yet.
+data Plan { common: List<u8>, additions: List<Draft> }
+data Draft { file: List<u8>, storage: Storage }
+
+fn Plan.size(self) -> Int { @common.size + @additions.sum(draft => draft.file.size) }
 
 // The pictures have to be of one size.
 pub fn pack(pictures: [Picture], tolerance: Tolerance) -> Pack {
-  additions = parallel.map(pictures, original => {
-    file =
-      addition.encode_independent(original, tolerance, no_budget) else panic("it has no budget")
-    checked(file, original, tolerance)
+  plan = if pictures.size > 1 and worthwhile_sharing(pictures, tolerance) is some(sharing) {
+    sharing
+  } else {
+    Plan { common: [], additions: parallel.map(pictures, image => independent(image, tolerance)) }
+  }
+
+  // The check starts from the bytes that will be saved, as a page would.
+  shared: Common? = if plan.common.is_empty() { none } else { decode_new(plan.common) }
+  additions = parallel.filled_by(pictures.size, at => {
+    checked(plan.additions[at], shared, pictures[at], tolerance)
   })
 
-  Pack { additions }
+  Pack { common: plan.common, material_count: shared?.layout.materials.size else 0, additions }
 }
 
-fn checked(take file: List<u8>, original: Picture, tolerance: Tolerance) -> Packed {
-  decoded = addition.decode(file, none) catch e { panic("a new addition was refused: {e.message}") }
+fn independent(original: Picture, tolerance: Tolerance) -> Draft {
+  file = addition.encode_independent(original, tolerance, no_budget) else panic("it has no budget")
+  Draft { file, storage: :independent }
+}
+
+// Returns none if storing every variant independently would be as small.
+fn worthwhile_sharing(pictures: [Picture], tolerance: Tolerance) -> Plan? {
+  everyone = List.filled_by(pictures.size, at => at)
+
+  var plan = plan_sharing(pictures, everyone, tolerance)
+
+  // A variant that ended up independent has still shaped the common part, so try it without them.
+  sharers = everyone.filter(at => plan.additions[at].storage is :shared)
+  if 1 < sharers.size < pictures.size {
+    second = plan_sharing(pictures, sharers, tolerance)
+    if second.size() < plan.size() { plan = second }
+  }
+
+  if pays_for_common(plan, pictures, tolerance) { plan } else { none }
+}
+
+fn plan_sharing(pictures: [Picture], teachers: [Int], tolerance: Tolerance) -> Plan {
+  learned = learn.learn(pictures, teachers, tolerance.limit)
+  file = common.encode(learned.layout)
+  shared = decode_new(file)
+  additions = parallel.filled_by(pictures.size, at => {
+    sharing = addition.encode_shared(pictures[at], tolerance, shared, learned.ramps[at])
+    smaller_of(sharing, pictures[at], tolerance)
+  })
+
+  Plan { common: file, additions }
+}
+
+// A tie goes to the independent file, which needs no other download.
+fn smaller_of(take sharing: List<u8>, original: Picture, tolerance: Tolerance) -> Draft {
+  match take addition.encode_independent(original, tolerance, budget: sharing.size) {
+    some(file) => Draft { file, storage: :independent }
+    none => Draft { file: sharing, storage: :shared }
+  }
+}
+
+// Whether the variants that share save more than the common part's size. One or two usually do.
+fn pays_for_common(plan: Plan, pictures: [Picture], tolerance: Tolerance) -> Bool {
+  var debt = plan.common.size
+  for at, draft in plan.additions {
+    if draft.storage is :independent { continue }
+    budget = draft.file.size + debt
+    alone = addition.encode_independent(pictures[at], tolerance, budget) else return true
+    debt = budget - alone.size
+  }
+
+  false
+}
+
+fn decode_new(file: [u8]) -> Common {
+  common.decode(file) catch e { panic("a new common part was refused: {e.message}") }
+}
+
+fn checked(draft: Draft, shared: Common?, original: Picture, tolerance: Tolerance) -> Packed {
+  decoded = addition.decode(draft.file, shared) catch e {
+    panic("a new addition was refused: {e.message}")
+  }
+
   worst_error = tolerance.check(original, decoded) else panic("a new addition broke the limit")
-  Packed { file, worst_error }
+  Packed { file: draft.file, storage: draft.storage, worst_error }
 }

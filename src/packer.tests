@@ -1,0 +1,99 @@
+import random
+import ./picture { Pixel }
+import ./sample { Sneaker }
+
+fn noise(width: picture.Side, height: picture.Side, seed: Int) -> Picture {
+  var rng = random.new(seed)
+  pixels = List.filled_by(width * height, _ => u32.wrap(rng.next()).le_bytes())
+  Picture { width, height, pixels }
+}
+
+fn sneakers(count: Int, width: picture.Side, grain: u8 = 0) -> List<Picture> {
+  sneaker = Sneaker(width)
+  List.filled_by(count, number => sneaker.colorway(number, grain))
+}
+
+// Checks the spec's promises in its own words, with none of the packer's checks.
+fn pack_and_check(pictures: [Picture], tolerance: Tolerance) -> Pack {
+  packed = pack(pictures, tolerance)
+
+  var total = packed.common.size, total_alone = 0
+  for variant, original in pictures {
+    added = packed.additions[variant]
+    shared: Common? = if added.storage is :shared { common.decode(packed.common) } else { none }
+    decoded = addition.decode(added.file, shared)
+    expect (decoded.width, decoded.height) == (original.width, original.height)
+
+    var worst = 0
+    for at, pixel in original.pixels {
+      for c in 0..4 {
+        worst = max(worst, (Int(pixel[c]) - decoded.pixels[at][c]).abs())
+      }
+
+      if tolerance.swatches[at] { expect decoded.pixels[at] == pixel }
+    }
+
+    expect worst <= tolerance.limit and worst == added.worst_error
+
+    alone = independent(original, tolerance).file.size
+    expect added.file.size <= alone
+    total += added.file.size
+    total_alone += alone
+  }
+
+  expect total <= total_alone
+  packed
+}
+
+fn pack_at(pictures: [Picture], limit: u8) -> Pack {
+  pack_and_check(pictures, Tolerance.without_swatches(limit, pictures[0].pixels.size))
+}
+
+type Kind = colorway | grainy | cut_out | noise | flat(Pixel)
+
+test "any mix of pictures keeps every promise" (
+  first: Kind,
+  kinds: [Kind?; 6],
+  width: u8,
+  limit: u8,
+  seed: u8,
+) {
+  sneaker = Sneaker(Int(width) % 20 + 1)
+
+  var pictures = List<Picture>(), rng = random.new(seed)
+  for number, kind in [first] + kinds.filter_map(kind => kind) {
+    var image = sneaker.colorway(number, grain: if kind is :grainy { 6 } else { 0 })
+    match kind {
+      :colorway | :grainy => {}
+      :cut_out => for edit pixel in image.pixels { pixel[3] = 255 - pixel[0] }
+      :noise => image = noise(image.width, image.height, rng.below(99))
+      :flat(pixel) => image.pixels.fill(pixel)
+    }
+
+    pictures.push(image)
+  }
+
+  _ = pack_and_check(pictures, Tolerance {
+    limit,
+    swatches: pictures[0].pixels.map(_ => rng.below(20) == 0),
+  })
+}
+
+test "colorways share, at any limit, and their swatches are exact" {
+  pictures = sneakers(8, 120)
+  swatches = List.filled_by(120 * 80, at => at % 97 == 0)
+  packed = pack_and_check(pictures, Tolerance { limit: each(0, 1, 4, 12), swatches })
+  expect packed.additions.all(added => added.storage is :shared)
+}
+
+test "a picture of something else is stored independently" {
+  var pictures = sneakers(8, 120)
+  pictures[2].pixels.reverse()
+  packed = pack_at(pictures, 3)
+  for at, added in packed.additions { expect (added.storage is :independent) == (at == 2) }
+}
+
+test "one picture, or several with nothing in common, have no common part" {
+  expect pack_at(sneakers(1, 30), 3).common.is_empty()
+  expect pack_at(List.filled_by(3, seed => noise(16, 16, seed)), 3).common.is_empty()
+}
