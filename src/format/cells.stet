@@ -36,6 +36,10 @@ type CellModel {
   is_like_up: [Odds; 16] = [Odds {}; 16],
   material: [Odds; max_materials] = [Odds {}; max_materials],
   alphas: [NumberOdds; 2] = [NumberOdds {}; 2],
+  is_mixed: [Odds; 32] = [Odds {}; 32],
+  shares: [Odds; 256] = [Odds {}; 256],
+  is_second_nearby: Odds = Odds {},
+  second_surprises: [NumberOdds; 2] = [NumberOdds {}; 2],
 }
 
 // A Reader passes no cells. Memory grows only as cells are read, whatever the header says.
@@ -58,7 +62,8 @@ fn code_cells<C: Coder>(
       material = model.code_material(edit coder, around, cell.tone.material)
       shade = model.materials[material].code_shade(edit coder, around, material, cell.tone.shade)
       alpha = model.code_alpha(edit coder, around, cell.alpha)
-      cells[at] = Cell { tone: Tone { material, shade }, alpha }
+      (share, second) = model.code_mix(edit coder, around, material, cell)
+      cells[at] = Cell { tone: Tone { material, shade }, alpha, share, second }
     }
   }
 
@@ -78,6 +83,10 @@ inline fn CellModel.code_material<C: Coder>(
 
   other = if up != left { up } else { ahead }
   if other != left and coder.bit(edit @is_like_up[shape], material == other) { return other }
+  @code_any_material(edit coder, material)
+}
+
+fn CellModel.code_any_material<C: Coder>(edit self, edit coder: C, material: u8) -> u8 {
   named = code_symbol(edit coder, edit @material, material)
   if named >= @materials.size { fail Refusal.damaged }
   u8(named)
@@ -127,4 +136,48 @@ inline fn CellModel.code_alpha<C: Coder>(
   is_flat = left == up and up == around.ahead.alpha
   coded = guess + code_number(edit coder, edit @alphas[Int(is_flat)], Int(alpha) - guess)
   u8.of(coded) else fail Refusal.damaged
+}
+
+// Returns the cell's share and second tone.
+inline fn CellModel.code_mix<C: Coder>(
+  edit self,
+  edit coder: C,
+  around: Neighbors,
+  material: u8,
+  cell: Cell,
+) -> (u8, Tone) {
+  neighbors = [around.left, around.up, around.ahead, around.corner]
+
+  var context = Int(neighbors.any(neighbor => neighbor.tone.material != material))
+  for neighbor in neighbors { context = 2 * context + Int(neighbor.share > 0) }
+  if not coder.bit(edit @is_mixed[context], cell.share > 0) { return (0, Tone {}) }
+
+  share = u8(code_symbol(edit coder, edit @shares, cell.share))
+  if share == 0 { fail Refusal.damaged }
+  (share, @code_second(edit coder, other_tone(neighbors, material), cell.second))
+}
+
+fn CellModel.code_second<C: Coder>(edit self, edit coder: C, nearby: Tone?, second: Tone) -> Tone {
+  (guess, is_nearby) = if nearby is some(tone)
+      and coder.bit(edit @is_second_nearby, second.material == tone.material) {
+    (tone, true)
+  } else {
+    material = @code_any_material(edit coder, second.material)
+    (Tone { material, shade: @materials[material].last_shade }, false)
+  }
+
+  surprise = Int(second.shade) - guess.shade
+  shade = code_number(edit coder, edit @second_surprises[Int(is_nearby)], surprise) + guess.shade
+  if shade < 0 or shade >= @materials[guess.material].shades { fail Refusal.damaged }
+  Tone { material: guess.material, shade: u8(shade) }
+}
+
+// Returns the first of the neighbors' tones that's of another material.
+fn other_tone(neighbors: [Cell], material: u8) -> Tone? {
+  for neighbor in neighbors {
+    if neighbor.tone.material != material { return neighbor.tone }
+    if neighbor.share > 0 and neighbor.second.material != material { return neighbor.second }
+  }
+
+  none
 }

@@ -1,8 +1,10 @@
-// The part that all variants share: for each pixel, its material, its shade and its alpha.
+// The part that all variants share: for each pixel, its material, its shade and its alpha, and
+// at an edge, the second material that's mixed in.
 import crc
 import ../picture { Picture, Pixel, Side }
 import ./coder { Coder, NumberOdds, Odds, Reader, Writer, code_number, code_symbol }
 import ./envelope { Refusal }
+import ./mixing { Mixing }
 import ./patches { continued }
 import ./ramp { Ramp, ShadeCount, max_shades }
 
@@ -15,11 +17,17 @@ pub const max_materials = 32
 // A point on a material's ramp.
 pub data Tone { material: u8 = 0, shade: u8 = 0 }
 
-pub data Cell { tone: Tone = Tone {}, alpha: u8 = 255 }
+// `share` is how much of `second` is mixed in. If that's 0, `second` is left as it starts.
+pub data Cell { tone: Tone = Tone {}, alpha: u8 = 255, share: u8 = 0, second: Tone = Tone {} }
 
 // `materials` has the number of shades in each.
-pub data Layout { width: Side, height: Side, materials: List<ShadeCount>, cells: List<Cell> }
-  where cells.size == width * height and 1 <= materials.size <= max_materials
+pub data Layout {
+  width: Side,
+  height: Side,
+  materials: List<ShadeCount>,
+  cells: List<Cell>,
+  mixing: Mixing = :levels,
+} where cells.size == width * height and 1 <= materials.size <= max_materials
 
 // A layout that was read from a file. Additions name the file by `id`, which is its CRC-64.
 pub type Common { pub readonly layout: Layout, pub readonly id: u64 }
@@ -27,7 +35,7 @@ pub type Common { pub readonly layout: Layout, pub readonly id: u64 }
 pub fn encode(layout: Layout) -> List<u8> {
   var header = copy magic.bytes
   envelope.put_sides(edit header, layout.width, layout.height)
-  header.push(u8(layout.materials.size))
+  header.extend([u8(Int(layout.mixing)), u8(layout.materials.size)])
   header.extend(layout.materials.map(shades => u8(shades - 1)))
 
   var writer = Writer(header)
@@ -40,14 +48,15 @@ pub fn encode(layout: Layout) -> List<u8> {
 
 pub fn decode(file: [u8]) -> Common fails Refusal {
   (width, height, rest) = envelope.read_sides(envelope.open(file, magic, :not_common))
-  count = Int(rest.first() else fail Refusal.damaged)
-  if count == 0 or count > max_materials or count >= rest.size { fail Refusal.damaged }
-  materials = rest[1..1 + count].map(last_shade => ShadeCount(Int(last_shade) + 1))
+  [mixing_code, count, ..] = rest else fail Refusal.damaged
+  mixing = Mixing.all.get(mixing_code) else fail Refusal.damaged
+  if count == 0 or count > max_materials or count > rest.size - 2 { fail Refusal.damaged }
+  materials = rest[2..2 + count].map(last_shade => ShadeCount(Int(last_shade) + 1))
 
-  var reader = Reader(rest[1 + count..])
+  var reader = Reader(rest[2 + count..])
   cells = code_cells(edit reader, width, height, materials, [])
   if not reader.is_at_end() { fail Refusal.damaged }
-  Common { layout: Layout { width, height, materials, cells }, id: crc.crc64(0, file) }
+  Common { layout: Layout { width, height, materials, cells, mixing }, id: crc.crc64(0, file) }
 }
 
 // Returns the picture that a variant's ramps give, before any patches.
@@ -63,6 +72,11 @@ pub fn Layout.paint(self, ramps: [Ramp]) -> Picture {
 
   pixels = @cells.map(cell => {
     var pixel = palette[cell.tone.index()]
+    if cell.share > 0 {
+      second = palette[cell.second.index()]
+      for c in 0..3 { pixel[c] = @mixing.mix(pixel[c], second[c], cell.share) }
+    }
+
     pixel[3] = cell.alpha
     pixel
   })

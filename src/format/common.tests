@@ -14,10 +14,11 @@ fn random_layout(width: u8, height: u8, seed: Int) -> Layout {
       cell.tone.shade = u8(rng.below(materials[cell.tone.material]))
     }
 
-    cell
+    if rng.below(4) > 0 { return cell }
+    Cell { ..cell, share: u8(rng.between(1, 255)), second: random_tone(edit rng, materials) }
   })
 
-  Layout { width: columns, height: rows, materials, cells }
+  Layout { width: columns, height: rows, materials, cells, mixing: Mixing.all[rng.below(2)] }
 }
 
 fn random_tone(edit rng: random.Rng, materials: [ShadeCount]) -> Tone {
@@ -35,6 +36,13 @@ test "a cell takes its color from its material's ramp, and keeps its alpha" {
   cells: List<Cell> = [Cell { alpha: 9 }, Cell { tone: Tone { material: 1, shade: 1 } }]
   expect Layout { width: 2, height: 1, materials: [1, 3], cells }.paint(ramps).pixels
     == [[1, 2, 3, 9], [100, 50, 25, 255]]
+}
+
+test "a cell at an edge mixes two ramps" {
+  ramps = [Ramp { stops: [[0, 100, 7]] }, Ramp { stops: [[160, 20, 7]] }]
+  cells: List<Cell> = [Cell { share: 128, second: Tone { material: 1 } }]
+  expect Layout { width: 1, height: 1, materials: [1, 1], cells }.paint(ramps).pixels
+    == [[20, 90, 7, 255]]
 }
 
 test "a file that's cut short or changed anywhere is refused" {
