@@ -7,11 +7,14 @@
 import parallel
 import random
 import ../format/common { max_materials }
+import ../format/mixing { Mixing }
+import ./assignment { best_tone }
 import ./curve { Curve, Spacing }
+import ./edges { Mixer, Nearby, mix_cost }
 import ./fit { Member, fit_stops, rounded, spread }
 import ./signature { Lanes, Panel, Signature, errors, errors_apart_from_shading }
 
-part simplify
+part borders, simplify
 
 const max_samples = 60_000
 const seeds_in_a_round = 4
@@ -57,21 +60,25 @@ type Search {
 // A material in its final form. The curve has exactly the colors that the stops decode to.
 pub data Material { stops: List<Signature>, curve: Curve }
 
-// Returns at least one material. The same pictures always give the same answer.
-pub fn find_materials(panel: Panel, limit: u8) -> List<Material> {
+// There's at least one material.
+pub data Discovery { materials: List<Material>, mixing: Mixing }
+
+// The same pictures always give the same answer.
+pub fn discover(panel: Panel, limit: u8) -> Discovery {
   var rng = random.new(1)
   samples = draw_samples(panel, edit rng)
 
-  // Pixels at a border mix two materials, and would lead a curve astray. So they come second, when
-  // what's left to find is thin, such as laces and stitches.
   var search = Search { panel, limit: max(limit, least_limit), drawn: samples.size }
-  for is_inner in [true, false] {
-    search.add_samples(samples.filter(sample => sample.is_inner == is_inner))
-    search.explore(edit rng)
-    search.simplify()
-  }
+  search.explore(samples.filter(sample => sample.is_inner), edit rng)
 
-  parallel.filled_by(search.curves.size, material => search.finish(material, limit))
+  // Pixels at a border would have led those curves astray. Most are mixes of the materials that
+  // are now known, and the rest may be something thin, such as laces or stitches.
+  border = samples.filter(sample => not sample.is_inner)
+  mixing = search.likeliest_mixing(border)
+  search.explore(parallel.filter(border, sample => not search.is_mix(sample, mixing)), edit rng)
+
+  materials = parallel.filled_by(search.curves.size, material => search.finish(material, limit))
+  Discovery { materials, mixing }
 }
 
 simd fn Search.add_samples(edit self, samples: [Sample]) {
@@ -81,13 +88,17 @@ simd fn Search.add_samples(edit self, samples: [Sample]) {
   }
 }
 
-fn Search.explore(edit self, edit rng: random.Rng) {
+fn Search.explore(edit self, samples: [Sample], edit rng: random.Rng) {
+  @add_samples(samples)
+
   var fruitless_rounds = 0
   while @curves.size < max_materials and fruitless_rounds < max_fruitless_rounds {
     seeds = @pick_seeds(edit rng)
-    if seeds.is_empty() { return }
+    if seeds.is_empty() { break }
     fruitless_rounds = if @try_seeds(seeds) { 0 } else { fruitless_rounds + 1 }
   }
+
+  @simplify()
 }
 
 // Takes one pixel from each of many equal stretches of the picture.

@@ -9,7 +9,7 @@ fn materials_of(pictures: [Picture]) -> (Panel, List<Curve>) {
     variants: pictures.map(image => image.pixels[..]),
   }
 
-  (panel, find_materials(panel, 3).map(material => material.curve))
+  (panel, discover(panel, 3).materials.map(material => material.curve))
 }
 
 fn nearest_material(curves: [Curve], signature: Signature) -> Int? {
@@ -22,20 +22,14 @@ test "each part of the sneaker gets a material of its own" {
   pictures = List.filled_by(12, number => sneaker.colorway(number, grain))
   (panel, curves) = materials_of(pictures)
 
-  var owners = Map<Int, Part>(), sizes = Map<Int, Int>()
+  var owners = Map<Int, Part>()
   for at, part in sneaker.parts() {
     drawn = part else continue
     material = nearest_material(curves, panel.signature(at)) else panic("there's a material")
     expect owners.get_or_insert(material, drawn) == drawn
-    sizes.increment(material)
   }
 
-  // A smooth edge can pass for a material too, and take a few pixels of the part beside it.
-  for part in Part.all {
-    counts =
-      sizes.filter_map((material, size) => if owners[material] == part { size } else { none })
-    expect counts.any(size => 100 * size >= 98 * counts.sum())
-  }
+  expect owners.size == Part.all.size and curves.size == Part.all.size
 }
 
 // The left half of a shaded square has another color in the first `changed` variants of six.

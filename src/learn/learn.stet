@@ -4,7 +4,8 @@ import ../format/common { Layout }
 import ../format/ramp { Ramp, ShadeCount }
 import ../picture { Picture }
 import ./assignment
-import ./discovery
+import ./discovery { Discovery }
+import ./edges { Mixer }
 import ./fit { Member, fit_stops, rounded, spread }
 import ./signature { Panel, Signature, lanes }
 
@@ -20,13 +21,14 @@ pub fn learn(pictures: [Picture], teachers: [Int], limit: u8) -> Learned {
   count = min(teachers.size, lanes)
   chosen = List.filled_by(count, at => teachers[at * teachers.size / count])
   panel = panel_of(pictures, chosen)
-  materials = discovery.find_materials(panel, limit)
+  Discovery { materials, mixing } = discovery.discover(panel, limit)
   curves = materials.map(material => material.curve)
   layout = Layout {
     width: pictures[0].width,
     height: pictures[0].height,
     materials: curves.map(curve => ShadeCount(curve.shades.size)),
-    cells: assignment.assign(panel, curves, limit),
+    cells: assignment.assign(panel, Mixer { curves, mixing, limit }),
+    mixing,
   }
 
   var ramps = List.filled(pictures.size, List<Ramp>())
@@ -64,7 +66,7 @@ fn fit_to_layout(panel: Panel, layout: Layout) -> List<List<Signature>> {
 
   // An odd stride is unlikely to stay in the same few columns.
   for at in 0..layout.cells.size by (layout.cells.size / pixels_to_fit_from) | 1 {
-    pixels[layout.cells[at].tone.material].push(at)
+    if layout.cells[at].share == 0 { pixels[layout.cells[at].tone.material].push(at) }
   }
 
   parallel.filled_by(pixels.size, material => {

@@ -1,3 +1,4 @@
+import ../format/mixing { Mixing }
 import ../picture { error_between }
 import ../sample { Sneaker }
 
@@ -35,4 +36,35 @@ test "reading a run of signatures agrees with reading each" (start: u8, count: u
   var signatures = List.filled(count, Signature {})
   panel.read_signatures(start, edit signatures)
   expect signatures == List.filled_by(count, at => panel.signature(start + at))
+}
+
+// Two flat materials meet at a slanted edge, which is smoothed by mixing their levels.
+fn editor_picture(variant: Int) -> Picture {
+  pixels: List<picture.Pixel> = List.filled_by(32 * 32, at => {
+    share = (10 * (at % 32) - at / 32 - 140).clamp(0, 16)
+    [u8(15 * share), u8((250 - 30 * variant) * (16 - share) / 16), u8(variant * share), 255]
+  })
+
+  Picture { width: 32, height: 32, pixels }
+}
+
+test "smooth edges need few patches, whether they mix light or levels" {
+  mixing = each(Mixing.all)
+  sneaker = Sneaker(150)
+  pictures = List.filled_by(8, number => match mixing {
+    :light => sneaker.colorway(5 * number)
+    :levels => editor_picture(number)
+  })
+
+  learned = learn(pictures, everyone(pictures), 3)
+  expect learned.layout.mixing == mixing
+
+  mixed = learned.layout.cells.count(cell => cell.share > 0)
+  for variant, original in pictures {
+    painted = learned.layout.paint(learned.ramps[variant]).pixels
+    misses = List
+      .filled_by(painted.size, at => error_between(painted[at], original.pixels[at]))
+      .count(error => error > 3)
+    expect misses <= mixed / 4
+  }
 }
