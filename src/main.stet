@@ -9,6 +9,7 @@ import ./format/envelope
 import ./packer { Pack }
 import ./picture { Picture, Side }
 import ./png/png
+import ./portrait
 import ./sample { Sneaker }
 import ./swatches { Rectangle }
 import ./tolerance { Tolerance }
@@ -19,6 +20,7 @@ const common_name = "common.cwc"
 type Command =
   | pack(pictures: PictureFiles, PackOptions)  // pack aligned PNG pictures of one product
   | unpack(addition: cli.File, UnpackOptions)  // decode one variant
+  | show(common: cli.File, ShowOptions)  // draw a common part's materials and shading
   | sample(SampleOptions)  // draw a sneaker in many colors, to try the packer on
 
 type PictureFiles = List<cli.File> where it.size > 0
@@ -33,6 +35,10 @@ data PackOptions {
 data UnpackOptions {
   out: cli.File,      // the picture to write
   common: cli.File?,  // the pack's common.cwc, unless the variant is independent
+}
+
+data ShowOptions {
+  out: cli.File,  // the folder for materials.png and shading.png
 }
 
 data SampleOptions {
@@ -54,6 +60,7 @@ PackOptions is cli.Cli {
 }
 
 UnpackOptions is cli.Cli { out as "-o --out PNG", common as "-c --common FILE" }
+ShowOptions is cli.Cli { out as "-o --out FOLDER" }
 SampleOptions is cli.Cli { out as "-o --out FOLDER" }
 
 // A file or an option that can't be used, and why.
@@ -172,6 +179,14 @@ fn unpack(file: cli.File, options: UnpackOptions) {
   io.save_new(options.out.path(), png.encode(decoded))
 }
 
+fn show(file: cli.File, options: ShowOptions) {
+  shared = read_common(file) else fail bad_input(file, "it's empty, since no variant shares")
+  folder = options.out.path()
+  io.make_folders(folder)
+  io.save_new("{folder}/materials.png", png.encode(portrait.materials(shared.layout)))
+  io.save_new("{folder}/shading.png", png.encode(portrait.shading(shared.layout)))
+}
+
 fn draw_samples(options: SampleOptions) {
   folder = options.out.path()
   io.make_folders(folder)
@@ -186,6 +201,7 @@ fn run(command: Command) {
   match command {
     :pack(files, options) => pack(files, options)
     :unpack(file, options) => unpack(file, options)
+    :show(file, options) => show(file, options)
     :sample(options) => draw_samples(options)
   }
 }

@@ -135,3 +135,16 @@ test "of two packs into one folder at once, one is saved whole and the other ref
     check_concurrent("pack a.png b.png -o pack -e 0", "pack a.png b.png -o pack -e 7")
   })
 }
+
+test "show draws the materials and the shading" with scenarios {
+  with_pictures(() => {
+    expect run_command("pack red.png green.png blue.png -o pack -e 0").exit_code == 0
+    expect run_command("show pack/common.cwc -o look") == CommandResult {}
+    expect picture_at("look/materials.png").width == 96
+    expect picture_at("look/materials.png") != picture_at("look/shading.png")
+
+    expect run_command("pack red.png -o alone").exit_code == 0
+    expect run_command("show alone/common.cwc -o none")
+      == refusal("alone/common.cwc: it's empty, since no variant shares")
+  })
+}
