@@ -22,7 +22,7 @@ fn small_common(second_shade: u8) -> Common {
 // The ramp is within the limit of the first pixel, and far from the second.
 fn sharing(shared: Common) -> List<u8> {
   original = Picture { width: 2, height: 1, pixels: [[11, 11, 11, 255], [90, 20, 20, 255]] }
-  ramps = [Ramp { stops: [[10, 10, 10], [30, 30, 30]] }]
+  ramps = [Ramp { stops: [[10, 10, 10], [20, 20, 20], [30, 30, 30]] }]
   encode_shared(original, Tolerance.without_swatches(2, 2), shared, ramps)
 }
 

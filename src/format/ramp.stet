@@ -3,7 +3,7 @@ import ./coder { Coder, NumberOdds, code_number }
 import ./envelope { Refusal }
 
 pub const max_shades = 256
-pub const max_stops = 17
+pub const max_stops = 33
 
 pub type ShadeCount = Int where 1 <= it <= max_shades
 pub type Color = [u8; 3]
@@ -11,7 +11,7 @@ pub type Color = [u8; 3]
 // The stops are evenly spaced from the darkest shade to the lightest, with straight lines between.
 pub data Ramp { stops: List<Color> }
 
-pub fn stop_count(shades: ShadeCount) -> Int { min(shades / 2 + 1, max_stops) }
+pub fn stop_count(shades: ShadeCount) -> Int { min(min(shades, shades / 3 + 2), max_stops) }
 
 // A shade lies `fraction` 256ths of the way from one stop to the next.
 pub data Place { stop: Int, next: Int, fraction: u8 }

@@ -98,9 +98,7 @@ pub inline fn best_tone(
 }
 
 inline fn best_shade(curves: [Curve], material: u8, signature: Signature, limit: u8) -> Choice {
-  curve = curves[material]
-  shade = curve.nearest(signature)
-  cost = errors(signature, curve.shades[shade]).patch_costs(limit).sum()
+  (shade, cost) = curves[material].cheapest(signature, limit)
   Choice { tone: Tone { material, shade: u8(shade) }, cost }
 }
 

@@ -110,6 +110,21 @@ pub inline fn Curve.nearest(self, signature: Signature) -> Int {
   descend(start, @shades.size - 1, shade => errors(signature, @shades[shade]).sum())
 }
 
+// Returns the shade that leaves the least to patch, which is at or beside the nearest, and that
+// cost.
+pub inline fn Curve.cheapest(self, signature: Signature, limit: u8) -> (Int, Int) {
+  nearest = @nearest(signature)
+
+  var best = (nearest, Int.max_value())
+  for shade in [nearest, max(nearest - 1, 0), min(nearest + 1, @shades.size - 1)] {
+    cost = errors(signature, @shades[shade]).patch_costs(limit).sum()
+    if cost < best.1 { best = (shade, cost) }
+    if cost == 0 { break }
+  }
+
+  best
+}
+
 // Walks downhill from `start`, within 0..=last, with strides that grow while they keep working.
 pub inline fn descend(start: Int, last: Int, height: fn(Int) -> Int) -> Int {
   var best = start, lowest = height(start), stride = 1, blocked_sides = 0

@@ -14,14 +14,13 @@ import ./edges { Mixer, Nearby, mix_cost }
 import ./fit { Member, fit_stops, rounded, spread }
 import ./signature { Lanes, Panel, Signature, errors, errors_apart_from_shading }
 
-part borders, simplify
+part borders, finish, simplify
 
 const max_samples = 60_000
 const seeds_in_a_round = 4
 const max_fruitless_rounds = 4
 const growth_steps = 8
 const members_in_a_fit = 600
-const members_in_last_fit = 4000
 const least_variants_for_prints = 6
 const growing = Spacing { step: 1, margin: 48 }
 
@@ -256,27 +255,4 @@ inline fn Search.offer(edit self, material: Int, index: Int) {
   cost = @match_of(@curves[material], index).cost
   edit sample = @samples[index]
   if cost < sample.cost { (sample.material, sample.cost) = (material, cost) }
-}
-
-// Fits a material to all that it has won, with shades as far apart as the limit allows. Coarser
-// shades make the common part smaller, but leave less of the limit for the ramps' own errors.
-simd fn Search.finish(self, material: Int, limit: u8) -> Material {
-  var won = List<Match>()
-  for index, sample in @samples {
-    if sample.material == material { won.push(@match_of(@curves[material], index)) }
-  }
-
-  // A pixel at a border has to be closer to count, since it may hold a little of its neighbor.
-  reach = 2 * distance_at_rank(won, won.size / 2) + @panel.variants.size
-  trusted =
-    won.filter(found => found.distance <= reach * (1 + Int(@samples[found.sample].is_inner)))
-  close = spread(trusted, members_in_last_fit, found => found.shade)
-  spacing = Spacing { step: max(F32(limit), 0.7), margin: 8 }
-  draft = Curve.fitted(@members_of(close), spacing)
-
-  // The draft's own shades are members too, so that the margins keep their colors.
-  var members = @members_of(close.map(found => @match_of(draft, found.sample)))
-  for shade, signature in draft.shades { members.push(Member { shade, signature }) }
-  stops = fit_stops(members, draft.shades.size).map(rounded)
-  Material { stops, curve: Curve.from_stops(stops, draft.shades.size) }
 }

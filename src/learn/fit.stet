@@ -18,9 +18,9 @@ table Round | max_stops: Int | scale: F32 | lean: F32 {
   line      | 2              | 20.0       | 2.0
   settled   | 2              | 15.0       | 0.0
   bent      | 5              | 15.0       | 0.0
-  curved    | 17             | 10.0       | 0.0
-  close     | 17             | 5.0        | 0.0
-  final     | 17             | 4.0        | 0.0
+  curved    | 33             | 10.0       | 0.0
+  close     | 33             | 5.0        | 0.0
+  final     | 33             | 4.0        | 0.0
 }
 
 // A faint pull between neighboring stops, which draws a straight line across shades with no pixels.
@@ -124,13 +124,16 @@ pub fn rounded(point: Point) -> Signature {
   signature
 }
 
-// Returns about `budget` of the items, spread evenly over the shades so that rare ones are heard.
+// Returns about `budget` of the items.
+// Half of it is shared equally among the shades, so that rare ones are heard, and half by their
+// counts.
 pub fn spread<T: Copy>(items: [T], budget: Int, shade_of: fn(T) -> Int) -> List<T> {
   var counts = [0; ramp.max_shades], seen = [0; ramp.max_shades]
   for item in items { counts[shade_of(item)] += 1 }
-  quota = max(budget / max(counts.count(count => count > 0), 1), 2)
+  equal_part = max(budget / 2 / max(counts.count(count => count > 0), 1), 2)
   items.filter(item => {
     shade = shade_of(item)
+    quota = equal_part + budget / 2 * counts[shade] / items.size
     seen[shade] += 1
     seen[shade] * quota % counts[shade] < quota
   })

@@ -7,17 +7,17 @@ fn member(shade: Int, is_printed: Bool = false) -> Member {
 }
 
 fn expect_true_ramps(members: [Member]) {
-  stops = fit_stops(members, 65).map(rounded)
-  expect stops.map(stop => stop.color(0)) == List.filled_by(17, at => [u8(20 + 8 * at), 0, 0])
+  stops = fit_stops(members, 97).map(rounded)
+  expect stops.map(stop => stop.color(0)) == List.filled_by(33, at => [u8(20 + 2 * at * 3), 0, 0])
   expect stops.all(stop => stop.color(1) == [0, 200, 0])
 }
 
 test "a print on a third of the pixels doesn't bend the ramps" {
-  expect_true_ramps(List.filled_by(65 * 3, at => member(at / 3, is_printed: at % 3 == 0)))
+  expect_true_ramps(List.filled_by(97 * 3, at => member(at / 3, is_printed: at % 3 == 0)))
 }
 
 test "shades that have no pixels get a straight line" {
-  expect_true_ramps(List.filled_by(80, at => member(64 * (at % 2))))
+  expect_true_ramps(List.filled_by(80, at => member(96 * (at % 2))))
 }
 
 test "one pixel gives a flat ramp" (shades: ShadeCount) {
@@ -27,5 +27,5 @@ test "one pixel gives a flat ramp" (shades: ShadeCount) {
 
 test "spreading keeps the rare shades, and thins the common ones" {
   shades = List.filled(1000, 5) + [6, 7, 7]
-  expect spread(shades, 30, shade => shade) == List.filled(10, 5) + [6, 7, 7]
+  expect spread(shades, 30, shade => shade) == List.filled(19, 5) + [6, 7, 7]
 }

@@ -2,13 +2,17 @@
 // dark and light halves of one material separately. This undoes both.
 part of discovery
 
+// Two materials that are nearly alike are speckled together, which costs the common part about this
+// much for each pixel of one of them, in half bits.
+const speckle_cost = 6
+
 fn Search.simplify(edit self) {
   var owned = @samples_by_material()
   for material in reverse 0..@curves.size {
     if @curves.size == 1 { return }
 
     var others = @curves[..material] + @curves[material + 1..]
-    if @is_worse_with(others, owned[material]) {
+    if @is_worse_with(others, owned[material], owned[material].size) {
       (partner, merged) = @find_merger(material, owned) else continue
       others[partner] = merged
     }
@@ -27,9 +31,9 @@ fn Search.samples_by_material(self) -> List<List<Int>> {
   owned
 }
 
-// Whether having only these curves would cost these samples more than a ramp does.
-simd fn Search.is_worse_with(self, curves: [Curve], samples: [Int]) -> Bool {
-  var loss = 0, harmed = 0
+// Whether having only these curves would cost these samples more than a ramp and its speckles do.
+simd fn Search.is_worse_with(self, curves: [Curve], samples: [Int], speckles: Int) -> Bool {
+  var loss = -speckle_cost * speckles, harmed = 0
   for index in samples {
     var cost = unexplained_cost
     for curve in curves { cost = min(cost, @match_of(curve, index).cost) }
@@ -57,7 +61,9 @@ simd fn Search.find_merger(self, material: Int, owned: [List<Int>]) -> (Int, Cur
     inner = both.filter(index => @samples[index].is_inner)
     if inner.is_empty() { continue }
     merged = @curve_through(inner)
-    if not @is_worse_with([merged], both) { return (partner, merged) }
+    if not @is_worse_with([merged], both, min(owned[material].size, owned[partner].size)) {
+      return (partner, merged)
+    }
   }
 
   none
