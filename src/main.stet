@@ -14,6 +14,9 @@ import ./sample { Sneaker }
 import ./swatches { Rectangle }
 import ./tolerance { Tolerance }
 
+// Files are only ever read or newly made, so none is replaced or removed.
+claim never uses files except [io.read, io.save_new, io.make_folders, io.lock]
+
 const common_name = "common.cwc"
 
 // Stores a product's color variants as one common part and a small addition for each.
@@ -128,17 +131,27 @@ fn pack(files: PictureFiles, options: PackOptions) {
   print_report(names, packed)
 }
 
-// The common part is saved last, and marks the pack as finished. So a run that was interrupted can
-// be repeated, while a pack that pages may be using is never changed.
+// The same input always gives the same files. So a run that was interrupted can be repeated, and
+// finishes the pack, while a file that pages may be using is never changed.
 fn save_pack(folder: Path, names: [Text], packed: Pack) {
+  var files = List<(Str, [u8])>()
+  for at, name in names { files.push((name, packed.additions[at].file)) }
+  files.push((common_name, packed.common))
+
   io.make_folders(folder)
   _lock = io.lock("{folder}/")
-  if io.exists("{folder}/{common_name}") {
-    fail BadInput { name: folder.display(), reason: "it already holds a pack" }
+  missing = files.filter(((name, bytes)) => is_missing("{folder}/{name}", bytes))
+  for (name, bytes) in missing { io.save_new("{folder}/{name}", bytes) }
+}
+
+// Fails if the file is there with other contents.
+fn is_missing(path: Path, bytes: [u8]) -> Bool {
+  found = io.read(path) catch io.Error { reason: :missing, .. } { return true }
+  if found != bytes {
+    fail BadInput { name: path.display(), reason: "it exists, and isn't from this pack" }
   }
 
-  for at, name in names { io.save("{folder}/{name}", packed.additions[at].file) }
-  io.save_new("{folder}/{common_name}", packed.common)
+  false
 }
 
 fn print_report(names: [Text], packed: Pack) {

@@ -115,9 +115,31 @@ test "a finished pack is never changed" with scenarios {
   with_pictures(() => {
     expect run_command("pack red.png -o pack").exit_code == 0
     before = read_file_bytes("pack/red.cwa")
-    expect run_command("pack red.png -o pack -e 9") == refusal("pack: it already holds a pack")
+    expect run_command("pack red.png -o pack -e 9")
+      == refusal("pack/red.cwa: it exists, and isn't from this pack")
     expect read_file_bytes("pack/red.cwa") == before
     expect run_command("unpack pack/red.cwa -c pack/common.cwc -o out.png") == CommandResult {}
+  })
+}
+
+test "an interrupted pack is finished by running it again" with scenarios {
+  with_pictures(() => {
+    whole = run_command("pack red.png green.png blue.png -o whole -e 0")
+    expect run_command("sample -o pack --count 1 --width 1").exit_code == 0
+    write_file("pack/red.cwa", read_file_bytes("whole/red.cwa") else panic("it was packed"))
+    expect run_command("pack red.png green.png blue.png -o pack -e 0") == whole
+    for name in ["red.cwa", "green.cwa", "blue.cwa", "common.cwc"] {
+      expect read_file_bytes("pack/{name}") == read_file_bytes("whole/{name}")
+    }
+  })
+}
+
+test "an original in the output folder isn't replaced, whatever its name" with scenarios {
+  with_pictures(() => {
+    original = read_file_bytes("red.png") else panic("it was written")
+    write_file("red.cwa", original)
+    expect run_command("pack green.png red.cwa -o .").exit_code == 1
+    expect read_file_bytes("red.cwa") == original and read_file_bytes("green.cwa") is none
   })
 }
 
