@@ -6,7 +6,7 @@ import ./format/coder { no_budget }
 import ./format/common { Common }
 import ./learn/learn
 import ./picture { Picture }
-import ./tolerance { Tolerance }
+import ./tolerance { Tolerance, is_faithful }
 
 pub type Storage = shared | independent
 
@@ -97,6 +97,8 @@ fn decode_new(file: [u8]) -> Common {
 }
 
 fn checked(draft: Draft, shared: Common?, original: Picture, tolerance: Tolerance) -> Packed {
+  claim is_faithful(original, addition.decode(result.file, shared), tolerance)
+
   decoded = addition.decode(draft.file, shared) catch e {
     panic("a new addition was refused: {e.message}")
   }

@@ -97,3 +97,46 @@ test "one picture, or several with nothing in common, have no common part" {
   expect pack_at(sneakers(1, 30), 3).common.is_empty()
   expect pack_at(List.filled_by(3, seed => noise(16, 16, seed)), 3).common.is_empty()
 }
+
+test "a variant shares only if that's smaller, to the byte" {
+  original = sneakers(1, 20)[0]
+  tolerance = Tolerance.without_swatches(2, original.pixels.size)
+  alone = independent(original, tolerance)
+  expect smaller_of(List.filled(alone.file.size, 0), original, tolerance) == alone
+  expect smaller_of(List.filled(alone.file.size - 1, 0), original, tolerance).storage is :shared
+}
+
+test "the common part is kept only if it saves more than its size, to the byte" {
+  pictures = sneakers(3, 20)
+  tolerance = Tolerance.without_swatches(2, pictures[0].pixels.size)
+
+  // The first and last variants each save 10 bytes.
+  var additions = pictures.map(image => independent(image, tolerance))
+  for at in [0, 2] {
+    additions[at] = Draft { file: copy additions[at].file[10..], storage: :shared }
+  }
+
+  size = each(5, 19, 20, 21)
+  expect pays_for_common(Plan { common: List.filled(size, 0), additions }, pictures, tolerance)
+    == (size < 20)
+}
+
+test "colorways of flat or repeated blocks keep every promise" (
+  colors: [Pixel; 5],
+  count: u8,
+  limit: u8,
+  seed: u8,
+) {
+  var rng = random.new(seed)
+  regions = List.filled_by(16, _ => rng.below(6))
+  pictures = List.filled_by(Int(count) % 40 + 2, _ => {
+    palette = List.filled_by(6, _ => colors[rng.below(5)])
+    Picture {
+      width: 16,
+      height: 16,
+      pixels: List.filled_by(256, at => palette[regions[at / 64 * 4 + at % 16 / 4]]),
+    }
+  })
+
+  _ = pack_at(pictures, limit)
+}

@@ -76,7 +76,9 @@ pub fn discover(panel: Panel, limit: u8) -> Discovery {
   mixing = search.likeliest_mixing(border)
   search.explore(parallel.filter(border, sample => not search.is_mix(sample, mixing)), edit rng)
 
-  materials = parallel.filled_by(search.curves.size, material => search.finish(material, limit))
+  // A merged curve can take every sample from a material that had been judged to be needed.
+  used = Set.of(search.samples.map(sample => sample.material)).keys()
+  materials = parallel.map(used, material => search.finish(material, limit))
   Discovery { materials, mixing }
 }
 
