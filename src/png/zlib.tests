@@ -24,11 +24,18 @@ test "refuses a stream that's cut short" {
   for size in 0..stream.size { expect inflate(stream[..size], 300) fails Corrupt {} }
 }
 
-test "a changed byte is refused or makes no difference" (position: u8, byte: u8) {
+test "a changed byte is refused, unless the checksum is still right" (position: u8, byte: u8) {
   var stream = bytes_of(dynamic)
   stream[Int(position) % stream.size] = byte
   decoded = inflate(stream, 300) catch _ { return }
-  expect decoded == inflate(bytes_of(dynamic), 300)
+  expect adler32(decoded) == adler32(inflate(bytes_of(dynamic), 300))
+}
+
+// The reference zlib accepts this too. In a PNG file, the chunk's CRC-32 catches it.
+test "Adler-32 can miss a change that only reorders bytes" {
+  var stream = bytes_of(dynamic)
+  stream[62] = 86
+  expect inflate(stream, 300) != inflate(bytes_of(dynamic), 300)
 }
 
 test "the checksum is right past the end of a chunk" {
