@@ -1,6 +1,25 @@
 #!/bin/sh
-# Runs the built program, $PROGRAM, in an empty folder.
+# Packs thirty colorways at a shop's size with the built program, $PROGRAM, in an empty folder.
 set -eu
 
-"$PROGRAM" sample -o in
-test "$(ls in | wc -l)" = 30
+size() { cat "$@" | wc -c; }
+require() { test "$@" || { echo "failed: test $*"; cat report; exit 1; }; }
+
+"$PROGRAM" sample -o in --width 2400
+"$PROGRAM" pack in/*.png -o pack --swatch 1200,1100,16,16 > report
+require "$(grep -c ' shared, worst error [0-3]$' report)" = 30
+
+# An addition is a small fraction of what its variant costs alone, even with a print.
+for number in 01 05; do
+  "$PROGRAM" pack in/sneaker-$number.png -o alone-$number > /dev/null
+  require "$(size pack/sneaker-$number.cwa)" -lt "$(($(size alone-$number/*) / 20))"
+done
+
+require "$(size pack/*)" -lt "$(($(size alone-01/*) * 3))"
+
+# A page has only the common part and one addition.
+mkdir page
+mv pack/common.cwc pack/sneaker-05.cwa page
+rm -r pack in
+"$PROGRAM" unpack page/sneaker-05.cwa -c page/common.cwc -o out.png
+require -s out.png
