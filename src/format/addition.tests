@@ -1,4 +1,6 @@
+import ../png/png
 import ../sample { Sneaker }
+import ../swatches
 
 fn independent(budget: Int) -> List<u8>? {
   encode_independent(Sneaker(18).colorway(0), Tolerance.without_swatches(2, 18 * 12), budget)
@@ -64,4 +66,23 @@ test "a forged file with a right checksum is refused or decoded" (
   file[Int(position) % file.size] = byte
   decoded = decode(envelope.seal(file), small_common(1)) catch _ { return }
   expect decoded.pixels.size >= 1
+}
+
+const golden_common: [u8] = embed "golden/common.cwc"
+const golden_shared: [u8] = embed "golden/shared.cwa"
+const golden_independent: [u8] = embed "golden/independent.cwa"
+const golden_original: [u8] = embed "golden/original.png"
+
+// Writing and reading share their code, so a round trip can't notice that the format has changed.
+// If this fails, packs that shops have published no longer decode. Change the magic bytes instead.
+test "files from the first version still decode" {
+  original = png.decode(golden_original)
+
+  var tolerance = Tolerance.without_swatches(10, original.pixels.size)
+  swatches.Rectangle { left: 14, top: 15, width: 2, height: 2 }.mark(
+    edit tolerance.swatches,
+    original.width,
+  )
+  expect tolerance.check(original, decode(golden_shared, common.decode(golden_common))) == 10
+  expect tolerance.check(original, decode(golden_independent, none)) == 10
 }
