@@ -204,7 +204,7 @@ fn draw_samples(options: SampleOptions) {
   folder = options.out.path()
   io.make_folders(folder)
   sneaker = Sneaker(options.width)
-  cores.each(options.count, number => {
+  _ = cores.map(List.filled_by(options.count, number => number), number => {
     file = png.encode(sneaker.colorway(Size(number), options.grain))
     io.save_new("{folder}/sneaker-{(number + 1).zero_pad(2)}.png", file)
   })

@@ -15,6 +15,13 @@ test "sample draws different colorways, and replaces no file" with scenarios {
   })
 }
 
+test "sample draws as many colorways as it allows" with scenarios {
+  scenarios.run(main, autostart: false, () => {
+    expect run_command("sample -o in --count 999 --width 1") == CommandResult {}
+    expect picture_at("in/sneaker-999.png").width == 1
+  })
+}
+
 // Starts with three small colorways: red.png, green.png and blue.png.
 fn with_pictures(scene: fn()) {
   scenarios.run(main, autostart: false, () => {
