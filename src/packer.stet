@@ -5,6 +5,7 @@ import ./format/addition
 import ./format/coder { no_budget }
 import ./format/common { Common }
 import ./learn/learn
+import ./learn/likeness
 import ./picture { Picture }
 import ./tolerance { Tolerance, is_faithful }
 
@@ -17,7 +18,9 @@ pub data Pack { common: List<u8>, material_count: Int, additions: List<Packed> }
 
 // A pack that hasn't been checked yet.
 data Plan { common: List<u8>, additions: List<Draft> }
-data Draft { file: List<u8>, storage: Storage }
+
+// A stray is a variant that sharing doesn't even halve, such as a picture of something else.
+data Draft { file: List<u8>, storage: Storage, is_stray: Bool = true }
 
 fn Plan.size(self) -> Int { @common.size + @additions.sum(draft => draft.file.size) }
 
@@ -45,14 +48,14 @@ fn independent(original: Picture, tolerance: Tolerance) -> Draft {
 
 // Returns none if storing every variant independently would be as small.
 fn worthwhile_sharing(pictures: [Picture], tolerance: Tolerance) -> Plan? {
-  everyone = List.filled_by(pictures.size, at => at)
+  teachers = likeness.alike(pictures)
 
-  var plan = plan_sharing(pictures, everyone, tolerance)
+  var plan = plan_sharing(pictures, teachers, tolerance)
 
-  // A variant that ended up independent has still shaped the common part, so try it without them.
-  sharers = everyone.filter(at => plan.additions[at].storage is :shared)
-  if 1 < sharers.size < pictures.size {
-    second = plan_sharing(pictures, sharers, tolerance)
+  // A stray that passed for a colorway may have bloated the common part, so try it without them.
+  kin = teachers.filter(at => not plan.additions[at].is_stray)
+  if 1 < kin.size < teachers.size {
+    second = plan_sharing(pictures, kin, tolerance)
     if second.size() < plan.size() { plan = second }
   }
 
@@ -73,10 +76,13 @@ fn plan_sharing(pictures: [Picture], teachers: [Int], tolerance: Tolerance) -> P
 
 // A tie goes to the independent file, which needs no other download.
 fn smaller_of(take sharing: List<u8>, original: Picture, tolerance: Tolerance) -> Draft {
-  match take addition.encode_independent(original, tolerance, budget: sharing.size) {
-    some(file) => Draft { file, storage: :independent }
-    none => Draft { file: sharing, storage: :shared }
-  }
+  claim result.file.size <= (old sharing).size
+
+  alone = addition.encode_independent(original, tolerance, budget: 2 * sharing.size)
+    else return Draft { file: sharing, storage: :shared, is_stray: false }
+
+  if alone.size <= sharing.size { return Draft { file: alone, storage: :independent } }
+  Draft { file: sharing, storage: :shared }
 }
 
 // Whether the variants that share save more than the common part's size. One or two usually do.

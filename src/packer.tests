@@ -93,6 +93,12 @@ test "a picture of something else is stored independently" {
   for at, added in packed.additions { expect (added.storage is :independent) == (at == 2) }
 }
 
+test "pictures of noise don't bloat the common part that the colorways need" {
+  colorways = sneakers(8, 120)
+  mixed = colorways + [noise(120, 80, 1), noise(120, 80, 2)]
+  expect pack_at(mixed, 3).common == pack_at(colorways, 3).common
+}
+
 test "one picture, or several with nothing in common, have no common part" {
   expect pack_at(sneakers(1, 30), 3).common.is_empty()
   expect pack_at(List.filled_by(3, seed => noise(16, 16, seed)), 3).common.is_empty()
