@@ -4,7 +4,7 @@
 - **What is the error limit a limit on?** Taken as the largest difference in any one of a pixel's red, green, blue and alpha, in levels from 0 to 255.
 - **How are swatch pixels marked?** By rectangles on the command line, or by a mask picture. The marks apply to every variant.
 - **What does a variant "cost"?** Its own file's bytes. The common part is charged to the pack as a whole, and is dropped if it doesn't save more than its own size.
-- **Who decodes on the page?** The spec asks for a command, so there's no decoder for a browser.
+- **Who decodes on the page?** The spec asks for a command, so there's no decoder for a browser. A page would need one, ported from src/format.
 
 ## Rules that must always hold
 1. No pixel of a picture that I unpack is further from my original than the limit that I chose.
@@ -13,3 +13,16 @@
 4. Sharing never costs me bytes: no addition is larger than that variant stored independently, and no pack is larger than all of them stored independently.
 5. A damaged file, or an addition from another pack, is refused. I never get a wrong picture or a crash.
 6. I never lose an original or a finished pack to this command.
+
+## Other rules
+- The pictures and the mask have to be of one size, with no side over 16,384 pixels. Anything else is refused.
+- A PNG file with 16 bits a channel is refused, since it couldn't come back within the limit.
+- Color profiles and other metadata are dropped. The limit and the swatches are about the stored levels.
+- The color of a fully transparent pixel meets the limit too.
+- An addition is named after its picture's file. Two names that differ only in ASCII case are refused.
+- The same pictures, in the same order and with the same options, give the same bytes.
+- `pack` refuses a folder in which one of its files exists with other contents, before it saves any. Repeating an interrupted run finishes it. `unpack`, `show` and `sample` refuse to write a file that exists.
+- A variant that costs the same either way is stored independently.
+- If nothing is shared, as with one picture, `common.cwc` is empty.
+- At most 32 materials are found, from at most 32 of the variants. The other variants get ramps for the same materials.
+- Among six or more variants, a region that differs in just one is a print, and goes in that variant's patches.
