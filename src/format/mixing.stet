@@ -1,6 +1,5 @@
 // A pixel on a smooth edge is a mix of two materials. Storing that mix once, in the common part,
 // saves every variant from patching every edge.
-import arrays
 
 // Renderers and cameras mix light. Most picture editors mix the stored sRGB levels.
 pub type Mixing = levels | light
@@ -13,7 +12,7 @@ fn light_of(level: Int) -> u16 {
   u16((light * F64(full_light) + 0.5).to_int_clamped(0, full_light))
 }
 
-const lights: [u16; 256] = arrays.filled_by(light_of)
+const lights: List<u16> = List.filled_by(256, light_of)
 
 // The level whose light is nearest, or the lighter of two that are as near.
 const levels: List<u8> = List.filled_by(full_light + 1, light => {
