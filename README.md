@@ -15,7 +15,7 @@ Build it with `stet release -o out/colorway`, and put `out` on your PATH. Then:
     colorway show pack/common.cwc -o found     # draws the materials and shading that it found
 
 - `--limit` is how far any channel of any pixel may be off, in levels of 255. It's 3 by default, and
-  0 is lossless.
+  0 is lossless. At 3 a soft shadow can show faint bands, which a lower limit removes.
 - `--swatch LEFT,TOP,WIDTH,HEIGHT` keeps a rectangle exact, and may be repeated. `--swatch-mask PNG`
   does so for each pixel that isn't black or fully transparent in that picture.
 - `pack` prints each file's size, whether it's shared or independent, and its worst error. An

@@ -31,7 +31,7 @@ type PictureFiles = List<cli.File> where it.size > 0
 data PackOptions {
   out: cli.File,            // the folder for the pack
   limit: u8 = 3,            // how many levels of 255 any channel of any pixel may be off by
-  swatch: List<Rectangle>,  // keep this rectangle exact; may be repeated
+  swatch: List<Rectangle>,  // keep this rectangle exact
   swatch_mask: cli.File?,   // keep exact each pixel that isn't black or clear in this picture
 }
 
