@@ -73,9 +73,8 @@ const golden_shared: [u8] = embed "golden/shared.cwa"
 const golden_independent: [u8] = embed "golden/independent.cwa"
 const golden_original: [u8] = embed "golden/original.png"
 
-// Writing and reading share their code, so a round trip can't notice that the format has changed.
-// If this fails, packs that shops have published no longer decode. Change the magic bytes instead.
-test "files from the first version still decode" {
+// published.tests pins these files to their exact pixels.
+test "files from the first version are still within their limit of the original" {
   original = png.decode(golden_original)
 
   var tolerance = Tolerance.without_swatches(10, original.pixels.size)
