@@ -176,11 +176,9 @@ fn print_line(name: Str, width: Int, size: Int, note: Str) {
   )
 }
 
-// Returns none for the empty common part of a pack in which nothing is shared.
 fn read_common(file: cli.File) -> Common? {
   bytes = io.read(file.path())
-  if bytes.is_empty() { return none }
-  common.decode(bytes) catch refusal { fail bad_input(file, refusal.message) }
+  common.decode_if_any(bytes) catch refusal { fail bad_input(file, refusal.message) }
 }
 
 fn unpack(file: cli.File, options: UnpackOptions) {

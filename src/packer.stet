@@ -4,6 +4,7 @@ import parallel
 import ./format/addition
 import ./format/coder { no_budget }
 import ./format/common { Common }
+import ./format/envelope { Refusal }
 import ./learn/learn
 import ./learn/likeness
 import ./picture { Picture }
@@ -26,6 +27,24 @@ fn Plan.size(self) -> Int { @common.size + @additions.sum(draft => draft.file.si
 
 // The pictures have to be of one size.
 pub fn pack(pictures: [Picture], tolerance: Tolerance) -> Pack {
+  claim result.additions.size == pictures.size
+
+  // Each picture comes back from just the common part's bytes and its own addition's.
+  claim every at in 0..pictures.size {
+    is_faithful(
+      pictures[at],
+      addition.decode(result.additions[at].file, common.decode_if_any(result.common)),
+      tolerance,
+    )
+  }
+
+  // One that's reported as independent comes back with no common part.
+  claim every at in 0..pictures.size {
+    if result.additions[at].storage is :independent {
+      is_faithful(pictures[at], addition.decode(result.additions[at].file, none), tolerance)
+    }
+  }
+
   plan = if pictures.size > 1 and worthwhile_sharing(pictures, tolerance) is some(sharing) {
     sharing
   } else {
@@ -33,7 +52,7 @@ pub fn pack(pictures: [Picture], tolerance: Tolerance) -> Pack {
   }
 
   // The check starts from the bytes that will be saved, as a page would.
-  shared: Common? = if plan.common.is_empty() { none } else { decode_new(plan.common) }
+  shared = common.decode_if_any(plan.common) catch e { refused_new_common(e) }
   additions = parallel.filled_by(pictures.size, at => {
     checked(plan.additions[at], shared, pictures[at], tolerance)
   })
@@ -65,7 +84,7 @@ fn worthwhile_sharing(pictures: [Picture], tolerance: Tolerance) -> Plan? {
 fn plan_sharing(pictures: [Picture], teachers: [Int], tolerance: Tolerance) -> Plan {
   learned = learn.learn(pictures, teachers, tolerance.limit)
   file = common.encode(learned.layout)
-  shared = decode_new(file)
+  shared = common.decode(file) catch e { refused_new_common(e) }
   additions = parallel.filled_by(pictures.size, at => {
     sharing = addition.encode_shared(pictures[at], tolerance, shared, learned.ramps[at])
     smaller_of(sharing, pictures[at], tolerance)
@@ -98,14 +117,21 @@ fn pays_for_common(plan: Plan, pictures: [Picture], tolerance: Tolerance) -> Boo
   false
 }
 
-fn decode_new(file: [u8]) -> Common {
-  common.decode(file) catch e { panic("a new common part was refused: {e.message}") }
+fn refused_new_common(refusal: Refusal) -> never {
+  panic("a new common part was refused: {refusal.message}")
 }
 
 fn checked(draft: Draft, shared: Common?, original: Picture, tolerance: Tolerance) -> Packed {
+  claim result.file == draft.file and result.storage == draft.storage
   claim is_faithful(original, addition.decode(result.file, shared), tolerance)
+  claim if result.storage is :independent {
+    is_faithful(original, addition.decode(result.file, none), tolerance)
+  }
 
-  decoded = addition.decode(draft.file, shared) catch e {
+  decoded = addition.decode(
+    draft.file,
+    if draft.storage is :shared { shared } else { none },
+  ) catch e {
     panic("a new addition was refused: {e.message}")
   }
 

@@ -27,6 +27,7 @@ pub inline fn difference(a: u8, b: u8) -> u8 {
 // Returns the largest difference in any one channel.
 pub inline fn error_between(a: Pixel, b: Pixel) -> u8 {
   claim every channel in 0..4 { (Int(a[channel]) - Int(b[channel])).abs() <= result }
+  claim any channel in 0..4 { (Int(a[channel]) - Int(b[channel])).abs() == result }
 
   max(
     max(difference(a[0], b[0]), difference(a[1], b[1])),

@@ -33,7 +33,11 @@ pub spec fn is_faithful(original: Picture, decoded: Picture, tolerance: Toleranc
 // Returns the largest error in the decoded picture, or none if it breaks the promise.
 pub fn Tolerance.check(self, original: Picture, decoded: Picture) -> u8? {
   require @swatches.size == original.pixels.size
-  claim if result is not none { is_faithful(original, decoded, self) }
+  claim (result is not none) == is_faithful(original, decoded, self)
+  claim if result is some(worst) {
+    worst <= @limit
+      and every at, pixel in original.pixels { is_within(pixel, decoded.pixels[at], worst) }
+  }
 
   if decoded.width != original.width or decoded.height != original.height { return none }
 

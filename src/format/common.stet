@@ -59,6 +59,11 @@ pub fn decode(file: [u8]) -> Common fails Refusal {
   Common { layout: Layout { width, height, materials, cells, mixing }, id: crc.crc64(0, file) }
 }
 
+// Returns none for the empty common part of a pack in which nothing is shared.
+pub fn decode_if_any(file: [u8]) -> Common? fails Refusal {
+  if file.is_empty() { none } else { decode(file) }
+}
+
 // Returns the picture that a variant's ramps give, before any patches.
 pub fn Layout.paint(self, ramps: [Ramp]) -> Picture {
   require ramps.size == @materials.size
