@@ -85,7 +85,34 @@ fn require_size(file: cli.File, image: Picture, first: Picture) {
   fail bad_input(file, "it's {sizes}")
 }
 
+spec fn is_covered(rectangles: [Rectangle], at: Int, width: Side) -> Bool {
+  any rectangle in rectangles { rectangle.covers(at, width) }
+}
+
 fn read_tolerance(options: PackOptions, first: Picture) -> Tolerance {
+  claim if succeeds {
+    result.limit == options.limit and result.swatches.size == first.pixels.size
+  }
+
+  // The swatches are the pixels that a rectangle or the mask marks, and no others.
+  claim if succeeds and options.swatch_mask is none {
+    every at, is_swatch in result.swatches {
+      is_swatch == is_covered(options.swatch, at, first.width)
+    }
+  }
+
+  claim if succeeds and options.swatch_mask is some(file) {
+    any read_picture(given) returned mask {
+      identical(given, file)
+        and mask.width == first.width
+        and mask.height == first.height
+        and every at, is_swatch in result.swatches {
+          is_swatch
+            == (is_covered(options.swatch, at, first.width) or swatches.is_mark(mask.pixels[at]))
+        }
+    }
+  }
+
   var tolerance = Tolerance.without_swatches(options.limit, first.pixels.size)
   if options.swatch_mask is some(file) {
     mask = read_picture(file)
@@ -93,7 +120,13 @@ fn read_tolerance(options: PackOptions, first: Picture) -> Tolerance {
     tolerance.swatches = swatches.marked_by(mask)
   }
 
-  for rectangle in options.swatch {
+  spec masked = tolerance.swatches
+  for done, rectangle in options.swatch {
+    invariant tolerance.swatches.size == masked.size and tolerance.limit == options.limit
+    invariant every at in 0..masked.size {
+      tolerance.swatches[at] == (masked[at] or is_covered(options.swatch[..done], at, first.width))
+    }
+
     if not rectangle.fits(first.width, first.height) {
       fail BadInput { name: "--swatch {rectangle}", reason: "it isn't inside the pictures" }
     }

@@ -13,3 +13,9 @@ test "a mask leaves out black and clear pixels" {
   pixels: List<picture.Pixel> = [[0, 0, 0, 255], [255, 255, 255, 0], [0, 0, 1, 1], [255; 4]]
   expect marked_by(Picture { width: 4, height: 1, pixels }) == [false, false, true, true]
 }
+
+test "a rectangle is read as left, top, width and height" {
+  expect Rectangle.read("1,20,300,4000") == Rectangle { left: 1, top: 20, width: 300, height: 4000 }
+  expect Rectangle.read(each("", "1,2,3", "1,2,3,4,5", "65536,0,1,1", "0,0,16385,1", "0,0,1,0"))
+    is none
+}
