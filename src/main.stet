@@ -143,17 +143,40 @@ fn stem_of(path: Str) -> Str {
   name.cut_last('.').0
 }
 
+fn name_of(file: cli.File) -> Text { "{stem_of(file.text())}.cwa" }
+
 // Names that differ only in case are refused too, since many disks can't tell them apart.
 fn addition_names(files: [cli.File]) -> List<Text> {
+  claim if succeeds { result == files.map(name_of) }
+
   var seen = Set<Text>()
   files.map(file => {
-    name = "{stem_of(file.text())}.cwa"
+    name = name_of(file)
     if not seen.add(name.lower_ascii()) { fail bad_input(file, "two pictures would be {name}") }
     name
   })
 }
 
 fn pack(files: PictureFiles, options: PackOptions) {
+  // What's saved was packed to the limit and the swatches on the command line.
+  claim before packer.pack(pictures, tolerance) {
+    any read_tolerance(given, first) returned asked {
+      identical(given, options) and first == pictures[0] and tolerance == asked
+    }
+  }
+
+  claim before packer.pack(pictures, _) {
+    pictures.size == files.size and every at in 0..files.size {
+      any read_picture(file) returned image { identical(file, files[at]) and image == pictures[at] }
+    }
+  }
+
+  claim before save_pack(_, names, saved) {
+    packer.pack returned saved and names == files.map(name_of)
+  }
+
+  claim if succeeds { save_pack returned _ }
+
   names = addition_names(files)
   pictures = cores.map(files, file => read_picture(file))
   for at, image in pictures { require_size(files[at], image, pictures[0]) }
@@ -167,15 +190,35 @@ fn pack(files: PictureFiles, options: PackOptions) {
 // The same input always gives the same files. So a run that was interrupted can be repeated, and
 // finishes the pack, while a file that pages may be using is never changed.
 fn save_pack(folder: Path, names: [Text], packed: Pack) {
+  require names.size == packed.additions.size
+
+  // Each name gets its own variant's addition.
+  claim before io.save_new(path, bytes) {
+    (identical(path, place(folder, common_name)) and bytes == packed.common)
+      or any at in 0..names.size {
+        identical(path, place(folder, names[at])) and bytes == packed.additions[at].file
+      }
+  }
+
   var files = List<(Str, [u8])>()
-  for at, name in names { files.push((name, packed.additions[at].file)) }
+  for at, name in names {
+    invariant files.size == at
+    invariant every k in 0..at {
+      files[k].0 == names[k] and files[k].1 == packed.additions[k].file
+    }
+
+    files.push((name, packed.additions[at].file))
+  }
+
   files.push((common_name, packed.common))
 
   io.make_folders(folder)
   _lock = io.lock("{folder}/")
-  missing = files.filter(((name, bytes)) => is_missing("{folder}/{name}", bytes))
-  for (name, bytes) in missing { io.save_new("{folder}/{name}", bytes) }
+  missing = files.filter(((name, bytes)) => is_missing(place(folder, name), bytes))
+  for (name, bytes) in missing { io.save_new(place(folder, name), bytes) }
 }
+
+fn place(folder: Path, name: Str) -> Path { "{folder}/{name}" }
 
 // Fails if the file is there with other contents.
 fn is_missing(path: Path, bytes: [u8]) -> Bool {
@@ -215,6 +258,20 @@ fn read_common(file: cli.File) -> Common? {
 }
 
 fn unpack(file: cli.File, options: UnpackOptions) {
+  claim before addition.decode(bytes, shared) {
+    io.read(file.path()) returned bytes
+      and if options.common is some(named) {
+        any read_common(given) returned found {
+          identical(given, named) and identical(found, shared)
+        }
+      }
+  }
+
+  // Nothing is written but a picture that was decoded without a refusal.
+  claim before io.save_new(_, bytes) {
+    any addition.decode(_, _) returned image { bytes == png.encode(image) }
+  }
+
   shared = if options.common is some(named) { read_common(named) } else { none }
   decoded = addition.decode(io.read(file.path()), shared) catch envelope.Refusal(refusal) {
     fail bad_input(file, refusal.message)
