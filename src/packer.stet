@@ -2,7 +2,6 @@
 // it.
 import parallel
 import ./format/addition
-import ./format/coder { no_budget }
 import ./format/common { Common }
 import ./format/envelope { Refusal }
 import ./learn/learn
@@ -61,8 +60,7 @@ pub fn pack(pictures: [Picture], tolerance: Tolerance) -> Pack {
 }
 
 fn independent(original: Picture, tolerance: Tolerance) -> Draft {
-  file = addition.encode_independent(original, tolerance, no_budget) else panic("it has no budget")
-  Draft { file, storage: :independent }
+  Draft { file: addition.encode_independent(original, tolerance), storage: :independent }
 }
 
 // Returns none if storing every variant independently would be as small.
@@ -97,7 +95,7 @@ fn plan_sharing(pictures: [Picture], teachers: [Int], tolerance: Tolerance) -> P
 fn smaller_of(take sharing: List<u8>, original: Picture, tolerance: Tolerance) -> Draft {
   claim result.file.size <= (old sharing).size
 
-  alone = addition.encode_independent(original, tolerance, budget: 2 * sharing.size)
+  alone = addition.encode_within(original, tolerance, budget: 2 * sharing.size)
     else return Draft { file: sharing, storage: :shared, is_stray: false }
 
   if alone.size <= sharing.size { return Draft { file: alone, storage: :independent } }
@@ -110,7 +108,7 @@ fn pays_for_common(plan: Plan, pictures: [Picture], tolerance: Tolerance) -> Boo
   for at, draft in plan.additions {
     if draft.storage is :independent { continue }
     budget = draft.file.size + debt
-    alone = addition.encode_independent(pictures[at], tolerance, budget) else return true
+    alone = addition.encode_within(pictures[at], tolerance, budget) else return true
     debt = budget - alone.size
   }
 

@@ -11,15 +11,25 @@ const magic = "CWA1"
 const independent_tag = 0
 const shared_tag = 1
 
+pub fn encode_independent(original: Picture, tolerance: Tolerance) -> List<u8> {
+  envelope.seal(patches.write(independent_header(original, tolerance), original, tolerance, none))
+}
+
 // Returns none if the file would be larger than `budget`, and stops working as soon as it knows.
-pub fn encode_independent(original: Picture, tolerance: Tolerance, budget: Int) -> List<u8>? {
+pub fn encode_within(original: Picture, tolerance: Tolerance, budget: Int) -> List<u8>? {
+  claim if encode_independent(original, tolerance) returns whole {
+    if whole.size <= budget { result == whole } else { result is none }
+  }
+
+  writer = independent_header(original, tolerance)
+  file = envelope.seal(try patches.write_within(writer, original, tolerance, budget))
+  if file.size <= budget { file } else { none }
+}
+
+fn independent_header(original: Picture, tolerance: Tolerance) -> Writer {
   var header = concat([magic, [independent_tag, tolerance.limit]])
   envelope.put_sides(edit header, original.width, original.height)
-
-  var writer = Writer(header, budget)
-  patches.write(edit writer, original, tolerance, none)
-  file = envelope.seal(writer.finish())
-  if file.size <= budget { file } else { none }
+  Writer(header)
 }
 
 pub fn encode_shared(
@@ -30,8 +40,7 @@ pub fn encode_shared(
 ) -> List<u8> {
   var writer = Writer(concat([magic, [shared_tag, tolerance.limit], shared.id.be_bytes()]))
   _ = code_ramps(edit writer, shared.layout.materials, ramps) catch _ { panic("a stop is a byte") }
-  patches.write(edit writer, original, tolerance, shared.layout.paint(ramps))
-  envelope.seal(writer.finish())
+  envelope.seal(patches.write(writer, original, tolerance, shared.layout.paint(ramps)))
 }
 
 // An independent variant ignores the common part, and needs none.

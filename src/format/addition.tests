@@ -2,14 +2,18 @@ import ../png/png
 import ../sample { Sneaker }
 import ../swatches
 
-fn independent(budget: Int) -> List<u8>? {
-  encode_independent(Sneaker(18).colorway(0), Tolerance.without_swatches(2, 18 * 12), budget)
+fn independent() -> List<u8> {
+  encode_independent(Sneaker(18).colorway(0), Tolerance.without_swatches(2, 18 * 12))
+}
+
+fn within(budget: Int) -> List<u8>? {
+  encode_within(Sneaker(18).colorway(0), Tolerance.without_swatches(2, 18 * 12), budget)
 }
 
 test "a budget is met to the byte" {
-  file = independent(coder.no_budget) else panic("there's no budget")
-  expect independent(file.size) == file
-  expect independent(each(0, file.size / 2, file.size - 1)) is none
+  file = independent()
+  expect within(file.size) == file
+  expect within(each(0, file.size / 2, file.size - 1)) is none
 }
 
 // Two pixels of one material, which has three shades.
@@ -40,8 +44,7 @@ test "a shared addition needs its own common part" {
 }
 
 fn file_of_kind(is_shared: Bool) -> List<u8> {
-  if is_shared { return sharing(small_common(1)) }
-  independent(coder.no_budget) else panic("there's no budget")
+  if is_shared { sharing(small_common(1)) } else { independent() }
 }
 
 test "a file that's cut short, extended or changed anywhere is refused" {

@@ -20,7 +20,10 @@ pub trait Coder {
   const is_writer: Bool
   bit(edit self, edit odds: Odds, bit: Bool) -> Bool
 
-  // Whether a Writer has passed its budget, or a Reader the end of its input.
+  // How many bytes have been written or read.
+  size(self) -> Int
+
+  // Whether a Reader has passed the end of its input.
   is_overrun(self) -> Bool
 }
 
@@ -45,14 +48,9 @@ inline fn Interval.take_byte(edit self) -> u8 {
   byte
 }
 
-pub type Writer { out: List<u8>, budget: Int, interval: Interval }
+pub type Writer { out: List<u8>, interval: Interval }
 
-pub const no_budget = Int.max_value()
-
-// `header` counts toward the budget.
-pub fn Writer.new(take header: List<u8>, budget: Int = no_budget) -> Writer {
-  Writer { out: header, budget, interval: Interval {} }
-}
+pub fn Writer.new(take header: List<u8>) -> Writer { Writer { out: header, interval: Interval {} } }
 
 pub fn Writer.finish(take self) -> List<u8> {
   @out.put_be32(@interval.low)
@@ -69,7 +67,8 @@ pub Writer is Coder {
     bit
   }
 
-  fn is_overrun(self) -> Bool { @out.size > @budget }
+  fn size(self) -> Int { @out.size }
+  fn is_overrun(self) -> Bool { false }
 }
 
 pub type Reader { input: [u8], position: Int, code: u32, interval: Interval }
@@ -104,6 +103,7 @@ pub Reader is Coder {
     bit
   }
 
+  fn size(self) -> Int { @position }
   fn is_overrun(self) -> Bool { @position > @input.size }
 }
 

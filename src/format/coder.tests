@@ -51,11 +51,10 @@ test "a bit that never changes costs almost nothing" {
   expect writer.finish().size < 30
 }
 
-test "a writer notices its budget, and a reader the end of its input" {
+test "a reader notices the end of its input" {
   values = List.filled_by(50, i => Value.symbol(u8(5 * i)))
-  var writer = Writer([], budget: 10), reader = Reader([1, 2, 3, 4, 5])
-  expect not writer.is_overrun() and not reader.is_overrun()
-  _ = code_all(edit writer, values)
+  var reader = Reader([1, 2, 3, 4, 5])
+  expect not reader.is_overrun()
   _ = code_all(edit reader, values)
-  expect writer.is_overrun() and reader.is_overrun()
+  expect reader.is_overrun()
 }

@@ -22,22 +22,73 @@ data Tile { mode: Mode = :keep, has_swatches: Bool = false }
 // What a Writer is aiming at. A Reader has only the limit.
 data Target { limit: u8, pixels: [Pixel] = [], swatches: [Bool] = [], has_base: Bool = true }
 
-// Stops early if the writer passes its budget.
-pub fn write(edit writer: Writer, original: Picture, tolerance: Tolerance, take base: Picture?) {
-  has_base = base is not none
+// Returns all of the writer's bytes.
+pub fn write(
+  take writer: Writer,
+  original: Picture,
+  tolerance: Tolerance,
+  take base: Picture?,
+) -> List<u8> {
+  target = target_of(original, tolerance, has_base: base is not none)
   var canvas = base else blank(original.width, original.height)
-  (pixels, swatches) = (original.pixels[..], tolerance.swatches[..])
-  code_patches(edit writer, edit canvas, Target {
-    limit: tolerance.limit,
-    pixels,
-    swatches,
-    has_base,
-  })
+  var model = Model(canvas.width)
+  for row in 0..tile_rows(original) { model.code_row(edit writer, edit canvas, target, row) }
+  writer.finish()
+}
+
+// Writes with no base, and gives up once it has more than `budget` bytes.
+pub fn write_within(
+  take writer: Writer,
+  original: Picture,
+  tolerance: Tolerance,
+  budget: Int,
+) -> List<u8>? {
+  claim if write(old writer, original, tolerance, none) returns whole {
+    if result is some(bytes) { bytes == whole } else { whole.size > budget }
+  }
+
+  spec start = writer
+  target = target_of(original, tolerance, has_base: false)
+  var canvas = blank(original.width, original.height)
+  var model = Model(canvas.width)
+  for row in 0..tile_rows(original) {
+    // So far, it has done just what `write` does.
+    invariant if write.given(start, original, tolerance, none).reaches(row) {
+      identical(writer, write.given(start, original, tolerance, none).after(row).writer)
+        and identical(canvas, write.given(start, original, tolerance, none).after(row).canvas)
+        and identical(model, write.given(start, original, tolerance, none).after(row).model)
+    }
+
+    if writer.size() > budget {
+      // The rows that are left could only add bytes.
+      prove every later in row..tile_rows(original) + 1 {
+        if write.given(start, original, tolerance, none).reaches(later) {
+          write.given(start, original, tolerance, none).after(later).writer.size() > budget
+        }
+      }
+
+      return none
+    }
+
+    model.code_row(edit writer, edit canvas, target, row)
+  }
+
+  writer.finish()
 }
 
 pub fn read(edit reader: Reader, limit: u8, edit canvas: Picture) {
-  code_patches(edit reader, edit canvas, Target { limit })
+  var model = Model(canvas.width)
+  for row in 0..tile_rows(canvas) {
+    if reader.is_overrun() { return }
+    model.code_row(edit reader, edit canvas, Target { limit }, row)
+  }
 }
+
+fn target_of(original: Picture, tolerance: Tolerance, has_base: Bool) -> Target {
+  Target { limit: tolerance.limit, pixels: original.pixels, swatches: tolerance.swatches, has_base }
+}
+
+fn tile_rows(image: Picture) -> Int { image.height.ceil_div(tile_side) }
 
 pub fn blank(width: picture.Side, height: picture.Side) -> Picture {
   Picture.filled(width, height, [0; 4])
@@ -66,38 +117,42 @@ type Model {
   // These have a spare item at each end, so pixel x is at x + 1.
   above: List<Trace>,
   line: List<Trace>,
+
+  tiles: List<Tile>,
 }
 
-fn code_patches<C: Coder>(edit coder: C, edit canvas: Picture, target: Target) {
-  traces = List.filled(canvas.width + 2, Trace {})
-  var model = Model { above: traces, line: traces }
-  var tiles = List.filled(canvas.width.ceil_div(tile_side), Tile {})
-  for top in 0..canvas.height by tile_side {
-    if coder.is_overrun() { return }
-    model.code_tiles(edit coder, edit tiles, canvas, target, top)
-    if tiles.all(tile => tile.mode is :keep) {
-      model.line.fill(Trace {})
-      continue
-    }
+fn Model.new(width: picture.Side) -> Model {
+  traces = List.filled(width + 2, Trace {})
+  Model { above: traces, line: traces, tiles: List.filled(width.ceil_div(tile_side), Tile {}) }
+}
 
-    for y in top..min(top + tile_side, canvas.height) {
-      swap(edit model.above, edit model.line)
-      model.code_line(edit coder, tiles, edit canvas.pixels, canvas.width, target, y)
-    }
+// Codes one row of tiles.
+fn Model.code_row<C: Coder>(
+  edit self,
+  edit coder: C,
+  edit canvas: Picture,
+  target: Target,
+  row: Int,
+) {
+  claim coder.size() >= (old coder).size()
+
+  top = row * tile_side
+  @code_tiles(edit coder, canvas, target, top)
+  if @tiles.all(tile => tile.mode is :keep) {
+    @line.fill(Trace {})
+    return
+  }
+
+  for y in top..min(top + tile_side, canvas.height) {
+    swap(edit @above, edit @line)
+    @code_line(edit coder, edit canvas.pixels, canvas.width, target, y)
   }
 }
 
-// `tiles` holds the row above, and is replaced by this one.
-fn Model.code_tiles<C: Coder>(
-  edit self,
-  edit coder: C,
-  edit tiles: [Tile],
-  canvas: Picture,
-  target: Target,
-  top: Int,
-) {
+// Replaces the tiles of the row above by this row's.
+fn Model.code_tiles<C: Coder>(edit self, edit coder: C, canvas: Picture, target: Target, top: Int) {
   var left = Tile {}
-  for column, edit tile in tiles {
+  for column, edit tile in @tiles {
     chosen = if C.is_writer {
       choose_tile(canvas, target, column * tile_side, top)
     } else {
@@ -117,13 +172,13 @@ fn Model.code_tiles<C: Coder>(
 fn Model.code_line<C: Coder>(
   edit self,
   edit coder: C,
-  tiles: [Tile],
   edit canvas: [Pixel],
   width: Int,
   target: Target,
   y: Int,
 ) {
-  for column, tile in tiles {
+  for column in 0..@tiles.size {
+    tile = @tiles[column]
     (start, end) = (column * tile_side, min((column + 1) * tile_side, width))
     if tile.mode is :keep {
       @line[start + 1..end + 1].fill(Trace {})

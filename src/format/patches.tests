@@ -11,9 +11,7 @@ fn noise(width: picture.Side, height: picture.Side, seed: Int) -> Picture {
 
 // Returns the size of the patches, after checking what they decode to.
 fn patched_size(original: Picture, tolerance: Tolerance, base: Picture?) -> Int {
-  var writer = Writer([])
-  write(edit writer, original, tolerance, base)
-  bytes = writer.finish()
+  bytes = write(Writer([]), original, tolerance, base)
 
   var reader = Reader(bytes), canvas = base else blank(original.width, original.height)
   read(edit reader, tolerance.limit, edit canvas)
