@@ -22,7 +22,19 @@ data Plan { common: List<u8>, additions: List<Draft> }
 // A stray is a variant that sharing doesn't even halve, such as a picture of something else.
 data Draft { file: List<u8>, storage: Storage, is_stray: Bool = true }
 
+spec fn Plan.is_within(self, alone: [Int]) -> Bool {
+  @additions.size == alone.size and every at, draft in @additions { draft.file.size <= alone[at] }
+}
+
 fn Plan.size(self) -> Int { @common.size + @additions.sum(draft => draft.file.size) }
+
+// Whether these are the sizes of the variants' files when each is stored independently.
+pub spec fn are_sizes_alone(sizes: [Int], pictures: [Picture], tolerance: Tolerance) -> Bool {
+  sizes.size == pictures.size and every at in 0..pictures.size {
+    addition.encode_independent(pictures[at], tolerance) returns _
+      and addition.encode_independent(pictures[at], tolerance).size == sizes[at]
+  }
+}
 
 // The pictures have to be of one size.
 pub fn pack(pictures: [Picture], tolerance: Tolerance) -> Pack {
@@ -41,6 +53,14 @@ pub fn pack(pictures: [Picture], tolerance: Tolerance) -> Pack {
   claim every at in 0..pictures.size {
     if result.additions[at].storage is :independent {
       is_faithful(pictures[at], addition.decode(result.additions[at].file, none), tolerance)
+    }
+  }
+
+  // No addition is larger than its variant stored independently, and nor is the whole pack.
+  claim every alone: List<Int> {
+    if are_sizes_alone(alone, pictures, tolerance) {
+      result.common.size + result.additions.sum(added => added.file.size) <= alone.sum()
+        and every at, added in result.additions { added.file.size <= alone[at] }
     }
   }
 
@@ -65,6 +85,15 @@ fn independent(original: Picture, tolerance: Tolerance) -> Draft {
 
 // Returns none if storing every variant independently would be as small.
 fn worthwhile_sharing(pictures: [Picture], tolerance: Tolerance) -> Plan? {
+  claim if result is some(plan) {
+    every alone: List<Int> {
+      if are_sizes_alone(alone, pictures, tolerance) {
+        plan.is_within(alone)
+          and plan.common.size + plan.additions.sum(draft => draft.file.size) < alone.sum()
+      }
+    }
+  }
+
   teachers = likeness.alike(pictures)
 
   var plan = plan_sharing(pictures, teachers, tolerance)
@@ -80,6 +109,10 @@ fn worthwhile_sharing(pictures: [Picture], tolerance: Tolerance) -> Plan? {
 }
 
 fn plan_sharing(pictures: [Picture], teachers: [Int], tolerance: Tolerance) -> Plan {
+  claim every alone: List<Int> {
+    if are_sizes_alone(alone, pictures, tolerance) { result.is_within(alone) }
+  }
+
   learned = learn.learn(pictures, teachers, tolerance.limit)
   file = common.encode(learned.layout)
   shared = common.decode(file) catch e { refused_new_common(e) }
@@ -94,6 +127,13 @@ fn plan_sharing(pictures: [Picture], teachers: [Int], tolerance: Tolerance) -> P
 // A tie goes to the independent file, which needs no other download.
 fn smaller_of(take sharing: List<u8>, original: Picture, tolerance: Tolerance) -> Draft {
   claim result.file.size <= (old sharing).size
+  claim if addition.encode_independent(original, tolerance) returns alone {
+    if (old sharing).size < alone.size {
+      result.storage is :shared and result.file == old sharing
+    } else {
+      result.storage is :independent and result.file == alone
+    }
+  }
 
   alone = addition.encode_within(original, tolerance, budget: 2 * sharing.size)
     else return Draft { file: sharing, storage: :shared, is_stray: false }
@@ -104,8 +144,21 @@ fn smaller_of(take sharing: List<u8>, original: Picture, tolerance: Tolerance) -
 
 // Whether the variants that share save more than the common part's size. One or two usually do.
 fn pays_for_common(plan: Plan, pictures: [Picture], tolerance: Tolerance) -> Bool {
+  claim every alone: List<Int> {
+    if result and are_sizes_alone(alone, pictures, tolerance) and plan.is_within(alone) {
+      plan.common.size + plan.additions.sum(draft => draft.file.size) < alone.sum()
+    }
+  }
+
   var debt = plan.common.size
   for at, draft in plan.additions {
+    invariant every alone: List<Int> {
+      if are_sizes_alone(alone, pictures, tolerance) and plan.is_within(alone) {
+        plan.common.size + plan.additions[..at].sum(draft => draft.file.size)
+          <= alone[..at].sum() + debt
+      }
+    }
+
     if draft.storage is :independent { continue }
     budget = draft.file.size + debt
     alone = addition.encode_within(pictures[at], tolerance, budget) else return true
