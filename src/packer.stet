@@ -1,5 +1,6 @@
 // Turns a product's pictures into files, decides which of them share, and checks each by decoding
 // it.
+import crc
 import parallel
 import ./format/addition
 import ./format/common { Common }
@@ -24,6 +25,12 @@ data Draft { file: List<u8>, storage: Storage, is_stray: Bool = true }
 
 spec fn Plan.is_within(self, alone: [Int]) -> Bool {
   @additions.size == alone.size and every at, draft in @additions { draft.file.size <= alone[at] }
+}
+
+spec fn Plan.names_its_common(self) -> Bool {
+  every draft in @additions {
+    if draft.storage is :shared { addition.belongs_with(draft.file, crc.crc64(0, @common)) }
+  }
 }
 
 fn Plan.size(self) -> Int { @common.size + @additions.sum(draft => draft.file.size) }
@@ -56,6 +63,15 @@ pub fn pack(pictures: [Picture], tolerance: Tolerance) -> Pack {
     }
   }
 
+  // One that shares is refused without a common part, or with one that has another CRC-64.
+  claim every added in result.additions {
+    every other: Common? {
+      if added.storage is :shared and addition.decode(added.file, other) succeeds {
+        other is some(given) and given.id == crc.crc64(0, result.common)
+      }
+    }
+  }
+
   // No addition is larger than its variant stored independently, and nor is the whole pack.
   claim every alone: List<Int> {
     if are_sizes_alone(alone, pictures, tolerance) {
@@ -85,6 +101,7 @@ fn independent(original: Picture, tolerance: Tolerance) -> Draft {
 
 // Returns none if storing every variant independently would be as small.
 fn worthwhile_sharing(pictures: [Picture], tolerance: Tolerance) -> Plan? {
+  claim if result is some(plan) { plan.names_its_common() }
   claim if result is some(plan) {
     every alone: List<Int> {
       if are_sizes_alone(alone, pictures, tolerance) {
@@ -109,6 +126,7 @@ fn worthwhile_sharing(pictures: [Picture], tolerance: Tolerance) -> Plan? {
 }
 
 fn plan_sharing(pictures: [Picture], teachers: [Int], tolerance: Tolerance) -> Plan {
+  claim result.names_its_common()
   claim every alone: List<Int> {
     if are_sizes_alone(alone, pictures, tolerance) { result.is_within(alone) }
   }
@@ -127,6 +145,7 @@ fn plan_sharing(pictures: [Picture], teachers: [Int], tolerance: Tolerance) -> P
 // A tie goes to the independent file, which needs no other download.
 fn smaller_of(take sharing: List<u8>, original: Picture, tolerance: Tolerance) -> Draft {
   claim result.file.size <= (old sharing).size
+  claim if result.storage is :shared { result.file == old sharing }
   claim if addition.encode_independent(original, tolerance) returns alone {
     if (old sharing).size < alone.size {
       result.storage is :shared and result.file == old sharing

@@ -32,19 +32,32 @@ fn independent_header(original: Picture, tolerance: Tolerance) -> Writer {
   Writer(header)
 }
 
+// Whether it's a shared addition that names the common part with this id.
+pub spec fn belongs_with(file: [u8], id: u64) -> Bool {
+  file.size >= 18 and file[4] == shared_tag and file.load_be64(6) == id
+}
+
 pub fn encode_shared(
   original: Picture,
   tolerance: Tolerance,
   shared: Common,
   ramps: [Ramp],
 ) -> List<u8> {
-  var writer = Writer(concat([magic, [shared_tag, tolerance.limit], shared.id.be_bytes()]))
+  claim belongs_with(result, shared.id)
+
+  var writer = Writer([])
   _ = code_ramps(edit writer, shared.layout.materials, ramps) catch _ { panic("a stop is a byte") }
-  envelope.seal(patches.write(writer, original, tolerance, shared.layout.paint(ramps)))
+  stream = patches.write(writer, original, tolerance, shared.layout.paint(ramps))
+  envelope.seal(concat([magic, [shared_tag, tolerance.limit], shared.id.be_bytes(), stream]))
 }
 
 // An independent variant ignores the common part, and needs none.
 pub fn decode(file: [u8], shared: read Common?) -> Picture fails Refusal {
+  claim if succeeds { envelope.is_sealed(file) }
+  claim every id: u64 {
+    if succeeds and belongs_with(file, id) { shared is some(given) and given.id == id }
+  }
+
   body = envelope.open(file, magic, :not_addition)
   [tag, limit, ..] = body else fail Refusal.damaged
   if tag == independent_tag {

@@ -47,6 +47,8 @@ pub fn encode(layout: Layout) -> List<u8> {
 }
 
 pub fn decode(file: [u8]) -> Common fails Refusal {
+  claim if succeeds { envelope.is_sealed(file) and result.id == crc.crc64(0, file) }
+
   (width, height, rest) = envelope.read_sides(envelope.open(file, magic, :not_common))
   [mixing_code, count, ..] = rest else fail Refusal.damaged
   mixing = Mixing.all.get(mixing_code) else fail Refusal.damaged

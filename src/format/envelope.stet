@@ -11,16 +11,34 @@ pub table Refusal | message: Str {
 }
 
 pub fn seal(take file: List<u8>) -> List<u8> {
+  claim is_sealed(result) and result[..result.size - 4] == old file
+
   file.put_be32(crc.crc32(0, file))
   file
+}
+
+pub spec fn is_sealed(file: [u8]) -> Bool {
+  file.size >= 4 and file.load_be32(file.size - 4) == crc.crc32_of(0, file[..file.size - 4])
+}
+
+pub proof fn a_changed_byte_breaks_the_seal(file: [u8], at: Int, byte: u8) {
+  require is_sealed(file), 0 <= at < file.size, byte != file[at]
+  claim not is_sealed(file.with_item_at(at, byte))
+
+  end = file.size - 4
+  if at < end {
+    crc.crc32_shows_change(0, file[..end], at, byte)
+    prove file.with_item_at(at, byte)[..end] == file[..end].with_item_at(at, byte)
+  } else {
+    prove file.with_item_at(at, byte)[..end] == file[..end]
+  }
 }
 
 // Returns what's between the magic bytes and the checksum.
 pub fn open(file: [u8], magic: [u8], if_other: Refusal) -> [u8] fails Refusal {
   from file
-  claim if succeeds {
-    file.size >= 4 and file.load_be32(file.size - 4) == crc.crc32(0, file[..file.size - 4])
-  }
+  claim succeeds == (file.starts_with(magic) and file.size >= magic.size + 4 and is_sealed(file))
+  claim if succeeds { result == file[magic.size..file.size - 4] }
 
   if not file.starts_with(magic) { fail if_other }
   end = file.size - 4
