@@ -53,6 +53,8 @@ pub fn encode_shared(
 
 // An independent variant ignores the common part, and needs none.
 pub fn decode(file: [u8], shared: read Common?) -> Picture fails Refusal {
+  claim never panics
+  claim terminates
   claim if succeeds { envelope.is_sealed(file) }
   claim every id: u64 {
     if succeeds and belongs_with(file, id) { shared is some(given) and given.id == id }

@@ -50,12 +50,23 @@ fn code_cells<C: Coder>(
   materials: [ShadeCount],
   source: [Cell],
 ) -> List<Cell> {
+  require materials.size >= 1
+  claim if succeeds {
+    result.size == width * height and every cell in result { cell.is_among(materials.size) }
+  }
+
   var model = CellModel { materials: materials.map(shades => MaterialModel { shades }) }
   var cells = List<Cell>()
   for y in 0..height {
+    invariant cells.size == y * width and model.materials.size == materials.size
+    invariant every cell in cells { cell.is_among(materials.size) }
+
     if coder.is_overrun() { fail Refusal.damaged }
     cells.grow_by(width, Cell {})
     for x in 0..width {
+      invariant cells.size == (y + 1) * width and model.materials.size == materials.size
+      invariant every cell in cells { cell.is_among(materials.size) }
+
       at = y * width + x
       around = neighbors_of(cells, width, x, at)
       cell = if C.is_writer { source[at] } else { Cell {} }
@@ -87,6 +98,8 @@ inline fn CellModel.code_material<C: Coder>(
 }
 
 fn CellModel.code_any_material<C: Coder>(edit self, edit coder: C, material: u8) -> u8 {
+  require material < max_materials
+
   named = code_symbol(edit coder, edit @material, material)
   if named >= @materials.size { fail Refusal.damaged }
   u8(named)
@@ -149,7 +162,12 @@ inline fn CellModel.code_mix<C: Coder>(
   neighbors = [around.left, around.up, around.ahead, around.corner]
 
   var context = Int(neighbors.any(neighbor => neighbor.tone.material != material))
-  for neighbor in neighbors { context = 2 * context + Int(neighbor.share > 0) }
+  for done, neighbor in neighbors {
+    invariant 0 <= context < 2 << done
+
+    context = 2 * context + Int(neighbor.share > 0)
+  }
+
   if not coder.bit(edit @is_mixed[context], cell.share > 0) { return (0, Tone {}) }
 
   share = u8(code_symbol(edit coder, edit @shares, cell.share))
@@ -158,6 +176,9 @@ inline fn CellModel.code_mix<C: Coder>(
 }
 
 fn CellModel.code_second<C: Coder>(edit self, edit coder: C, nearby: Tone?, second: Tone) -> Tone {
+  require second.material < max_materials
+    and if nearby is some(tone) { tone.material < @materials.size }
+
   (guess, is_nearby) = if nearby is some(tone)
       and coder.bit(edit @is_second_nearby, second.material == tone.material) {
     (tone, true)
@@ -174,6 +195,10 @@ fn CellModel.code_second<C: Coder>(edit self, edit coder: C, nearby: Tone?, seco
 
 // Returns the first of the neighbors' tones that's of another material.
 fn other_tone(neighbors: [Cell], material: u8) -> Tone? {
+  claim if result is some(tone) {
+    any neighbor in neighbors { tone == neighbor.tone or tone == neighbor.second }
+  }
+
   for neighbor in neighbors {
     if neighbor.tone.material != material { return neighbor.tone }
     if neighbor.share > 0 and neighbor.second.material != material { return neighbor.second }

@@ -32,6 +32,9 @@ data Interval { low: u32 = 0, high: u32 = 0xffff_ffff }
 
 // Codes up to this one stand for a set bit.
 inline fn Interval.split(self, odds: Odds) -> u32 {
+  require @low <= @high
+  claim if @low < @high { @low <= result < @high }
+
   @low + u32((u64(@high - @low) * u64(odds.chance)) >> 16)
 }
 
@@ -39,9 +42,17 @@ inline fn Interval.narrow(edit self, split: u32, bit: Bool) {
   if bit { @high = split } else { @low = split + 1 }
 }
 
-inline fn Interval.has_settled_byte(self) -> Bool { @low ^ @high < 1 << 24 }
+inline fn Interval.has_settled_byte(self) -> Bool {
+  claim if @low == @high { result }
+
+  @low ^ @high < 1 << 24
+}
 
 inline fn Interval.take_byte(edit self) -> u8 {
+  claim if old @low <= old @high and (old self).has_settled_byte() {
+    @high - @low == 256 * (old @high - old @low) + 255
+  }
+
   byte = u8(@low >> 24)
   @low = @low <<% 8
   @high = (@high <<% 8) | 0xff
@@ -72,6 +83,7 @@ pub Writer is Coder {
 }
 
 pub type Reader { input: [u8], position: Int, code: u32, interval: Interval }
+  where 0 <= position <= input.size + 1 and interval.low < interval.high
 
 pub fn Reader.new(input: [u8]) -> Reader {
   var reader = Reader { input, position: 0, code: 0, interval: Interval {} }
@@ -82,7 +94,7 @@ pub fn Reader.new(input: [u8]) -> Reader {
 // Reads zeros past the end, so that only `is_overrun` and `is_at_end` have to test for it.
 inline fn Reader.read_byte(edit self) {
   @code = (@code <<% 8) | u32(@input.get(@position) else 0)
-  @position += 1
+  @position = min(@position, @input.size) + 1
 }
 
 pub fn Reader.is_at_end(self) -> Bool { @position == @input.size }
@@ -96,6 +108,9 @@ pub Reader is Coder {
     @interval.narrow(split, bit)
     odds.learn(bit)
     while @interval.has_settled_byte() {
+      invariant @interval.low <= @interval.high
+      decreases (1 << 32) - (@interval.high - @interval.low)
+
       _ = @interval.take_byte()
       @read_byte()
     }
@@ -118,6 +133,7 @@ pub data NumberOdds {
 // Codes whether it's zero, its sign, how many bits follow its leading one, and then those bits.
 pub inline fn code_number<C: Coder>(edit coder: C, edit odds: NumberOdds, number: Int) -> Int {
   require -511 <= number <= 511
+  claim -511 <= result <= 511
 
   if not coder.bit(edit odds.is_nonzero, number != 0) { return 0 }
   is_negative = coder.bit(edit odds.is_negative, number < 0)
@@ -126,6 +142,8 @@ pub inline fn code_number<C: Coder>(edit coder: C, edit odds: NumberOdds, number
   var width = 0, magnitude = 1
   while width < 8 and coder.bit(edit odds.is_wider[width], size >> (width + 1) != 0) { width += 1 }
   for place in reverse 0..width {
+    invariant 1 <= magnitude < 2 << (width - place)
+
     digit = coder.bit(edit odds.digits[width][Int(place == width - 1)], (size >> place) & 1 == 1)
     magnitude = 2 * magnitude + Int(digit)
   }
@@ -136,9 +154,12 @@ pub inline fn code_number<C: Coder>(edit coder: C, edit odds: NumberOdds, number
 // Codes a number below `count`, which is a power of two, with odds for every value of it.
 pub fn code_symbol<C: Coder, count>(edit coder: C, edit odds: [Odds; count], symbol: Int) -> Int {
   require 0 <= symbol < count
+  claim 0 <= result < count
 
   var node = 1
   for place in reverse 0..Int(count - 1).bit_width() {
+    invariant count >> place <= node < 2 * (count >> place)
+
     node = 2 * node + Int(coder.bit(edit odds[node], (symbol >> place) & 1 == 1))
   }
 

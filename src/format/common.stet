@@ -20,6 +20,10 @@ pub data Tone { material: u8 = 0, shade: u8 = 0 }
 // `share` is how much of `second` is mixed in. If that's 0, `second` is left as it starts.
 pub data Cell { tone: Tone = Tone {}, alpha: u8 = 255, share: u8 = 0, second: Tone = Tone {} }
 
+pub spec fn Cell.is_among(self, material_count: Int) -> Bool {
+  @tone.material < material_count and @second.material < material_count
+}
+
 // `materials` has the number of shades in each.
 pub data Layout {
   width: Side,
@@ -31,6 +35,7 @@ pub data Layout {
 
 // A layout that was read from a file. Additions name the file by `id`, which is its CRC-64.
 pub type Common { pub readonly layout: Layout, pub readonly id: u64 }
+  claim every cell in @layout.cells { cell.is_among(@layout.materials.size) }
 
 pub fn encode(layout: Layout) -> List<u8> {
   var header = copy magic.bytes
@@ -47,6 +52,8 @@ pub fn encode(layout: Layout) -> List<u8> {
 }
 
 pub fn decode(file: [u8]) -> Common fails Refusal {
+  claim never panics
+  claim terminates
   claim if succeeds { envelope.is_sealed(file) and result.id == crc.crc64(0, file) }
 
   (width, height, rest) = envelope.read_sides(envelope.open(file, magic, :not_common))
@@ -67,8 +74,9 @@ pub fn decode_if_any(file: [u8]) -> Common? fails Refusal {
 }
 
 // Returns the picture that a variant's ramps give, before any patches.
-pub fn Layout.paint(self, ramps: [Ramp]) -> Picture {
+pub inline fn Layout.paint(self, ramps: [Ramp]) -> Picture {
   require ramps.size == @materials.size
+  claim result.width == @width and result.height == @height
 
   var palette = List.filled(@materials.size * max_shades, [u8(0); 4])
   for material, shades in @materials {

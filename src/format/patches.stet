@@ -94,8 +94,11 @@ pub fn blank(width: picture.Side, height: picture.Side) -> Picture {
   Picture.filled(width, height, [0; 4])
 }
 
+// A level, or the difference between two.
+pub type Change = i16 where -255 <= it <= 255
+
 // What a pixel leaves for its neighbors: how far it moved from the base, and its corrections' size.
-data Trace { change: [i16; 4] = [0; 4], effort: u8 = 0, is_swatch: Bool = false }
+data Trace { change: [Change; 4] = [0; 4], effort: u8 = 0, is_swatch: Bool = false }
 
 const effort_levels = 8
 const slope_levels = 4
@@ -120,6 +123,10 @@ type Model {
 
   tiles: List<Tile>,
 }
+  where pixels.size == contexts
+    and above.size == line.size
+    and line.size >= 2
+    and tiles.size == (line.size - 2).ceil_div(tile_side)
 
 fn Model.new(width: picture.Side) -> Model {
   traces = List.filled(width + 2, Trace {})
@@ -134,7 +141,11 @@ fn Model.code_row<C: Coder>(
   target: Target,
   row: Int,
 ) {
+  require @line.size == canvas.width + 2, 0 <= row < tile_rows(canvas)
   claim coder.size() >= (old coder).size()
+  claim @line.size == old @line.size
+    and canvas.width == old canvas.width
+    and canvas.height == old canvas.height
 
   top = row * tile_side
   @code_tiles(edit coder, canvas, target, top)
@@ -177,6 +188,9 @@ fn Model.code_line<C: Coder>(
   target: Target,
   y: Int,
 ) {
+  require @line.size == width + 2, 0 <= y < picture.max_side, (y + 1) * width <= canvas.size
+  claim @line.size == old @line.size
+
   for column in 0..@tiles.size {
     tile = @tiles[column]
     (start, end) = (column * tile_side, min((column + 1) * tile_side, width))
@@ -234,7 +248,9 @@ inline fn code_pixel<C: Coder>(
   }
 
   var pixel = guess, effort = 0, previous = 0
-  for channel in [1, 0, 2, 3] {
+  for done, channel in [1, 0, 2, 3] {
+    invariant 0 <= effort <= 511 * done
+
     if is_linked and channel is 0 | 2 {
       pixel[channel] = u8((Int(guess[channel]) + pixel[1] - guess[1]).clamp(0, 255))
     }
@@ -250,12 +266,12 @@ inline fn code_pixel<C: Coder>(
 }
 
 // Continues the slope between three neighbors, but stops at an edge. It's JPEG-LS's guess.
-pub inline fn continued(left: i16, up: i16, corner: i16) -> i16 {
+pub inline fn continued(left: Change, up: Change, corner: Change) -> Change {
   max(min(left, up), min(max(left, up), left + up - corner))
 }
 
-inline fn change_between(base: Pixel, pixel: Pixel) -> [i16; 4] {
-  var change = [i16(0); 4]
+inline fn change_between(base: Pixel, pixel: Pixel) -> [Change; 4] {
+  var change: [Change; 4] = [0; 4]
   for c in 0..4 { change[c] = i16(pixel[c]) - i16(base[c]) }
   change
 }
@@ -263,9 +279,9 @@ inline fn change_between(base: Pixel, pixel: Pixel) -> [i16; 4] {
 // Each guess comes with how steep the neighbors' green is, which says how far to trust it.
 inline fn guess_from_changes(
   base: Pixel,
-  left: [i16; 4],
-  up: [i16; 4],
-  corner: [i16; 4],
+  left: [Change; 4],
+  up: [Change; 4],
+  corner: [Change; 4],
 ) -> (Pixel, Int) {
   var guess = base
   for c in 0..4 {

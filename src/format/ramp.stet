@@ -17,7 +17,8 @@ pub fn stop_count(shades: ShadeCount) -> Int { min(min(shades, shades / 3 + 2), 
 pub data Place { stop: Int, next: Int, fraction: u8 }
 
 pub fn place_of(shade: Int, shades: ShadeCount, stops: Int) -> Place {
-  require 0 <= shade < shades, stops >= 1
+  require 0 <= shade < shades, 1 <= stops <= max_stops
+  claim 0 <= result.stop <= result.next < stops
 
   last = stops - 1
   position = 256 * shade * last / max(shades - 1, 1)
@@ -32,6 +33,8 @@ pub inline fn between(a: u8, b: u8, fraction: u8) -> u8 {
 }
 
 pub fn Ramp.color_at(self, shade: Int, shades: ShadeCount) -> Color {
+  require 0 <= shade < shades, 1 <= @stops.size <= max_stops
+
   place = place_of(shade, shades, @stops.size)
   var color = @stops[place.stop]
   for c in 0..3 {
@@ -44,6 +47,10 @@ pub fn Ramp.color_at(self, shade: Int, shades: ShadeCount) -> Color {
 // Codes a ramp for each material. A Reader passes no ramps. Each stop is guessed by continuing the
 // line through the two before it.
 pub fn code_ramps<C: Coder>(edit coder: C, materials: [ShadeCount], ramps: [Ramp]) -> List<Ramp> {
+  claim if succeeds {
+    result.size == materials.size and every ramp in result { 1 <= ramp.stops.size <= max_stops }
+  }
+
   // By how many stops came before, and by the sign of the last channel's surprise.
   var odds = [[NumberOdds {}; 3]; 3], coded = List<Ramp>()
   for material, shades in materials {
