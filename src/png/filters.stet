@@ -26,8 +26,11 @@ simd fn apply_row(row: [u8], above: [u8], step: Int, edit out: [u8]) {
 
 // Restores the rows in place. Returns false if one names a filter that doesn't exist.
 pub fn undo(edit rows: [u8], row_size: Int, step: Int) -> Bool {
+  require 0 <= row_size < rows.size, rows.size % (row_size + 1) == 0
+
   var above = List.filled(row_size, u8(0))
-  for start in 0..rows.size by row_size + 1 {
+  for y in 0..rows.size / (row_size + 1) {
+    start = y * (row_size + 1)
     filter = rows[start]
     if filter > paeth_filter { return false }
     edit row = rows[start + 1..start + 1 + row_size]

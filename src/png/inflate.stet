@@ -7,6 +7,8 @@ const max_expansion = 1032
 
 // Returns what the stream holds, which has to be exactly `size` bytes.
 pub fn inflate(stream: [u8], size: Size) -> List<u8> fails Corrupt {
+  claim if succeeds { result.size == size }
+
   header = stream.be16(0) else fail Corrupt {}
   is_deflate = (header & 0x8f20) == 0x0800 and header % 31 == 0
   if not is_deflate or size / max_expansion > stream.size { fail Corrupt {} }
@@ -14,6 +16,8 @@ pub fn inflate(stream: [u8], size: Size) -> List<u8> fails Corrupt {
   var out = List.filled(size, u8(0)), filled = 0, input = low_bits.reader(stream[2..])
   {
     loop {
+      decreases input.remaining()
+
       is_last = input.unsigned(1) == 1
       filled = match input.unsigned(2) {
         0 => copy_stored(edit input, edit out, filled)
@@ -44,9 +48,16 @@ fn copy_stored(edit input: low_bits.Reader, edit out: [u8], start: Int) -> Int {
 
 // A table that's indexed by the next bits of the input. An entry has a symbol above the four bits
 // of its code's length, and is 0 where no code starts that way.
-type Lookup { entries: List<u16> }
+type Lookup { entries: List<u16> } where entries.size >= 1
+
+spec fn Lookup.has_symbols_below(self, count: Int) -> Bool {
+  every entry in @entries { entry < 16 * count or entry == 0 }
+}
 
 fn Lookup.new(lengths: [u8]) -> Lookup {
+  require lengths.size <= 320, lengths.all(length => length <= max_code_length)
+  claim if succeeds { result.has_symbols_below(lengths.size) }
+
   codes = codes_for(lengths) else fail Corrupt {}
   var entries = List.filled(1 << Int(lengths.max() else 0), u16(0))
   for symbol, length in lengths {
@@ -91,6 +102,8 @@ fn read_codes(edit input: low_bits.Reader) -> BlockCodes {
 
   var lengths = List<u8>()
   while lengths.size < total {
+    invariant every length in lengths { length <= max_code_length }
+
     match length_code.read(edit input) {
       16 => {
         previous = lengths.last() else fail Corrupt {}

@@ -23,35 +23,44 @@ table ColorType | code: u8 | channels: Int {
 }
 
 data Header { width: Side, height: Side, depth: Int, color: ColorType, is_interlaced: Bool }
+  where depth == 8 or (depth is 1 | 2 | 4 and color.channels == 1)
 
 // `transparency` has the palette's alphas, or else the one color that's transparent.
 data Chunks { header: Header, palette: [u8], transparency: [u8], compressed: List<u8> }
 
 pub fn decode(file: [u8]) -> Picture fails Unreadable {
+  claim never panics
+  claim terminates
+
   body = file.strip_prefix(signature) else fail Unreadable.not_png
   chunks = read_chunks(body) catch cursor.Error(_) { fail Unreadable.damaged }
   header = chunks.header
   passes = passes_of(header)
-  size = passes.sum(pass => pass.rows * (1 + header.row_size(pass.columns)))
+  size = passes.sum(pass => header.stored_size(pass))
   var rows = zlib.inflate(chunks.compressed, size) catch _ { fail Unreadable.damaged }
 
   var decoded = Picture.filled(header.width, header.height, [0; 4]), at = 0
-  for pass in passes {
-    row_size = header.row_size(pass.columns)
-    end = at + pass.rows * (1 + row_size)
-    if not filters.undo(edit rows[at..end], row_size, header.row_size(1)) {
-      fail Unreadable.damaged
-    }
+  for done, pass in passes {
+    invariant at == passes[..done].sum(pass => header.stored_size(pass))
 
-    for row in 0..pass.rows {
-      start = (pass.top + row * pass.down) * header.width
-      edit pixels = decoded.pixels[start + pass.left..start + header.width]
-      chunks.read_row(rows[at + 1..at + 1 + row_size], edit pixels, pass.across)
-      at += 1 + row_size
-    }
+    end = at + header.stored_size(pass)
+    chunks.read_pass(pass, edit rows[at..end], edit decoded.pixels)
+    at = end
   }
 
   decoded
+}
+
+fn Chunks.read_pass(self, pass: Pass, edit rows: [u8], edit pixels: [Pixel]) {
+  require pass.fits(@header), rows.size == @header.stored_size(pass)
+  require pixels.size == @header.width * @header.height
+
+  row_size = @header.row_size(pass.columns)
+  if not filters.undo(edit rows, row_size, @header.row_size(1)) { fail Unreadable.damaged }
+  for row in 0..pass.rows {
+    edit line = pixels.chunk(pass.top + row * pass.down, @header.width)
+    @read_row(rows.chunk(row, 1 + row_size)[1..], edit line[pass.left..], pass.across)
+  }
 }
 
 fn read_chunks(body: [u8]) -> Chunks {
@@ -99,25 +108,50 @@ fn read_side(length: u32) -> Side {
   Side.of(length) else fail Unreadable.too_large
 }
 
-fn Header.row_size(self, columns: Int) -> Int { (columns * @color.channels * @depth).ceil_div(8) }
+type RowSize = Int where 1 <= it <= 4 * picture.max_side
+
+fn Header.row_size(self, columns: Side) -> RowSize {
+  (columns * @color.channels * @depth).ceil_div(8)
+}
+
+// Each row has one more byte, for its filter.
+fn Header.stored_size(self, pass: Pass) -> Int {
+  claim 0 <= result <= 1 << 31
+
+  pass.rows * (1 + @row_size(pass.columns))
+}
 
 // A grid of pixels that's stored as a picture of its own. An interlaced file has up to seven.
-data Pass { left: Int, top: Int, across: Int, down: Int, columns: Int, rows: Int }
+data Pass { left: Offset, top: Offset, across: Stride, down: Stride, columns: Side, rows: Side }
 
-const interlaced_grids: List<[Int; 4]> = [
-  [0, 0, 8, 8],
-  [4, 0, 8, 8],
-  [0, 4, 4, 8],
-  [2, 0, 4, 4],
-  [0, 2, 2, 4],
-  [1, 0, 2, 2],
-  [0, 1, 1, 2],
+type Offset = Int where 0 <= it < 8
+type Stride = Int where 1 <= it <= 8
+
+fn Pass.fits(self, header: Header) -> Bool {
+  @left < header.width
+    and @columns == (header.width - @left).ceil_div(@across)
+    and @top + (@rows - 1) * @down < header.height
+}
+
+// A pass's left, top, across and down.
+type Grid = (Offset, Offset, Stride, Stride)
+
+const interlaced_grids: List<Grid> = [
+  (0, 0, 8, 8),
+  (4, 0, 8, 8),
+  (0, 4, 4, 8),
+  (2, 0, 4, 4),
+  (0, 2, 2, 4),
+  (1, 0, 2, 2),
+  (0, 1, 1, 2),
 ]
 
 fn passes_of(header: Header) -> List<Pass> {
-  grids: List<[Int; 4]> = if header.is_interlaced { interlaced_grids } else { [[0, 0, 1, 1]] }
+  claim result.size <= 7 and every pass in result { pass.fits(header) }
+
+  grids: List<Grid> = if header.is_interlaced { interlaced_grids } else { [(0, 0, 1, 1)] }
   grids.filter_map(grid => {
-    [left, top, across, down] = grid
+    (left, top, across, down) = grid
     if left >= header.width or top >= header.height { return none }
     columns = (header.width - left).ceil_div(across)
     Pass { left, top, across, down, columns, rows: (header.height - top).ceil_div(down) }
@@ -125,7 +159,10 @@ fn passes_of(header: Header) -> List<Pass> {
 }
 
 // Sets the first pixel, and each one that's `stride` further on.
-fn Chunks.read_row(self, row: [u8], edit pixels: [Pixel], stride: Int) {
+fn Chunks.read_row(self, row: [u8], edit pixels: [Pixel], stride: Stride) {
+  require 1 <= pixels.size <= picture.max_side,
+    row.size == @header.row_size(pixels.size.ceil_div(stride))
+
   count = pixels.size.ceil_div(stride)
   match @header.color {
     :rgba => for x in 0..count { pixels[x * stride] = row.load_le32(4 * x).le_bytes() }
@@ -153,6 +190,9 @@ fn Chunks.read_row(self, row: [u8], edit pixels: [Pixel], stride: Int) {
 }
 
 inline fn packed_value(row: [u8], x: Int, depth: Int) -> Int {
+  require depth is 1 | 2 | 4 | 8, 0 <= x < picture.max_side, x * depth < 8 * row.size
+  claim 0 <= result < 1 << depth
+
   bit = x * depth
   (Int(row[bit / 8]) >> (8 - depth - bit % 8)) & ((1 << depth) - 1)
 }
