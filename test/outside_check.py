@@ -5,53 +5,13 @@ The pictures aren't the program's own sample. They're recolored as an editor wou
 masks and a cut-out background, and one of them is noise.
 """
 import math
-import os
 import random
-import struct
-import subprocess
-import zlib
+
+from harness import read_png, run, write_png
 
 WIDTH, HEIGHT, VARIANTS, NOISE_VARIANT = 180, 120, 10, 6
-SIGNATURE = b"\x89PNG\r\n\x1a\n"
 SWATCH = (40, 50, 30, 9)
 rng = random.Random(1)
-
-
-def write_png(path, pixels):
-    def chunk(name, data):
-        return struct.pack(">I", len(data)) + name + data + struct.pack(">I", zlib.crc32(name + data))
-
-    rows = b"".join(b"\0" + b"".join(pixels[y * WIDTH:(y + 1) * WIDTH]) for y in range(HEIGHT))
-    header = struct.pack(">IIBBBBB", WIDTH, HEIGHT, 8, 6, 0, 0, 0)
-    with open(path, "wb") as file:
-        file.write(SIGNATURE + chunk(b"IHDR", header) + chunk(b"IDAT", zlib.compress(rows)))
-        file.write(chunk(b"IEND", b""))
-
-
-def read_png(path):
-    """Reads only what the program writes for these pictures: RGBA, with Paeth's filter."""
-    with open(path, "rb") as file:
-        data = file.read()
-    assert data.startswith(SIGNATURE)
-    at, chunks = len(SIGNATURE), {}
-    while at < len(data):
-        size, name = struct.unpack_from(">I4s", data, at)
-        end = at + 8 + size
-        assert zlib.crc32(data[at + 4:end]) == int.from_bytes(data[end:end + 4], "big")
-        chunks[name] = chunks.get(name, b"") + data[at + 8:end]
-        at = end + 4
-    assert struct.unpack(">IIBBBBB", chunks[b"IHDR"]) == (WIDTH, HEIGHT, 8, 6, 0, 0, 0)
-
-    rows, above, pixels = zlib.decompress(chunks[b"IDAT"]), bytes(4 + 4 * WIDTH), []
-    for start in range(0, len(rows), 1 + 4 * WIDTH):
-        assert rows[start] == 4
-        row = bytearray(4) + rows[start + 1:start + 1 + 4 * WIDTH]
-        for x in range(4, len(row)):
-            left, up, corner = row[x - 4], above[x], above[x - 4]
-            row[x] = (row[x] + min(left, up, corner, key=lambda n: abs(left + up - corner - n))) % 256
-        pixels += [bytes(row[x:x + 4]) for x in range(4, len(row), 4)]
-        above = row
-    return pixels
 
 
 def overlay(color, shade):
@@ -70,26 +30,30 @@ def colorway(shades):
     return pixels
 
 
-def run(*arguments):
-    return subprocess.run([os.environ["PROGRAM"], *arguments], check=True, stdout=subprocess.PIPE, text=True).stdout
-
-
 shades = [0.5 + 0.3 * math.sin(at % WIDTH / 20) + rng.uniform(-0.1, 0.1) for at in range(WIDTH * HEIGHT)]
 originals = [colorway(shades) for _ in range(VARIANTS)]
 originals[NOISE_VARIANT] = [rng.randbytes(4) for _ in shades]
 for number, pixels in enumerate(originals):
-    write_png(f"{number}.png", pixels)
+    write_png(f"{number}.png", WIDTH, HEIGHT, pixels)
+
+# The first two of these mark a swatch.
+shown = [b"\0\0\1\xff", b"\xff\xff\xff\1", b"\0\0\0\xff", b"\xff\xff\xff\0"]
+mask = rng.choices(shown, weights=[1, 1, 50, 50], k=WIDTH * HEIGHT)
+write_png("mask.png", WIDTH, HEIGHT, mask)
 
 for limit in (0, 4):
     pack = f"pack-{limit}"
     names = [f"{number}.png" for number in range(VARIANTS)]
-    report = run("pack", *names, "-o", pack, "-e", str(limit), "--swatch", ",".join(map(str, SWATCH)))
+    marks = ["--swatch", ",".join(map(str, SWATCH)), "--swatch-mask", "mask.png"]
+    report = run("pack", *names, "-o", pack, "-e", str(limit), *marks)
     for number, original in enumerate(originals):
         is_shared = "shared" in report.splitlines()[number]
         assert is_shared or number == NOISE_VARIANT, report
         common = ["-c", f"{pack}/common.cwc"] if is_shared else []
         run("unpack", f"{pack}/{number}.cwa", *common, "-o", f"{pack}/{number}.png")
-        for at, (before, after) in enumerate(zip(original, read_png(f"{pack}/{number}.png"), strict=True)):
-            is_swatch = 0 <= at % WIDTH - SWATCH[0] < SWATCH[2] and 0 <= at // WIDTH - SWATCH[1] < SWATCH[3]
+        decoded = read_png(f"{pack}/{number}.png", WIDTH, HEIGHT)
+        for at, (before, after) in enumerate(zip(original, decoded, strict=True)):
+            is_covered = 0 <= at % WIDTH - SWATCH[0] < SWATCH[2] and 0 <= at // WIDTH - SWATCH[1] < SWATCH[3]
+            is_swatch = is_covered or mask[at] in shown[:2]
             error = max(abs(a - b) for a, b in zip(before, after))
             assert error <= (0 if is_swatch else limit), (limit, number, at, before, after)
