@@ -22,7 +22,7 @@ fn bytes_of(image: Picture) -> List<u8> { image.pixels.flat_map(pixel => copy pi
 // grain, and mixes light. All but `lossless` have a swatch.
 const golden = embed "golden/"
 
-fn golden_file(path: Str) -> List<u8> {
+pub fn golden_file(path: Str) -> List<u8> {
   copy (golden.first_where(((name, _)) => name == path) else panic("there's no {path}")).1
 }
 
