@@ -15,7 +15,7 @@ import ./swatches { Rectangle }
 import ./tolerance { Tolerance }
 
 // Files are only ever read or newly made, so none is replaced or removed.
-claim never uses files except [io.read, io.save_new, io.make_folders, io.lock]
+claim never uses files except [io.read, io.save_new, io.make_folders, io.lock, io.sync]
 
 const common_name = "common.cwc"
 
@@ -216,6 +216,9 @@ fn save_pack(folder: Path, names: [Text], packed: Pack) {
   _lock = io.lock("{folder}/")
   missing = files.filter(((name, bytes)) => is_missing(place(folder, name), bytes))
   for (name, bytes) in missing { io.save_new(place(folder, name), bytes) }
+
+  // An interrupted run may have left a file whose name hasn't reached the disk yet.
+  io.sync(folder)
 }
 
 fn place(folder: Path, name: Str) -> Path { "{folder}/{name}" }

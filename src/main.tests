@@ -1,6 +1,7 @@
 // These tests run the real main on a simulated machine.
 import server/scenarios {
-  CommandResult, check_concurrent, read_file_bytes, run_command, write_file,
+  CommandResult, check_all_or_nothing, check_concurrent, power_loss, read_file_bytes, run_command,
+  write_file,
 }
 
 fn picture_at(path: Str) -> Picture { png.decode(read_file_bytes(path) else panic("no {path}")) }
@@ -162,6 +163,60 @@ test "of two packs into one folder at once, one is saved whole and the other ref
     with scenarios {
   with_tiny_pictures(() => {
     check_concurrent("pack a.png b.png -o pack -e 0", "pack a.png b.png -o pack -e 7")
+  })
+}
+
+fn contents_of(folder: Str) -> List<List<u8>?> {
+  ["a.cwa", "b.cwa", "common.cwc"].map(name => read_file_bytes("{folder}/{name}"))
+}
+
+test "whatever fails, nothing is lost or left half written, and a second run finishes"
+    with scenarios {
+  with_tiny_pictures(() => {
+    originals = [read_file_bytes("a.png"), read_file_bytes("b.png")]
+    expect run_command("pack a.png b.png -o finished").exit_code == 0
+    whole = contents_of("finished")
+
+    outcome = simulate(() => run_command("pack a.png b.png -o pack"))
+    for at, file in contents_of("pack") {
+      expect file == whole[at] or (file is none and outcome.exit_code != 0)
+    }
+
+    expect run_command("pack a.png b.png -o pack").exit_code == 0
+    power_loss()
+    expect contents_of("pack") == whole and contents_of("finished") == whole
+    expect [read_file_bytes("a.png"), read_file_bytes("b.png")] == originals
+  })
+}
+
+test "a pack that a second run found complete survives a power cut" with scenarios {
+  with_tiny_pictures(() => {
+    faults = "error(Disk.sync_yielding, 7, failed(other)), late_power_loss(after_failed_sync, 1)"
+    expect simulate(replay: faults, () => run_command("pack a.png b.png -o pack")).exit_code == 1
+    expect contents_of("pack").all(file => file is not none)
+    expect run_command("pack a.png b.png -o pack").exit_code == 0
+    power_loss()
+    expect contents_of("pack").all(file => file is not none)
+  })
+}
+
+test "whatever fails, unpack writes all of the picture or none" with scenarios {
+  with_tiny_pictures(() => {
+    expect run_command("pack a.png -o pack").exit_code == 0
+    check_all_or_nothing("unpack pack/a.cwa -o out.png")
+  })
+}
+
+test "a damaged file is refused by name, and no picture is written" with scenarios {
+  name = each("pack/red.cwa", "pack/common.cwc")
+  with_pictures(() => {
+    expect run_command("pack red.png green.png blue.png -o pack -e 0").exit_code == 0
+    var file = read_file_bytes(name) else panic("it was packed")
+    file[file.size / 2] ^= 1
+    write_file(name, file)
+    expect run_command("unpack pack/red.cwa -c pack/common.cwc -o out.png")
+      == refusal("{name}: it's damaged")
+    expect read_file_bytes("out.png") is none
   })
 }
 
