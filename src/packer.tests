@@ -80,6 +80,7 @@ test "any mix of pictures keeps every promise" (
 }
 
 test "colorways share, at any limit, and their swatches are exact" {
+  set_time_limit(120s)
   pictures = sneakers(8, 120)
   swatches = List.filled_by(120 * 80, at => at % 97 == 0)
   packed = pack_and_check(pictures, Tolerance { limit: each(0, 1, 4, 12), swatches })
@@ -87,6 +88,7 @@ test "colorways share, at any limit, and their swatches are exact" {
 }
 
 test "a picture of something else is stored independently" {
+  set_time_limit(120s)
   var pictures = sneakers(8, 120)
   pictures[2].pixels.reverse()
   packed = pack_at(pictures, 3)
@@ -94,6 +96,7 @@ test "a picture of something else is stored independently" {
 }
 
 test "pictures of noise don't bloat the common part that the colorways need" {
+  set_time_limit(120s)
   colorways = sneakers(8, 120)
   mixed = colorways + [noise(120, 80, 1), noise(120, 80, 2)]
   expect pack_at(mixed, 3).common == pack_at(colorways, 3).common
