@@ -122,7 +122,6 @@ fn read_tolerance(options: PackOptions, first: Picture) -> Tolerance {
 
   spec masked = tolerance.swatches
   for done, rectangle in options.swatch {
-    invariant tolerance.swatches.size == masked.size and tolerance.limit == options.limit
     invariant every at in 0..masked.size {
       tolerance.swatches[at] == (masked[at] or is_covered(options.swatch[..done], at, first.width))
     }

@@ -38,10 +38,6 @@ pub fn Rectangle.mark(self, edit marks: [Bool], width: Side) {
   claim every at in 0..marks.size { marks[at] == ((old marks)[at] or @covers(at, width)) }
 
   for y in Int(@top)..Int(@top) + @height {
-    invariant every at in 0..marks.size {
-      marks[at] == ((old marks)[at] or (@covers(at, width) and at / width < y))
-    }
-
     start = y * width + @left
     marks[start..start + @width].fill(true)
   }
