@@ -4,6 +4,8 @@
 - **What is the error limit a limit on?** Taken as the largest difference in any one of a pixel's red, green, blue and alpha, in levels from 0 to 255.
 - **How are swatch pixels marked?** By rectangles on the command line, or by a mask picture. The marks apply to every variant.
 - **What does a variant "cost"?** Its own file's bytes. The common part is charged to the pack as a whole, and is dropped if it doesn't save more than its own size.
+- **What is "an addition from another pack"?** Taken as a shared addition that's given a common part other than its own, which is told by CRC-64. An independent addition needs no common part, so it gives its own picture beside any. The checksums are for accidents. Refusing a deliberate forgery would need a signature, which the spec doesn't ask for.
+- **Must a glossy material be found as one material?** Taken as no. The spec has one shading picture, which can't hold a highlight apart from the shading, so such a material is stored as several.
 - **Who decodes on the page?** The spec asks for a command, so there's no decoder for a browser. A page would need one, ported from src/format.
 
 ## Rules that must always hold
@@ -13,6 +15,7 @@
 4. Sharing never costs me bytes: no addition is larger than that variant stored independently, and no pack is larger than all of them stored independently.
 5. A damaged file, or an addition from another pack, is refused. I never get a wrong picture or a crash.
 6. I never lose an original or a finished pack to this command.
+7. A pack that I've published keeps decoding to exactly the same pixels.
 
 ## Other rules
 - The pictures and the mask have to be of one size, with no side over 16,384 pixels. Anything else is refused.

@@ -39,6 +39,20 @@ Noise that differs between variants can't be shared, so choose a limit above it.
 of many colors isn't a few ramps, so it's patched in every variant. It hasn't been tried on real
 photographs.
 
+It finds the real materials only where each has one shade at each pixel, as a matte surface does, or
+the sample, whose shine follows its shading. A highlight that moves apart from the shading splits one
+material into several, up to the most that it allows, which is 32. Even a faint one does. The limit
+and the swatches still hold, but the files grow, and `show` no longer draws the product's parts. These
+are thirty 240x160 renders with 8 materials, at limit 3:
+
+| Each highlight's light, as a share of white | Materials found | Common part | An addition | That variant alone |
+|-|-|-|-|-|
+| None | 8 | 2.0 KB | 0.1 KB | 3.5 KB |
+| 1% | 11 | 2.3 KB | 0.2 KB | 3.6 KB |
+| 30% | 23 | 4.5 KB | 0.6 KB | 5.9 KB |
+
+Other glossy renders of 8 materials have reached 32. Soft or smoothed edges can add materials too.
+
 ## How it works
 
 - `src/learn` finds the materials. A pixel's colors in all the variants make one point, and a
@@ -50,19 +64,37 @@ photographs.
 ## What's proved, checked and tested
 
 **Checked on every run.** Before it saves anything, `pack` decodes each addition from its bytes and
-the common part's. It stops unless every pixel is within the limit and every swatch pixel is exact.
+the common part's, or from its own alone if it's independent. It stops unless every pixel is within
+the limit and every swatch pixel is exact. So the first proof below holds because of this check. That
+packing always passes it is only tested.
 
-**Proved.**
-- That check passes no picture that breaks either rule. Reading and writing PNG files, and working out
-  which pixels are marked, are only tested.
+**Proved,** each with where its proof stops.
+- *The limit and the swatches.* If `pack` saves an addition, then those bytes and the common part's
+  decode to that variant's own picture, within the limit on the command line, and with its swatches
+  exact. One that's reported as independent needs no common part. `unpack` writes nothing but the PNG
+  encoding of what it decoded. That a PNG file is read and written with the right pixels is only
+  tested, as are the files' names and that none of a pack's files is left out.
+- *Which pixels are swatches.* They're just the ones that a rectangle covers or the mask marks.
+  Reading a rectangle's four numbers, and the mask's file, is only tested.
+- *Sharing never costs bytes.* No addition is larger than its variant stored independently, and no
+  pack is larger than all of them stored independently. That it shares whenever that's smaller, and
+  that additions are small, is only tested.
+- *Another pack.* A shared addition is refused without a common part, or with one whose CRC-64 isn't
+  that of its own. An independent one isn't tied to a pack.
+- *Damage.* A common part or an addition is only decoded if its CRC-32 is right, and changing any one
+  byte makes that wrong. Wider damage is only tested, and about one in four billion would pass a
+  CRC-32. Neither checksum stops a forger, who can make a file that decodes to another picture.
+- *No crash.* No bytes at all make the decoder of an addition, a common part or a PNG file panic or
+  run forever. That leaves out memory: a tiny file can stand for a picture of 1 GB. That packing,
+  `show` and writing a PNG file don't panic is only tested.
+- *Your files.* The program only reads files, makes new files and folders, and locks and syncs a
+  folder. It replaces and removes nothing.
 - A patch's correction brings a channel within the limit, and is zero if it already was.
-- A common part or an addition is only decoded if its CRC-32 is right.
-- The program only reads files, makes new files and folders, and locks a folder. It replaces and
-  removes nothing.
 
-**Only tested.**
-- Packing always passes that check, and a variant decodes from just its addition and the common part.
-- No addition is larger than its variant stored independently, and no pack is larger than all of them
-  stored independently.
-- Damaged and forged files don't crash it, and an addition from another pack is refused.
-- The materials that it finds are the real ones, and additions are small.
+**Only tested,** besides the jobs that are named above.
+- Published packs keep decoding to exactly the same pixels. `src/format/published.tests` pins opaque,
+  cut-out and lossless packs, both kinds of mixing, and generated cells, ramps and patches.
+- After a kill, a power cut or a failing disk, none of a pack's files is half written, and a second
+  run finishes it. Of two runs that would write different files of one name, one is refused.
+- The materials that it finds are the real ones, on the program's own sample and on matte renders
+  from `test/lit_materials.py`. **That isn't true of glossy products,** as "What to expect" shows.
