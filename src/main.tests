@@ -92,6 +92,15 @@ test "swatches are exact, whether a rectangle or a mask marks them" with scenari
   })
 }
 
+test "a second mask or limit is refused, and doesn't quietly replace the first" with scenarios {
+  (option, first, second) = each(("--swatch-mask", "green.png", "blue.png"), ("--limit", "0", "9"))
+  with_pictures(() => {
+    outcome = run_command("pack red.png -o pack {option} {first} {option} {second}")
+    expect outcome.exit_code == 2 and outcome.stderr.contains("{option} was given twice")
+    expect read_file_bytes("pack/red.cwa") is none
+  })
+}
+
 test "a swatch that doesn't fit the pictures is refused" with scenarios {
   with_pictures(() => {
     write_file("mask.png", png.encode(Picture.filled(16, 24, [0; 4])))
