@@ -17,7 +17,8 @@ Build it with `stet release -o out/colorway`, and put `out` on your PATH. Then:
 - `--limit` is how far any channel of any pixel may be off, in levels of 255. It's 3 by default, and
   0 is lossless. At 3 a soft shadow can show faint bands, which a lower limit removes.
 - `--swatch LEFT,TOP,WIDTH,HEIGHT` keeps a rectangle exact, and may be repeated. `--swatch-mask PNG`
-  does so for each pixel that isn't black or fully transparent in that picture.
+  does so for each pixel that isn't black or fully transparent in that picture. Any option but
+  `--swatch` is refused if it's given twice, so several masks have to be merged into one.
 - `pack` prints each file's size, whether it's shared or independent, and its worst error. An
   independent variant needs no `--common`.
 - It exits with 1 if it can't use a file or a swatch, and with 2 for a wrong command line.

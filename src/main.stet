@@ -310,7 +310,7 @@ fn run(command: Command) {
 }
 
 fn main() -> u8 {
-  command = cli.read<Command>("colorway") catch e { return cli.report(e) }
+  command = cli.read<Command>("colorway", reject_repeats: true) catch e { return cli.report(e) }
   run(command) catch e {
     return io.report(1, "colorway: {system.unquoted_line("{e}")}")
   }
