@@ -23,6 +23,34 @@ test "the ramps alone explain the inside of each part, even past a signature's l
   }
 }
 
+// A flat cloth, with a seam of another color in every thirtieth column.
+fn seamed(variant: Int) -> Picture {
+  var image = Picture.filled(600, 700, [u8(40 * variant), 200, 90, 255])
+  for at in 1..image.pixels.size by 30 { image.pixels[at] = [220, u8(50 * variant), 20, 255] }
+  image
+}
+
+test "a variant that wasn't learned from gets a ramp for a thin seam" {
+  pictures = List.filled_by(4, seamed)
+  learned = learn(pictures, [0, 1, 2], 3)
+  expect learned.layout.materials.size == 2
+  expect error_between(learned.layout.paint(learned.ramps[3]).pixels[1], pictures[3].pixels[1]) <= 3
+}
+
+// The lower half matches the upper, except in every `period`th variant from `first` on.
+fn trimmed(count: Int, period: Int, first: Int) -> List<Picture> {
+  List.filled_by(count, variant => {
+    var image = Picture.filled(16, 16, [u8(variant), u8(255 - variant), 60, 255])
+    if variant % period == first { image.pixels[128..].fill([250, 20, 200, 255]) }
+    image
+  })
+}
+
+test "a trim that every second one of 64 variants has is a material" {
+  pictures = trimmed(64, 2, 1)
+  expect learn(pictures, everyone(pictures), 3).layout.materials.size == 2
+}
+
 test "a cell has the alpha that most variants have" {
   pictures = [9, 200, 200].map(alpha => Picture.filled(2, 1, [1, 2, 3, u8(alpha)]))
   expect learn(pictures, everyone(pictures), 0).layout.cells.map(cell => cell.alpha) == [200, 200]
