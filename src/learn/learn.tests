@@ -1,4 +1,6 @@
+import ../format/common { Cell, Tone }
 import ../format/mixing { Mixing }
+import ../format/ramp { Color }
 import ../picture { error_between }
 import ../sample { Sneaker }
 
@@ -37,6 +39,27 @@ test "a variant that wasn't learned from gets a ramp for a thin seam" {
   expect error_between(learned.layout.paint(learned.ramps[3]).pixels[1], pictures[3].pixels[1]) <= 3
 }
 
+test "whatever a layout can paint is fitted back, however few pixels a material has" (
+  width: u8,
+  regions: [(u16, u16); 3],
+  colors: [Color; 4],
+) {
+  var cells = List.filled((600 + Int(width)) * 700, Cell {})
+  for at, (first, step) in regions {
+    for cell in Int(first)..cells.size by 15 * (Int(step) + 1) {
+      cells[cell].tone = Tone { material: u8(at + 1) }
+    }
+  }
+
+  layout = Layout { width: 600 + Int(width), height: 700, materials: [1, 1, 1, 1], cells }
+  pictures = [layout.paint(colors.map(color => Ramp { stops: [color] }))]
+
+  var ramps = [List<Ramp>()]
+  for stops in fit_to_layout(panel_of(pictures, [0]), layout) { deal(stops, [0], edit ramps) }
+  is_same = layout.paint(ramps[0]) == pictures[0]
+  expect is_same
+}
+
 // The lower half matches the upper, except in every `period`th variant from `first` on.
 fn trimmed(count: Int, period: Int, first: Int) -> List<Picture> {
   List.filled_by(count, variant => {
@@ -48,6 +71,12 @@ fn trimmed(count: Int, period: Int, first: Int) -> List<Picture> {
 
 test "a trim that every second one of 64 variants has is a material" {
   pictures = trimmed(64, 2, 1)
+  expect learn(pictures, everyone(pictures), 3).layout.materials.size == 2
+}
+
+test "a trim is a material wherever its variants come in the list" {
+  (count, period) = (each(lanes..=4 * lanes), each(2..=4))
+  pictures = trimmed(count, period, each(0..period))
   expect learn(pictures, everyone(pictures), 3).layout.materials.size == 2
 }
 
