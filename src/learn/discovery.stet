@@ -11,7 +11,7 @@ import ../format/mixing { Mixing }
 import ./assignment { best_tone }
 import ./curve { Curve, Spacing }
 import ./edges { Mixer, Nearby, mix_cost }
-import ./fit { Member, fit_stops, rounded, spread }
+import ./fit { Member, fit_stops, rounded, scattered, spread }
 import ./signature { Lanes, Panel, Signature, errors, errors_apart_from_shading }
 
 part borders, finish, simplify
@@ -102,12 +102,8 @@ fn Search.explore(edit self, samples: [Sample], edit rng: random.Rng) {
   @simplify()
 }
 
-// Takes one pixel from each of many equal stretches of the picture.
 fn draw_samples(panel: Panel, edit rng: random.Rng) -> List<Sample> {
-  pixels = panel.width * panel.height
-  count = min(pixels, max_samples)
-  positions =
-    List.filled_by(count, n => rng.between(n * pixels / count, (n + 1) * pixels / count - 1))
+  positions = scattered(panel.width * panel.height, max_samples, edit rng)
   parallel.map(positions, at => sample_at(panel, at))
 }
 

@@ -2,6 +2,7 @@
 //
 // It's least squares, repeated with less and less weight on the pixels that fit badly. Each channel
 // of each variant has its own weights, so a print in one variant doesn't bend any ramp.
+import random
 import ../format/ramp { ShadeCount, place_of, stop_count }
 import ./signature { Signature, dimensions }
 
@@ -122,6 +123,13 @@ pub fn rounded(point: Point) -> Signature {
   }
 
   signature
+}
+
+// Returns up to `budget` positions below `size`, one from each of that many equal stretches. A
+// fixed step would miss whatever repeats in time with it, such as a seam or a catalog's options.
+pub fn scattered(size: Int, budget: Int, edit rng: random.Rng) -> List<Int> {
+  count = min(size, budget)
+  List.filled_by(count, n => rng.between(n * size / count, (n + 1) * size / count - 1))
 }
 
 // Returns about `budget` of the items.

@@ -1,15 +1,15 @@
 // Works out the common part's layout, and every variant's ramps, from the pictures alone.
 import parallel
+import random
 import ../format/common { Layout }
 import ../format/ramp { Ramp, ShadeCount }
 import ../picture { Picture }
 import ./assignment
 import ./discovery { Discovery }
 import ./edges { Mixer }
-import ./fit { Member, fit_stops, rounded, spread }
+import ./fit { Member, fit_stops, rounded, scattered, spread }
 import ./signature { Panel, Signature, lanes }
 
-const pixels_to_fit_from = 200_000
 const members_in_a_fit = 4000
 
 // `ramps` has a list for each variant, with a ramp for each material.
@@ -18,8 +18,8 @@ pub data Learned { layout: Layout, ramps: List<List<Ramp>> }
 // The layout suits the variants whose indexes are in `teachers`. If there are more than a signature
 // holds, it's learned from an even spread of them, and the rest get ramps that are fitted to it.
 pub fn learn(pictures: [Picture], teachers: [Int], limit: u8) -> Learned {
-  count = min(teachers.size, lanes)
-  chosen = List.filled_by(count, at => teachers[at * teachers.size / count])
+  var rng = random.new(1)
+  chosen = scattered(teachers.size, lanes, edit rng).map(at => teachers[at])
   panel = panel_of(pictures, chosen)
   Discovery { materials, mixing } = discovery.discover(panel, limit)
   curves = materials.map(material => material.curve)
@@ -63,14 +63,14 @@ fn deal(stops: [Signature], variants: [Int], edit ramps: [List<Ramp>]) {
 // Returns the stops of each material.
 fn fit_to_layout(panel: Panel, layout: Layout) -> List<List<Signature>> {
   var pixels = List.filled(layout.materials.size, List<Int>())
-
-  // An odd stride is unlikely to stay in the same few columns.
-  for at in 0..layout.cells.size by (layout.cells.size / pixels_to_fit_from) | 1 {
-    if layout.cells[at].share == 0 { pixels[layout.cells[at].tone.material].push(at) }
+  for at, cell in layout.cells {
+    if cell.share == 0 { pixels[cell.tone.material].push(at) }
   }
 
   parallel.filled_by(pixels.size, material => {
     shades = layout.materials[material]
+
+    // With no pixel to itself, a material stays black, and any mix that has it is patched.
     if pixels[material].is_empty() { return List.filled(ramp.stop_count(shades), Signature {}) }
     members = spread(pixels[material], members_in_a_fit, at => layout.cells[at].tone.shade)
       .map(at => Member { shade: layout.cells[at].tone.shade, signature: panel.signature(at) })

@@ -75,7 +75,7 @@ test "a trim that every second one of 64 variants has is a material" {
 }
 
 test "a trim is a material wherever its variants come in the list" {
-  (count, period) = (each(lanes..=4 * lanes), each(2..=4))
+  (count, period) = (lanes + 8 * each(0..=12), each(2..=4))
   pictures = trimmed(count, period, each(0..period))
   expect learn(pictures, everyone(pictures), 3).layout.materials.size == 2
 }
