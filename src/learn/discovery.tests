@@ -1,3 +1,4 @@
+import ../format/ramp { Color, between }
 import ../picture { Picture }
 import ../sample { Part, Sneaker }
 
@@ -47,4 +48,28 @@ fn halves(changed: Int) -> List<Picture> {
 
 test "what one variant has is a print, and what several have is a material" {
   expect [0, 1, 3].map(changed => materials_of(halves(changed)).1.size) == [1, 1, 2]
+}
+
+// Three shaded bands. `ramps` has each variant's darkest and lightest color for each of them.
+fn banded(ramps: [[(Color, Color); 3]]) -> List<Picture> {
+  ramps.map(bands => {
+    pixels: List<picture.Pixel> = List.filled_by(60 * 40, at => {
+      (dark, light) = bands[at % 60 / 20]
+      shade = u8(6 * (at / 60) + at % 20 / 4)
+
+      var pixel = [u8(255); 4]
+      for c in 0..3 { pixel[c] = between(dark[c], light[c], shade) }
+      pixel
+    })
+
+    Picture { width: 60, height: 40, pixels }
+  })
+}
+
+test "a ramp from navy to gold is one material, though its blue falls" {
+  navy_to_gold: (Color, Color) = ([10, 20, 120], [250, 200, 30])
+  red: (Color, Color) = ([0; 3], [230, 30, 20])
+  white: (Color, Color) = ([0; 3], [255; 3])
+  pictures = banded([[navy_to_gold, red, white], [red, white, navy_to_gold], [white, white, red]])
+  expect materials_of(pictures).1.size == 3
 }
