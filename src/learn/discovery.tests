@@ -73,3 +73,32 @@ test "a ramp from navy to gold is one material, though its blue falls" {
   pictures = banded([[navy_to_gold, red, white], [red, white, navy_to_gold], [white, white, red]])
   expect materials_of(pictures).1.size == 3
 }
+
+// Any two colors, of which the second is plainly the lighter.
+fn any_ramp(edit rng: random.Rng) -> (Color, Color) {
+  loop {
+    dark: Color = [u8(rng.below(256)), u8(rng.below(256)), u8(rng.below(256))]
+    light: Color = [u8(rng.below(256)), u8(rng.below(256)), u8(rng.below(256))]
+    if lightness_of(light) >= lightness_of(dark) + 40 { return (dark, light) }
+  }
+}
+
+fn lightness_of(color: Color) -> Int {
+  (30 * Int(color[0]) + 59 * Int(color[1]) + 11 * Int(color[2])) / 100
+}
+
+test "any dark-to-light ramps give one material for each band" (seed: u8) {
+  var rng = random.new(seed)
+  ramps = List.filled_by(3 + rng.below(10), _ => {
+    [any_ramp(edit rng), any_ramp(edit rng), any_ramp(edit rng)]
+  })
+
+  (panel, curves) = materials_of(banded(ramps))
+  expect curves.size == 3
+
+  var bands = Map<Int, Int>()
+  for at in 0..60 * 40 {
+    material = nearest_material(curves, panel.signature(at)) else panic("there's a material")
+    expect bands.get_or_insert(material, at % 60 / 20) == at % 60 / 20
+  }
+}
