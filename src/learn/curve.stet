@@ -1,7 +1,7 @@
 // A material as the learner sees it: a table of its signature at each shade.
 import ../format/ramp { ShadeCount, between, max_shades, place_of }
 import ./fit { Member, Point, fit_stops, rounded }
-import ./signature { Signature, dimensions, errors }
+import ./signature { Signature, dimensions, errors, lanes }
 
 // `first_guesses` gives a shade for each quarter of a brightness, to start a search from.
 pub type Curve { pub readonly shades: List<Signature>, first_guesses: List<u8> }
@@ -44,16 +44,47 @@ pub fn Curve.fitted(members: [Member], spacing: Spacing) -> Curve {
   Curve.of(evenly_spaced(dark_end.reversed() + stops + light_end, spacing.step))
 }
 
-// Lets no channel fall as the light rises. Otherwise a growing curve could follow the mixed pixels
-// at its material's edge, and carry on into the next material.
+// A channel that falls by no more than this along a curve is taken to be noise.
+const most_noise: F32 = 4
+
+// Lets no variant get darker as the light rises. Otherwise a growing curve could follow the mixed
+// pixels at its material's edge, and carry on into the next material. One channel may still fall
+// while the color gets lighter, as blue does from navy to gold.
 fn dark_to_light(take stops: List<Point>) -> List<Point> {
   middle = stops.size / 2
   for k in 0..dimensions {
-    for at in middle + 1..stops.size { stops[at][k] = max(stops[at][k], stops[at - 1][k]) }
-    for at in reverse 0..middle { stops[at][k] = min(stops[at][k], stops[at + 1][k]) }
+    may_fall = largest_fall(stops, k) > most_noise
+    for at in middle + 1..stops.size {
+      if may_fall and is_as_light(stops[at], stops[at - 1], k % lanes) { continue }
+      stops[at][k] = max(stops[at][k], stops[at - 1][k])
+    }
+
+    for at in reverse 0..middle {
+      if may_fall and is_as_light(stops[at + 1], stops[at], k % lanes) { continue }
+      stops[at][k] = min(stops[at][k], stops[at + 1][k])
+    }
   }
 
   stops
+}
+
+fn largest_fall(stops: [Point], k: Int) -> F32 {
+  var peak: F32 = 0, fall: F32 = 0
+  for stop in stops {
+    peak = max(peak, stop[k])
+    fall = max(fall, peak - stop[k])
+  }
+
+  fall
+}
+
+// Compares one variant's colors by BT.601's luma.
+fn is_as_light(point: Point, other: Point, lane: Int) -> Bool {
+  (red, green, blue) = (lane, lanes + lane, 2 * lanes + lane)
+  0.299 * (point[red] - other[red])
+      + 0.587 * (point[green] - other[green])
+      + 0.114 * (point[blue] - other[blue])
+    >= 0.0
 }
 
 // Carries a line on past its last point. If it's too short to have a direction, it goes the way
