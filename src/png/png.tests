@@ -38,6 +38,11 @@ test "reads gray, palettes and transparent colors" {
   ])).pixels == [[1, 2, 3, 0], [1, 2, 4, 255]]
 }
 
+test "a white backdrop is transparent if tRNS names it with all sixteen bits set" {
+  file = file_with(header(2, 1, 8, 2), [0, 255, 255, 255, 1, 2, 3], "tRNS", [255; 6])
+  expect decode(file).pixels == [[255, 255, 255, 0], [1, 2, 3, 255]]
+}
+
 test "reads an interlaced file" {
   rows: List<u8> = [0, 1, 0, 3, 0, 7, 9, 0, 2, 0, 8, 0, 4, 5, 6]
   expect decode(file_with(header(3, 3, 8, 0, 1), rows)).pixels.map(pixel => pixel[0])
