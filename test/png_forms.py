@@ -65,7 +65,9 @@ def write_form(path, width, height, color, depth, is_interlaced, has_transparenc
     if color == PALETTE:
         chunks.append((b"PLTE", b"".join(palette)))
     if has_transparency:
-        chunks.append((b"tRNS", alphas if color == PALETTE else struct.pack(f">{len(clear)}H", *clear)))
+        # A reader has to ignore the bits above the depth.
+        named = [value | rng.choice([0, rng.randrange(1 << 16)]) >> depth << depth for value in clear]
+        chunks.append((b"tRNS", alphas if color == PALETTE else struct.pack(f">{len(named)}H", *named)))
     stream = stream_of(samples, depth, is_interlaced)
     cut = rng.randrange(len(stream))
     write_chunks(path, chunks + [(b"IDAT", stream[:cut]), (b"IDAT", stream[cut:]), (b"tEXt", b"Title\0shoe")])
