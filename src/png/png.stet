@@ -168,7 +168,7 @@ fn Chunks.read_row(self, row: [u8], edit pixels: [Pixel], stride: Stride) {
     :rgba => for x in 0..count { pixels[x * stride] = row.load_le32(4 * x).le_bytes() }
     :rgb => for x in 0..count {
       (red, green, blue) = (row[3 * x], row[3 * x + 1], row[3 * x + 2])
-      is_clear = @transparency.size == 6 and @transparency == [0, red, 0, green, 0, blue]
+      is_clear = @is_transparent([red, green, blue])
       pixels[x * stride] = [red, green, blue, if is_clear { 0 } else { 255 }]
     }
     :gray_alpha => for x in 0..count {
@@ -177,7 +177,7 @@ fn Chunks.read_row(self, row: [u8], edit pixels: [Pixel], stride: Stride) {
     :gray => for x in 0..count {
       value = packed_value(row, x, @header.depth)
       gray = u8(value * 255 / ((1 << @header.depth) - 1))
-      pixels[x * stride] = [gray, gray, gray, if @transparency == [0, u8(value)] { 0 } else { 255 }]
+      pixels[x * stride] = [gray, gray, gray, if @is_transparent([u8(value)]) { 0 } else { 255 }]
     }
     :palette => for x in 0..count {
       index = packed_value(row, x, @header.depth)
@@ -187,6 +187,16 @@ fn Chunks.read_row(self, row: [u8], edit pixels: [Pixel], stride: Stride) {
       pixels[x * stride] = [red, green, blue, @transparency.get(index) else 255]
     }
   }
+}
+
+// The file gives two bytes for each channel, and the bits above its depth have to be ignored.
+inline fn Chunks.is_transparent<channels>(self, color: [u8; channels]) -> Bool {
+  if @transparency.size != 2 * channels { return false }
+  for c in 0..channels {
+    if Int(@transparency[2 * c + 1]) % (1 << @header.depth) != color[c] { return false }
+  }
+
+  true
 }
 
 inline fn packed_value(row: [u8], x: Int, depth: Int) -> Int {
