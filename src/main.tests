@@ -229,6 +229,15 @@ test "a damaged file is refused by name, and no picture is written" with scenari
   })
 }
 
+test "a common part that has lost all its bytes is the file that's blamed" with scenarios {
+  with_pictures(() => {
+    expect run_command("pack red.png green.png blue.png -o pack -e 0").exit_code == 0
+    write_file("pack/common.cwc", "")
+    expect run_command("unpack pack/red.cwa -c pack/common.cwc -o out.png")
+      == refusal("pack/common.cwc: it's empty, so it's damaged or from another pack")
+  })
+}
+
 test "show draws the materials and the shading" with scenarios {
   with_pictures(() => {
     expect run_command("pack red.png green.png blue.png -o pack -e 0").exit_code == 0
