@@ -238,6 +238,22 @@ test "a common part that has lost all its bytes is the file that's blamed" with 
   })
 }
 
+test "a file that's cut short anywhere is the one that's named" with scenarios {
+  name = each("pack/red.cwa", "pack/common.cwc")
+  with_pictures(() => {
+    expect run_command("pack red.png green.png blue.png -o pack -e 0").exit_code == 0
+    whole = read_file_bytes(name) else panic("it was packed")
+    for size in 0..whole.size {
+      if 32 < size < whole.size - 8 and size % 97 != 0 { continue }
+      write_file(name, whole[..size])
+      outcome = run_command("unpack pack/red.cwa -c pack/common.cwc -o out.png")
+      expect outcome.exit_code == 1 and outcome.stderr.starts_with("colorway: {name}: ")
+    }
+
+    expect read_file_bytes("out.png") is none
+  })
+}
+
 test "show draws the materials and the shading" with scenarios {
   with_pictures(() => {
     expect run_command("pack red.png green.png blue.png -o pack -e 0").exit_code == 0
