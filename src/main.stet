@@ -276,6 +276,10 @@ fn unpack(file: cli.File, options: UnpackOptions) {
 
   shared = if options.common is some(named) { read_common(named) } else { none }
   decoded = addition.decode(io.read(file.path()), shared) catch envelope.Refusal(refusal) {
+    if refusal is :needs_common and options.common is some(named) {
+      fail bad_input(named, "it's empty, so it's damaged or from another pack")
+    }
+
     fail bad_input(file, refusal.message)
   }
 
