@@ -168,6 +168,14 @@ fn with_tiny_pictures(scene: fn()) {
   })
 }
 
+test "the report can't be rewritten by a picture's name" with scenarios {
+  with_tiny_pictures(() => {
+    write_file("x\u{1b}[2K.png", read_file_bytes("a.png") else panic("it was written"))
+    expect run_command("pack x\u{1b}[2K.png -o pack").stdout.starts_with("x\u{fffd}[2K.cwa ")
+    expect read_file_bytes("pack/x\u{1b}[2K.cwa") is not none
+  })
+}
+
 test "of two packs into one folder at once, one is saved whole and the other refused"
     with scenarios {
   with_tiny_pictures(() => {
