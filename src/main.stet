@@ -2,6 +2,7 @@
 import cli
 import cores
 import io
+import printf
 import system
 import ./format/addition
 import ./format/common { Common }
@@ -249,9 +250,8 @@ fn print_report(names: [Text], packed: Pack) {
 }
 
 fn print_line(name: Str, width: Int, size: Int, note: Str) {
-  Console.print(
-    "{name.pad_end(max(width, common_name.size))} {size.with_commas().pad_start(11)} bytes  {note}"
-  )
+  shown = printf.replace_control_chars(name).pad_end(max(width, common_name.size))
+  Console.print("{shown} {size.with_commas().pad_start(11)} bytes  {note}")
 }
 
 fn read_common(file: cli.File) -> Common? {
