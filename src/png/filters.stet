@@ -75,8 +75,24 @@ inline fn add_guesses<step>(edit row: [u8], above: [u8], guess: fn(u8, u8, u8) -
   }
 }
 
-// Returns the neighbor that's nearest to left + up - corner, in a form that needs no branches.
+// The standard's rule: the neighbor that's nearest to left + up - corner, and the first in a tie.
+spec fn nearest_neighbor(left: Int, up: Int, corner: Int) -> Int {
+  estimate = left + up - corner
+  (to_left, to_up) = ((estimate - left).abs(), (estimate - up).abs())
+  to_corner = (estimate - corner).abs()
+  if to_left <= to_up and to_left <= to_corner {
+    left
+  } else if to_up <= to_corner {
+    up
+  } else {
+    corner
+  }
+}
+
+// This form needs no branches.
 inline fn paeth(left: u8, up: u8, corner: u8) -> u8 {
+  claim result == nearest_neighbor(left, up, corner)
+
   threshold = 3 * i16(corner) - i16(left) - i16(up)
   (low, high) = (min(left, up), max(left, up))
   unless_high = if i16(high) <= threshold { low } else { corner }
