@@ -171,6 +171,12 @@ fn pack(files: PictureFiles, options: PackOptions) {
     }
   }
 
+  claim before packer.pack(pictures, _) {
+    every image in pictures {
+      image.width == pictures[0].width and image.height == pictures[0].height
+    }
+  }
+
   claim before save_pack(_, names, saved) {
     packer.pack returned saved and names == files.map(name_of)
   }
@@ -200,6 +206,13 @@ fn save_pack(folder: Path, names: [Text], packed: Pack) {
       }
   }
 
+  // It succeeds only if the folder has the whole pack.
+  claim if succeeds {
+    is_in_place(place(folder, common_name), packed.common) and every at in 0..names.size {
+      is_in_place(place(folder, names[at]), packed.additions[at].file)
+    }
+  }
+
   var files = List<(Str, [u8])>()
   for at, name in names {
     invariant files.size == at
@@ -214,17 +227,30 @@ fn save_pack(folder: Path, names: [Text], packed: Pack) {
 
   io.make_folders(folder)
   _lock = io.lock("{folder}/")
-  missing = files.filter(((name, bytes)) => is_missing(place(folder, name), bytes))
-  for (name, bytes) in missing { io.save_new(place(folder, name), bytes) }
+  missing = files.map(((name, bytes)) => is_missing(place(folder, name), bytes))
+  for at, (name, bytes) in files {
+    invariant every k in 0..files.size {
+      (k >= at and missing[k]) or is_in_place(place(folder, files[k].0), files[k].1)
+    }
+
+    if missing[at] { io.save_new(place(folder, name), bytes) }
+  }
 
   // An interrupted run may have left a file whose name hasn't reached the disk yet.
   io.sync(folder)
+}
+
+// Whether these bytes were saved at this path, or found there.
+spec fn is_in_place(path: Path, bytes: [u8]) -> Bool {
+  io.save_new(path, bytes) returned _ or io.read(path) returned bytes
 }
 
 fn place(folder: Path, name: Str) -> Path { "{folder}/{name}" }
 
 // Fails if the file is there with other contents.
 fn is_missing(path: Path, bytes: [u8]) -> Bool {
+  claim if succeeds and not result { io.read(path) returned bytes }
+
   found = io.read(path) catch io.Error { reason: :missing, .. } { return true }
   if found != bytes {
     fail BadInput { name: path.display(), reason: "it exists, and isn't from this pack" }

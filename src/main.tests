@@ -66,6 +66,15 @@ test "bad input is refused, with the file's name" with scenarios {
   })
 }
 
+test "a later picture is refused if either side differs" with scenarios {
+  (width, height) = each((95, 64), (97, 64), (96, 63), (96, 65), (64, 96))
+  with_pictures(() => {
+    write_file("odd.png", png.encode(Picture.filled(width, height, [0; 4])))
+    expect run_command("pack red.png green.png odd.png -o pack")
+      == refusal("odd.png: it's {width}x{height}, but the first picture is 96x64")
+  })
+}
+
 test "unpack never replaces a file" with scenarios {
   with_pictures(() => {
     original = read_file_bytes("red.png")
@@ -165,6 +174,15 @@ fn with_tiny_pictures(scene: fn()) {
     write_file("a.png", png.encode(Picture.filled(1, 1, [10; 4])))
     write_file("b.png", png.encode(Picture.filled(1, 1, [99; 4])))
     scene()
+  })
+}
+
+test "a file of the right size with other contents isn't taken for the pack's" with scenarios {
+  with_tiny_pictures(() => {
+    expect run_command("pack a.png -o pack").exit_code == 0
+    write_file("pack/a.cwa", (read_file_bytes("pack/a.cwa") else panic("it was packed")).reversed())
+    expect run_command("pack a.png -o pack")
+      == refusal("pack/a.cwa: it exists, and isn't from this pack")
   })
 }
 
