@@ -49,6 +49,27 @@ test "a variant comes back within the limit" with scenarios {
   })
 }
 
+test "the report gives each file's real size, storage and worst error" with scenarios {
+  with_pictures(() => {
+    write_file("flat.png", png.encode(Picture.filled(96, 64, [0; 4])))
+    report = run_command("pack flat.png red.png green.png blue.png -o pack -e 1").stdout
+    lines = report.lines().map(line => line.replace(",", "").words().list().join(" "))
+    sizes = ["flat.cwa", "red.cwa", "green.cwa", "blue.cwa", "common.cwc"].map(name => {
+      (read_file_bytes("pack/{name}") else panic("it was packed")).size
+    })
+
+    shared = common.decode(read_file_bytes("pack/common.cwc") else panic("it was packed"))
+    expect lines == [
+      "flat.cwa {sizes[0]} bytes independent worst error 0",
+      "red.cwa {sizes[1]} bytes shared worst error 1",
+      "green.cwa {sizes[2]} bytes shared worst error 1",
+      "blue.cwa {sizes[3]} bytes shared worst error 1",
+      "common.cwc {sizes[4]} bytes {shared.layout.materials.size} materials",
+      "total {sizes.sum()} bytes 4 variants",
+    ]
+  })
+}
+
 test "bad input is refused, with the file's name" with scenarios {
   with_pictures(() => {
     write_file("small.png", png.encode(Picture.filled(2, 2, [0; 4])))
