@@ -31,14 +31,17 @@ first takes 51 KB if it's stored independently at limit 3.
 | Pictures | Limit | Common part | Typical addition | Time to pack |
 |-|-|-|-|-|
 | 1200x800 | 3 | 67 KB | 0.3 KB, and up to 2.9 KB with a print | 0.5 s |
-| 1200x800 | 1 | 118 KB | 1.9 KB | 0.9 s |
-| 1200x800 | 0 | 164 KB | 48 KB | 1.9 s |
-| 1200x800, with 3 levels of noise | 3 | 191 KB | 17 KB | 1.0 s |
-| 3000x2000 | 3 | 221 KB | 0.4 KB | 2.2 s, in 0.9 GB of memory |
+| 1200x800 | 1 | 118 KB | 2.3 KB | 0.9 s |
+| 1200x800 | 0 | 162 KB | 49 KB | 1.9 s |
+| 1200x800, with 3 levels of noise | 3 | 175 KB | 16 KB | 1.0 s |
+| 3000x2000 | 3 | 221 KB | 0.3 KB | 2.2 s, in 0.9 GB of memory |
 
 Noise that differs between variants can't be shared, so choose a limit above it. A backdrop or a logo
-of many colors isn't a few ramps, so it's patched in every variant. It hasn't been tried on real
-photographs.
+of many colors isn't a few ramps, so it's patched in every variant. One logo over 2% of a 600x400
+picture took each addition from 0.1 KB to 5.5 KB. It hasn't been tried on real product photographs.
+
+Color profiles are dropped, so convert the pictures to sRGB first. Otherwise even an exact swatch is
+shown in another color.
 
 It finds the real materials only where each has one shade at each pixel, as a matte surface does, or
 the sample, whose shine follows its shading. A highlight that moves apart from the shading splits one
@@ -50,9 +53,11 @@ are thirty 240x160 renders with 8 materials, at limit 3:
 |-|-|-|-|-|
 | None | 8 | 2.0 KB | 0.1 KB | 3.5 KB |
 | 1% | 11 | 2.3 KB | 0.2 KB | 3.6 KB |
-| 30% | 23 | 4.5 KB | 0.6 KB | 5.9 KB |
+| 30% | 23 | 4.5 KB | 0.7 KB | 5.9 KB |
 
-Other glossy renders of 8 materials have reached 32. Soft or smoothed edges can add materials too.
+Other glossy renders of 8 materials have reached 32. Soft edges add materials too: 6 that were blended
+over six pixels gave 28. So do noise, a low limit and a larger picture: the sample's 9 parts give 9
+materials in the first row of the first table, and 12 to 14 in the others.
 
 ## How it works
 
@@ -72,9 +77,11 @@ packing always passes it is only tested.
 **Proved,** each with where its proof stops.
 - *The limit and the swatches.* If `pack` saves an addition, then those bytes and the common part's
   decode to that variant's own picture, within the limit on the command line, and with its swatches
-  exact. One that's reported as independent needs no common part. `unpack` writes nothing but the PNG
+  exact. One that's stored independently needs no common part. `unpack` writes nothing but the PNG
   encoding of what it decoded. That a PNG file is read and written with the right pixels is only
-  tested, as are the files' names and that none of a pack's files is left out.
+  tested, as are reading the command line, the files' names and the report.
+- *A whole pack.* `pack` succeeds only if the pictures are of one size, and it has saved the common
+  part and every addition, or found the same bytes there already.
 - *Which pixels are swatches.* They're just the ones that a rectangle covers or the mask marks.
   Reading a rectangle's four numbers, and the mask's file, is only tested.
 - *Sharing never costs bytes.* No addition is larger than its variant stored independently, and no
@@ -86,16 +93,18 @@ packing always passes it is only tested.
   byte makes that wrong. Wider damage is only tested, and about one in four billion would pass a
   CRC-32. Neither checksum stops a forger, who can make a file that decodes to another picture.
 - *No crash.* No bytes at all make the decoder of an addition, a common part or a PNG file panic or
-  run forever. That leaves out memory: a tiny file can stand for a picture of 1 GB. That packing,
+  run forever. That leaves out memory: a 49 KB addition can take 3 GB to unpack. That packing,
   `show` and writing a PNG file don't panic is only tested.
 - *Your files.* The program only reads files, makes new files and folders, and locks and syncs a
   folder. It replaces and removes nothing.
 - A patch's correction brings a channel within the limit, and is zero if it already was.
+- The guess of PNG's Paeth filter is the standard's.
 
 **Only tested,** besides the jobs that are named above.
 - Published packs keep decoding to exactly the same pixels. `src/format/published.tests` pins opaque,
   cut-out and lossless packs, both kinds of mixing, and generated cells, ramps and patches.
 - After a kill, a power cut or a failing disk, none of a pack's files is half written, and a second
   run finishes it. Of two runs that would write different files of one name, one is refused.
-- The materials that it finds are the real ones, on the program's own sample and on matte renders
-  from `test/lit_materials.py`. **That isn't true of glossy products,** as "What to expect" shows.
+- At limit 3, the materials that it finds are the real ones on twelve small samples, on generated
+  ramps between two colors, and on matte renders from `test/lit_materials.py`. **That isn't true of
+  glossy products, or of every run on the sample,** as "What to expect" shows.
