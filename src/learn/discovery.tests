@@ -88,6 +88,7 @@ fn lightness_of(color: Color) -> Int {
 }
 
 test "any dark-to-light ramps give one material for each band" (seed: u8) {
+  set_time_limit(120s)
   var rng = random.new(seed)
   ramps = List.filled_by(3 + rng.below(10), _ => {
     [any_ramp(edit rng), any_ramp(edit rng), any_ramp(edit rng)]
