@@ -4,12 +4,6 @@
 - **Is a swatch "exact" in its stored levels, or in the color that's shown?** Taken as the levels. Color profiles, gamma and orientation are dropped with no warning, so a Display P3 or Adobe RGB picture comes back in other colors, swatches included. The alternatives are to refuse such a picture, or to carry its profile, which needs a new format.
 - **Should a many-colored logo or backdrop that every variant has be stored once?** Taken as no, since the spec's common part has only shading and regions. Every addition patches it, which can make them forty times larger. Storing it once needs a new format.
 - **Should a mask that marks nothing be refused?** It's accepted. So black marks on a clear background keep nothing exact, with no warning.
-- **What is the error limit a limit on?** Taken as the largest difference in any one of a pixel's red, green, blue and alpha, in levels from 0 to 255.
-- **How are swatch pixels marked?** By rectangles on the command line, or by a mask picture. The marks apply to every variant.
-- **What does a variant "cost"?** Its own file's bytes. The common part is charged to the pack as a whole, and is dropped if it doesn't save more than its own size.
-- **What is "an addition from another pack"?** Taken as a shared addition that's given a common part other than its own, which is told by CRC-64. An independent addition needs no common part, so it gives its own picture beside any. The checksums are for accidents. Refusing a deliberate forgery would need a signature, which the spec doesn't ask for.
-- **Must a glossy material be found as one material?** Taken as no. The spec has one shading picture, which can't hold a highlight apart from the shading, so such a material is stored as several. Keeping it as one needs a second picture for highlights, in a new format.
-- **Who decodes on the page?** The spec asks for a command, so there's no decoder for a browser. A page would need one, ported from src/format.
 
 ## Rules that must always hold
 1. No pixel of a picture that I unpack is further from my original than the limit that I chose.
@@ -24,11 +18,13 @@
 - The pictures and the mask have to be of one size, with no side over 16,384 pixels. Anything else is refused.
 - A PNG file with 16 bits a channel is refused, since it couldn't come back within the limit.
 - Metadata is dropped, and of an animated PNG file only the still picture is kept.
+- The swatches apply to every variant.
 - The color of a fully transparent pixel meets the limit too.
 - An addition is named after its picture's file. Two names that differ only in ASCII case are refused.
 - The same pictures, in the same order and with the same options, give the same bytes.
 - `pack` refuses a folder in which one of its files exists with other contents, before it saves any. Repeating an interrupted run finishes it. `unpack`, `show` and `sample` refuse to write a file that exists.
-- A variant that costs the same either way is stored independently.
+- A variant costs its own file's bytes. If that's the same either way, it's stored independently. The common part is charged to the pack as a whole, and is dropped if it doesn't save more than its own size.
 - If nothing is shared, as with one picture, `common.cwc` is empty.
 - At most 32 materials are found, from at most 32 of the variants. Those are spread over the list, at no fixed step. The other variants get ramps for the same materials, and patches for any that only they have.
 - Among six or more variants, a region that differs in just one is a print, and goes in that variant's patches.
+- There's no decoder for browsers.
