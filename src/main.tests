@@ -122,6 +122,20 @@ test "swatches are exact, whether a rectangle or a mask marks them" with scenari
   })
 }
 
+test "a mask that marks nothing is refused, and nothing is saved" with scenarios {
+  swatch = each("", " --swatch 20,20,4,4")
+  with_pictures(() => {
+    var mask = Picture.filled(96, 64, [0; 4])
+    for y in 10..50 { mask.pixels[y * 96 + 20..y * 96 + 60].fill([0, 0, 0, 255]) }
+    write_file("mask.png", png.encode(mask))
+    expect run_command("pack red.png green.png -o pack{swatch} --swatch-mask mask.png")
+      == refusal("mask.png: it marks nothing, since black and clear pixels aren't marks")
+    for name in ["red.cwa", "green.cwa", "common.cwc"] {
+      expect read_file_bytes("pack/{name}") is none
+    }
+  })
+}
+
 test "a second mask or limit is refused, and doesn't quietly replace the first" with scenarios {
   (option, first, second) = each(("--swatch-mask", "green.png", "blue.png"), ("--limit", "0", "9"))
   with_pictures(() => {
