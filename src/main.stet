@@ -102,11 +102,13 @@ fn read_tolerance(options: PackOptions, first: Picture) -> Tolerance {
     }
   }
 
+  // A mask is only accepted if it marks something.
   claim if succeeds and options.swatch_mask is some(file) {
     any read_picture(given) returned mask {
       identical(given, file)
         and mask.width == first.width
         and mask.height == first.height
+        and (any pixel in mask.pixels { swatches.is_mark(pixel) })
         and every at, is_swatch in result.swatches {
           is_swatch
             == (is_covered(options.swatch, at, first.width) or swatches.is_mark(mask.pixels[at]))

@@ -136,6 +136,19 @@ test "a mask that marks nothing is refused, and nothing is saved" with scenarios
   })
 }
 
+test "a mask is accepted just if it marks a pixel, however faintly and wherever" with scenarios {
+  (odd_one, is_mark) =
+    each(([u8(0), 0, 0, 255], false), ([u8(255), 255, 255, 0], false), ([u8(0), 0, 1, 1], true))
+
+  var mask = Picture.filled(2, 2, each([u8(0), 0, 0, 0], [u8(0), 0, 0, 255], [u8(9), 9, 9, 0]))
+  mask.pixels[each(0, 3)] = odd_one
+  scenarios.run(main, autostart: false, () => {
+    write_file("a.png", png.encode(Picture.filled(2, 2, [10; 4])))
+    write_file("mask.png", png.encode(mask))
+    expect run_command("pack a.png -o pack --swatch-mask mask.png").exit_code == Int(not is_mark)
+  })
+}
+
 test "a second mask or limit is refused, and doesn't quietly replace the first" with scenarios {
   (option, first, second) = each(("--swatch-mask", "green.png", "blue.png"), ("--limit", "0", "9"))
   with_pictures(() => {
