@@ -3,7 +3,6 @@
 ## Open questions about the spec
 - **Is a swatch "exact" in its stored levels, or in the color that's shown?** Taken as the levels. Color profiles, gamma and orientation are dropped with no warning, so a Display P3 or Adobe RGB picture comes back in other colors, swatches included. The alternatives are to refuse such a picture, or to carry its profile, which needs a new format.
 - **Should a many-colored logo or backdrop that every variant has be stored once?** Taken as no, since the spec's common part has only shading and regions. Every addition patches it, which can make them forty times larger. Storing it once needs a new format.
-- **Should a mask that marks nothing be refused?** It's accepted. So black marks on a clear background keep nothing exact, with no warning.
 
 ## Rules that must always hold
 1. No pixel of a picture that I unpack is further from my original than the limit that I chose.
@@ -13,6 +12,7 @@
 5. A damaged file, or an addition from another pack, is refused. I never get a wrong picture or a crash.
 6. I never lose an original or a finished pack to this command.
 7. A pack that I've published keeps decoding to exactly the same pixels.
+8. If I give a mask and `pack` succeeds, the mask marked something.
 
 ## Other rules
 - The pictures and the mask have to be of one size, with no side over 16,384 pixels. Anything else is refused.

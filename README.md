@@ -17,8 +17,9 @@ Build it with `stet release -o out/colorway`, and put `out` on your PATH. Then:
 - `--limit` is how far any channel of any pixel may be off, in levels of 255. It's 3 by default, and
   0 is lossless. At 3 a soft shadow can show faint bands, which a lower limit removes.
 - `--swatch LEFT,TOP,WIDTH,HEIGHT` keeps a rectangle exact, and may be repeated. `--swatch-mask PNG`
-  does so for each pixel that isn't black or fully transparent in that picture. Any option but
-  `--swatch` is refused if it's given twice, so several masks have to be merged into one.
+  does so for each pixel that isn't black or fully transparent in that picture, and a mask with no
+  such pixel is refused. Any option but `--swatch` is refused if it's given twice, so several masks
+  have to be merged into one.
 - `pack` prints each file's size, whether it's shared or independent, and its worst error. An
   independent variant needs no `--common`.
 - It exits with 1 if it can't use a file or a swatch, and with 2 for a wrong command line.
@@ -82,8 +83,9 @@ packing always passes it is only tested.
   tested, as are reading the command line, the files' names and the report.
 - *A whole pack.* `pack` succeeds only if the pictures are of one size, and it has saved the common
   part and every addition, or found the same bytes there already.
-- *Which pixels are swatches.* They're just the ones that a rectangle covers or the mask marks.
-  Reading a rectangle's four numbers, and the mask's file, is only tested.
+- *Which pixels are swatches.* They're just the ones that a rectangle covers or the mask marks, and
+  a mask is only accepted if it marks a pixel. Reading a rectangle's four numbers, and the mask's
+  file, is only tested.
 - *Sharing never costs bytes.* No addition is larger than its variant stored independently, and no
   pack is larger than all of them stored independently. That it shares whenever that's smaller, and
   that additions are small, is only tested.

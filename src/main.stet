@@ -121,6 +121,9 @@ fn read_tolerance(options: PackOptions, first: Picture) -> Tolerance {
     mask = read_picture(file)
     require_size(file, mask, first)
     tolerance.swatches = swatches.marked_by(mask)
+    if not tolerance.swatches.has(true) {
+      fail bad_input(file, "it marks nothing, since black and clear pixels aren't marks")
+    }
   }
 
   spec masked = tolerance.swatches
