@@ -1,4 +1,5 @@
 // These tests run the real main on a simulated machine.
+import crc
 import server/scenarios {
   CommandResult, check_all_or_nothing, check_concurrent, power_loss, read_file_bytes, run_command,
   write_file,
@@ -119,6 +120,33 @@ test "swatches are exact, whether a rectangle or a mask marks them" with scenari
     for (x, y) in [(20, 32), (21, 32), (22, 32), (95, 63), (68, 44)] {
       expect decoded.row(y)[x] == original.row(y)[x]
     }
+  })
+}
+
+// Returns the PNG file with one more chunk, right after its header.
+fn with_chunk(file: [u8], name: Str, contents: [u8]) -> List<u8> {
+  chunk = concat([name, contents])
+  concat([
+    file[..33],
+    u32(contents.size).be_bytes(),
+    chunk,
+    crc.crc32(0, chunk).be_bytes(),
+    file[33..],
+  ])
+}
+
+test "a Display P3 picture comes back tagged as Display P3" with scenarios {
+  with_pictures(() => {
+    for name in ["red.png", "green.png", "blue.png"] {
+      plain = read_file_bytes(name) else panic("it was written")
+      write_file(name, with_chunk(plain, "cICP", [12, 13, 0, 1]))
+    }
+
+    expect run_command("pack red.png green.png blue.png -o pack --swatch 40,30,4,4").exit_code == 0
+    expect run_command("unpack pack/green.cwa -c pack/common.cwc -o out.png") == CommandResult {}
+    file = read_file_bytes("out.png") else panic("it was unpacked")
+    is_tagged = file[37..45] == concat(["cICP", [12, 13, 0, 1]])
+    expect is_tagged
   })
 }
 
