@@ -29,18 +29,26 @@ def paeth(left, up, corner):
     return min(left, up, corner, key=lambda level: abs(left + up - corner - level))
 
 
-def read_png(path, width, height):
-    """Reads only what the program writes: RGB or RGBA, with Paeth's filter."""
+def read_chunks(path):
+    """Returns each chunk's name and contents, in order."""
     with open(path, "rb") as file:
         data = file.read()
     assert data.startswith(SIGNATURE)
-    at, chunks = len(SIGNATURE), {}
+    at, chunks = len(SIGNATURE), []
     while at < len(data):
         size, name = struct.unpack_from(">I4s", data, at)
         end = at + 8 + size
         assert zlib.crc32(data[at + 4:end]) == int.from_bytes(data[end:end + 4], "big")
-        chunks[name] = chunks.get(name, b"") + data[at + 8:end]
+        chunks.append((name, data[at + 8:end]))
         at = end + 4
+    return chunks
+
+
+def read_png(path, width, height):
+    """Reads only what the program writes: RGB or RGBA, with Paeth's filter."""
+    chunks = {}
+    for name, data in read_chunks(path):
+        chunks[name] = chunks.get(name, b"") + data
     color = chunks[b"IHDR"][9]
     step = {2: 3, 6: 4}[color]
     assert struct.unpack(">IIBBBBB", chunks[b"IHDR"]) == (width, height, 8, color, 0, 0, 0)
