@@ -1,4 +1,5 @@
 import random
+import ./color_chunks { drawn_chunks }
 import ./picture { Pixel }
 import ./sample { Sneaker }
 
@@ -23,6 +24,7 @@ fn pack_and_check(pictures: [Picture], tolerance: Tolerance) -> Pack {
     shared: Common? = if added.storage is :shared { common.decode(packed.common) } else { none }
     decoded = addition.decode(added.file, shared)
     expect (decoded.width, decoded.height) == (original.width, original.height)
+    expect decoded.color_chunks == original.color_chunks
 
     var worst = 0
     for at, pixel in original.pixels {
@@ -77,6 +79,17 @@ test "any mix of pictures keeps every promise" (
     limit,
     swatches: pictures[0].pixels.map(_ => rng.below(20) == 0),
   })
+}
+
+test "each variant keeps its own color chunks, and they count in its cost" (
+  sources: [u8; 4],
+  size: u8,
+  seed: u8,
+) {
+  var rng = random.new(seed), pictures = sneakers(3, 24) + [noise(24, 16, seed)]
+  choices = List.filled_by(2, _ => drawn_chunks(edit rng, 4 * Int(size)))
+  for at, edit image in pictures { image.color_chunks = choices[sources[at] % 2] }
+  _ = pack_at(pictures, 3)
 }
 
 test "colorways share, at any limit, and their swatches are exact" {

@@ -1,4 +1,5 @@
 // Pictures in memory.
+import ./color_chunks { ColorChunks }
 
 // Both file formats refuse a longer side, so a small file can't ask for endless memory.
 pub const max_side = 16_384
@@ -9,8 +10,12 @@ pub type Side = Int where 1 <= it <= max_side
 pub type Pixel = [u8; 4]
 
 // The pixels run from left to right, and then from top to bottom.
-pub data Picture { width: Side, height: Side, pixels: List<Pixel> }
-  where pixels.size == width * height
+pub data Picture {
+  width: Side,
+  height: Side,
+  pixels: List<Pixel>,
+  color_chunks: ColorChunks = ColorChunks {},
+} where pixels.size == width * height
 
 pub fn Picture.filled(width: Side, height: Side, pixel: Pixel) -> Picture {
   Picture { width, height, pixels: List.filled(width * height, pixel) }

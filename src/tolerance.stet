@@ -1,4 +1,5 @@
-// What a packed picture has to live up to: the error limit, and the swatches that are exact.
+// What a packed picture has to live up to: the error limit, the swatches that are exact, and its
+// original's color chunks.
 import ./picture { Picture, Pixel, error_between }
 
 // `swatches` has one mark for each pixel.
@@ -22,6 +23,7 @@ pub spec fn is_within(original: Pixel, decoded: Pixel, limit: Int) -> Bool {
 pub spec fn is_faithful(original: Picture, decoded: Picture, tolerance: Tolerance) -> Bool {
   decoded.width == original.width
     and decoded.height == original.height
+    and decoded.color_chunks == original.color_chunks
     and decoded.pixels.size == original.pixels.size
     and tolerance.swatches.size == original.pixels.size
     and every at in 0..original.pixels.size {
@@ -40,6 +42,7 @@ pub fn Tolerance.check(self, original: Picture, decoded: Picture) -> u8? {
   }
 
   if decoded.width != original.width or decoded.height != original.height { return none }
+  if decoded.color_chunks != original.color_chunks { return none }
 
   var worst: u8 = 0
   for at in 0..original.pixels.size {

@@ -25,6 +25,15 @@ test "the check refuses a picture of another shape" {
   expect Tolerance.without_swatches(255, 2).check(wide, Picture.filled(1, 2, [0; 4])) is none
 }
 
+test "the check refuses a picture with other color chunks" {
+  plain = pair([1; 4])
+  var tagged = copy plain
+  tagged.color_chunks.contents[each(0..5)] = List<u8>()
+  tolerance = Tolerance.without_swatches(255, 2)
+  expect tolerance.check(plain, tagged) is none and tolerance.check(tagged, plain) is none
+  expect tolerance.check(tagged, tagged) == 0
+}
+
 test correction {
   100, 102, 2 => 0
   100, 103, 2 => 1

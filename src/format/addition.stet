@@ -1,13 +1,19 @@
 // The file that one variant has to itself.
+import ../color_chunks { ColorChunks }
 import ../picture { Picture }
 import ../tolerance { Tolerance }
+import ./chunk_changes
 import ./coder { Reader, Writer }
 import ./common { Common }
 import ./envelope { Refusal }
 import ./patches
 import ./ramp { Ramp, code_ramps }
 
-const magic = "CWA1"
+// The second version has changes to the color chunks after its header. It's only written if there
+// are any.
+const first_magic = "CWA1"
+const second_magic = "CWA2"
+
 const independent_tag = 0
 const shared_tag = 1
 
@@ -27,9 +33,15 @@ pub fn encode_within(original: Picture, tolerance: Tolerance, budget: Int) -> Li
 }
 
 fn independent_header(original: Picture, tolerance: Tolerance) -> Writer {
-  var header = concat([magic, [independent_tag, tolerance.limit]])
-  envelope.put_sides(edit header, original.width, original.height)
-  Writer(header)
+  var fields: List<u8> = [independent_tag, tolerance.limit]
+  envelope.put_sides(edit fields, original.width, original.height)
+  Writer(header(fields, original.color_chunks, ColorChunks {}))
+}
+
+// `inherited` is the color chunks that the picture has unless its addition changes them.
+fn header(fields: [u8], chunks: ColorChunks, inherited: ColorChunks) -> List<u8> {
+  if chunks == inherited { return concat([first_magic, fields]) }
+  concat([second_magic, fields, chunk_changes.encode(chunks, inherited)])
 }
 
 // Whether it's a shared addition that names the common part with this id.
@@ -48,7 +60,8 @@ pub fn encode_shared(
   var writer = Writer([])
   _ = code_ramps(edit writer, shared.layout.materials, ramps) catch _ { panic("a stop is a byte") }
   stream = patches.write(writer, original, tolerance, shared.layout.paint(ramps))
-  envelope.seal(concat([magic, [shared_tag, tolerance.limit], shared.id.be_bytes(), stream]))
+  fields = concat([[shared_tag, tolerance.limit], shared.id.be_bytes()])
+  envelope.seal(concat([header(fields, original.color_chunks, ColorChunks {}), stream]))
 }
 
 // An independent variant ignores the common part, and needs none.
@@ -60,11 +73,14 @@ pub fn decode(file: [u8], shared: read Common?) -> Picture fails Refusal {
     if succeeds and belongs_with(file, id) { shared is some(given) and given.id == id }
   }
 
-  body = envelope.open(file, magic, :not_addition)
+  has_changes = file.starts_with(second_magic)
+  body = envelope.open(file, if has_changes { second_magic } else { first_magic }, :not_addition)
   [tag, limit, ..] = body else fail Refusal.damaged
   if tag == independent_tag {
-    (width, height, stream) = envelope.read_sides(body[2..])
-    return patched(patches.blank(width, height), Reader(stream), limit)
+    (width, height, rest) = envelope.read_sides(body[2..])
+    var chunks = ColorChunks {}
+    stream = if has_changes { chunk_changes.apply(rest, edit chunks) } else { rest }
+    return patched(patches.blank(width, height), chunks, Reader(stream), limit)
   }
 
   if tag != shared_tag { fail Refusal.damaged }
@@ -72,13 +88,21 @@ pub fn decode(file: [u8], shared: read Common?) -> Picture fails Refusal {
   given = shared else fail Refusal.needs_common
   if given.id != id { fail Refusal.other_pack }
 
-  var reader = Reader(body[10..])
+  var chunks = ColorChunks {}
+  stream = if has_changes { chunk_changes.apply(body[10..], edit chunks) } else { body[10..] }
+  var reader = Reader(stream)
   ramps = code_ramps(edit reader, given.layout.materials, [])
-  patched(given.layout.paint(ramps), reader, limit)
+  patched(given.layout.paint(ramps), chunks, reader, limit)
 }
 
-fn patched(take canvas: Picture, take reader: Reader, limit: u8) -> Picture {
+fn patched(
+  take canvas: Picture,
+  take chunks: ColorChunks,
+  take reader: Reader,
+  limit: u8,
+) -> Picture {
   patches.read(edit reader, limit, edit canvas)
   if not reader.is_at_end() { fail Refusal.damaged }
+  canvas.color_chunks = chunks
   canvas
 }
