@@ -80,6 +80,12 @@ fn read_picture(file: cli.File) -> Picture {
   png.decode(io.read(file.path())) catch png.Unreadable(e) { fail bad_input(file, e.message) }
 }
 
+fn read_mask(file: cli.File) -> Picture {
+  png.decode_levels(io.read(file.path())) catch png.Unreadable(e) {
+    fail bad_input(file, e.message)
+  }
+}
+
 fn require_size(file: cli.File, image: Picture, first: Picture) {
   if image.width == first.width and image.height == first.height { return }
   sizes = "{image.width}x{image.height}, but the first picture is {first.width}x{first.height}"
@@ -104,7 +110,7 @@ fn read_tolerance(options: PackOptions, first: Picture) -> Tolerance {
 
   // A mask is only accepted if it marks something.
   claim if succeeds and options.swatch_mask is some(file) {
-    any read_picture(given) returned mask {
+    any read_mask(given) returned mask {
       identical(given, file)
         and mask.width == first.width
         and mask.height == first.height
@@ -118,7 +124,7 @@ fn read_tolerance(options: PackOptions, first: Picture) -> Tolerance {
 
   var tolerance = Tolerance.without_swatches(options.limit, first.pixels.size)
   if options.swatch_mask is some(file) {
-    mask = read_picture(file)
+    mask = read_mask(file)
     require_size(file, mask, first)
     tolerance.swatches = swatches.marked_by(mask)
     if not tolerance.swatches.has(true) {

@@ -4,6 +4,7 @@ import server/scenarios {
   CommandResult, check_all_or_nothing, check_concurrent, power_loss, read_file_bytes, run_command,
   write_file,
 }
+import ./png/zlib
 
 fn picture_at(path: Str) -> Picture { png.decode(read_file_bytes(path) else panic("no {path}")) }
 
@@ -123,16 +124,14 @@ test "swatches are exact, whether a rectangle or a mask marks them" with scenari
   })
 }
 
+fn png_chunk(name: Str, contents: [u8]) -> List<u8> {
+  chunk = concat([name, contents])
+  concat([u32(contents.size).be_bytes(), chunk, crc.crc32(0, chunk).be_bytes()])
+}
+
 // Returns the PNG file with one more chunk, right after its header.
 fn with_chunk(file: [u8], name: Str, contents: [u8]) -> List<u8> {
-  chunk = concat([name, contents])
-  concat([
-    file[..33],
-    u32(contents.size).be_bytes(),
-    chunk,
-    crc.crc32(0, chunk).be_bytes(),
-    file[33..],
-  ])
+  concat([file[..33], png_chunk(name, contents), file[33..]])
 }
 
 test "a Display P3 picture comes back tagged as Display P3" with scenarios {
@@ -147,6 +146,26 @@ test "a Display P3 picture comes back tagged as Display P3" with scenarios {
     file = read_file_bytes("out.png") else panic("it was unpacked")
     is_tagged = file[37..45] == concat(["cICP", [12, 13, 0, 1]])
     expect is_tagged
+  })
+}
+
+test "a grayscale file with a profile is refused as a picture, but not as a mask" with scenarios {
+  with_tiny_pictures(() => {
+    write_file("gray.png", concat([
+      png.encode(picture_at("a.png"))[..8],
+      png_chunk("IHDR", [0, 0, 0, 1, 0, 0, 0, 1, 8, 0, 0, 0, 0]),
+      png_chunk("iCCP", "Gray"),
+      png_chunk("IDAT", zlib.deflate([0, 200])),
+      png_chunk("IEND", []),
+    ]))
+
+    expect run_command("pack a.png gray.png -o pack") == refusal(
+      "gray.png: it's grayscale, and its iCCP profile wouldn't suit the unpacked RGB picture"
+    )
+    expect read_file_bytes("pack/a.cwa") is none
+    expect run_command("pack a.png -o pack -e 99 --swatch-mask gray.png").exit_code == 0
+    expect run_command("unpack pack/a.cwa -o out.png") == CommandResult {}
+    expect picture_at("out.png") == picture_at("a.png")
   })
 }
 

@@ -1,6 +1,7 @@
-// Reads and writes PNG files. Chunks that don't hold pixels, such as color profiles, are skipped.
+// Reads and writes PNG files. Chunks that hold neither pixels nor their colors are skipped.
 import crc
 import cursor
+import ../color_chunks { ColorChunks, Kind }
 import ../picture { Picture, Pixel, Side }
 import ./filters
 import ./zlib
@@ -12,6 +13,7 @@ pub table Unreadable | message: Str {
   damaged            | "the PNG file is damaged"
   too_large          | "a side is longer than 16,384 pixels"
   sixteen_bits       | "it has 16 bits a channel, and only 8 can be kept"
+  gray_profile       | "it's grayscale, and its iCCP profile wouldn't suit the unpacked RGB picture"
 }
 
 table ColorType | code: u8 | channels: Int {
@@ -26,14 +28,38 @@ data Header { width: Side, height: Side, depth: Int, color: ColorType, is_interl
   where depth == 8 or (depth is 1 | 2 | 4 and color.channels == 1)
 
 // `transparency` has the palette's alphas, or else the one color that's transparent.
-data Chunks { header: Header, palette: [u8], transparency: [u8], compressed: List<u8> }
+data Chunks {
+  header: Header,
+  palette: [u8] = [],
+  transparency: [u8] = [],
+  compressed: List<u8> = [],
+  color_chunks: ColorChunks = ColorChunks {},
+}
 
 pub fn decode(file: [u8]) -> Picture fails Unreadable {
   claim never panics
   claim terminates
 
+  chunks = chunks_of(file)
+  has_profile = chunks.color_chunks.contents[Int(Kind.profile)] is not none
+  if has_profile and chunks.header.color is :gray | :gray_alpha { fail Unreadable.gray_profile }
+  Picture { ..levels_of(chunks), color_chunks: chunks.color_chunks }
+}
+
+// Ignores the file's color chunks.
+pub fn decode_levels(file: [u8]) -> Picture fails Unreadable {
+  claim never panics
+  claim terminates
+
+  levels_of(chunks_of(file))
+}
+
+fn chunks_of(file: [u8]) -> Chunks {
   body = file.strip_prefix(signature) else fail Unreadable.not_png
-  chunks = read_chunks(body) catch cursor.Error(_) { fail Unreadable.damaged }
+  read_chunks(body) catch cursor.Error(_) { fail Unreadable.damaged }
+}
+
+fn levels_of(chunks: Chunks) -> Picture {
   header = chunks.header
   passes = passes_of(header)
   size = passes.sum(pass => header.stored_size(pass))
@@ -68,13 +94,23 @@ fn read_chunks(body: [u8]) -> Chunks {
   first = read_chunk(edit input)
   header = read_header(first.strip_prefix("IHDR") else fail Unreadable.damaged)
 
-  var chunks = Chunks { header, palette: [], transparency: [], compressed: [] }
+  var chunks = Chunks { header }, has_seen_pixels = false
   loop {
     chunk = read_chunk(edit input)
-    match chunk[..4].utf8() else "" {
+    name = chunk[..4].utf8() else ""
+    if Kind.all.first_where(kind => kind.chunk_name == name) is some(kind) {
+      edit contents = chunks.color_chunks.contents[Int(kind)]
+      if contents is none and not has_seen_pixels { contents = copy chunk[4..] }
+      continue
+    }
+
+    match name {
       "PLTE" => chunks.palette = chunk[4..]
       "tRNS" => chunks.transparency = chunk[4..]
-      "IDAT" => chunks.compressed.extend(chunk[4..])
+      "IDAT" => {
+        chunks.compressed.extend(chunk[4..])
+        has_seen_pixels = true
+      }
       "IEND" => return chunks
 
       // A name that starts with a capital is one that a reader mustn't skip.
@@ -217,6 +253,11 @@ pub fn encode(image: Picture) -> List<u8> {
   var file = copy signature[..]
   sides = concat([u32(image.width).be_bytes(), u32(image.height).be_bytes()])
   put_chunk(edit file, "IHDR", concat([sides, [8, color.code, 0, 0, 0]]))
+  for kind in Kind.all {
+    contents = image.color_chunks.contents[Int(kind)] else continue
+    put_chunk(edit file, kind.chunk_name, contents)
+  }
+
   for piece in zlib.deflate(rows).chunks(1 << 20) { put_chunk(edit file, "IDAT", piece) }
   put_chunk(edit file, "IEND", [])
   file

@@ -17,6 +17,7 @@ test "a picture comes back as it was written" (
   height: u8,
   is_opaque: Bool,
   pool: [Pixel; 5],
+  chunks: ColorChunks,
 ) {
   var image = Picture.filled(Int(width) % 9 + 1, Int(height) % 9 + 1, [0; 4])
   for at, edit pixel in image.pixels {
@@ -24,6 +25,7 @@ test "a picture comes back as it was written" (
     if is_opaque { pixel[3] = 255 }
   }
 
+  image.color_chunks = chunks
   expect decode(encode(image)) == image
 }
 
@@ -41,6 +43,25 @@ test "reads gray, palettes and transparent colors" {
 test "a white backdrop is transparent if tRNS names it with all sixteen bits set" {
   file = file_with(header(2, 1, 8, 2), [0, 255, 255, 255, 1, 2, 3], "tRNS", [255; 6])
   expect decode(file).pixels == [[255, 255, 255, 0], [1, 2, 3, 255]]
+}
+
+test "a profile is refused in a grayscale file, and any other color chunk is kept" {
+  (color, kind) = (each(ColorType.all), each(Kind.all))
+  var file = copy signature[..]
+  put_chunk(edit file, "IHDR", header(1, 1, 8, color.code))
+  if color is :palette { put_chunk(edit file, "PLTE", [1, 2, 3]) }
+  put_chunk(edit file, kind.chunk_name, [5, 6])
+  put_chunk(edit file, "IDAT", zlib.deflate(List.filled(1 + color.channels, u8(0))))
+  put_chunk(edit file, "IEND", [])
+
+  var expected = decode_levels(file)
+  expect expected.color_chunks == ColorChunks {}
+  if kind.chunk_name == "iCCP" and color.code is 0 | 4 {
+    expect decode(file) fails :gray_profile
+  } else {
+    expected.color_chunks.contents[Int(kind)] = concat([[5, 6]])
+    expect decode(file) == expected
+  }
 }
 
 test "reads an interlaced file" {
