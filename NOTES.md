@@ -1,7 +1,6 @@
 # Notes
 
 ## Open questions about the spec
-- **Is a swatch "exact" in its stored levels, or in the color that's shown?** Taken as the levels. Color profiles, gamma and orientation are dropped with no warning, so a Display P3 or Adobe RGB picture comes back in other colors, swatches included. The alternatives are to refuse such a picture, or to carry its profile, which needs a new format.
 - **Should a many-colored logo or backdrop that every variant has be stored once?** Taken as no, since the spec's common part has only shading and regions. Every addition patches it, which can make them forty times larger. Storing it once needs a new format.
 
 ## Rules that must always hold
@@ -13,11 +12,14 @@
 6. I never lose an original or a finished pack to this command.
 7. A pack that I've published keeps decoding to exactly the same pixels.
 8. If I give a mask and `pack` succeeds, the mask marked something.
+9. A picture that I unpack has its own original's color chunks, and no others.
 
 ## Other rules
 - The pictures and the mask have to be of one size, with no side over 16,384 pixels. Anything else is refused.
 - A PNG file with 16 bits a channel is refused, since it couldn't come back within the limit.
-- Metadata is dropped, and of an animated PNG file only the still picture is kept.
+- A color chunk is ignored if it repeats its kind, or comes after the first IDAT chunk. The others are written right after IHDR, in a fixed order, and their contents aren't checked. A mask's are all ignored.
+- A grayscale picture with an iCCP chunk is refused, unless that chunk is one that's ignored.
+- Other metadata, including orientation, is dropped, and of an animated PNG file only the still picture is kept.
 - The swatches apply to every variant.
 - The color of a fully transparent pixel meets the limit too.
 - An addition is named after its picture's file. Two names that differ only in ASCII case are refused.

@@ -41,8 +41,10 @@ Noise that differs between variants can't be shared, so choose a limit above it.
 of many colors isn't a few ramps, so it's patched in every variant. One logo over 2% of a 600x400
 picture took each addition from 0.1 KB to 5.5 KB. It hasn't been tried on real product photographs.
 
-Color profiles are dropped, so convert the pictures to sRGB first. Otherwise even an exact swatch is
-shown in another color.
+Each picture keeps its own color chunks (iCCP, sRGB, gAMA, cHRM and cICP), and its levels are never
+converted. A chunk that more than half of the colorways have is stored once, in the common part. If
+they all have the same ones, a shared addition doesn't grow at all. Any other chunk is in its
+variant's addition, as all of an independent variant's are.
 
 It finds the real materials only where each has one shade at each pixel, as a matte surface does, or
 the sample, whose shine follows its shading. A highlight that moves apart from the shading splits one
@@ -72,15 +74,16 @@ materials in the first row of the first table, and 12 to 14 in the others.
 
 **Checked on every run.** Before it saves anything, `pack` decodes each addition from its bytes and
 the common part's, or from its own alone if it's independent. It stops unless every pixel is within
-the limit and every swatch pixel is exact. So the first proof below holds because of this check. That
-packing always passes it is only tested.
+the limit, every swatch pixel is exact and the color chunks are the original's. So the first proof
+below holds because of this check. That packing always passes it is only tested.
 
 **Proved,** each with where its proof stops.
-- *The limit and the swatches.* If `pack` saves an addition, then those bytes and the common part's
+- *Limit, swatches and colors.* If `pack` saves an addition, then those bytes and the common part's
   decode to that variant's own picture, within the limit on the command line, and with its swatches
-  exact. One that's stored independently needs no common part. `unpack` writes nothing but the PNG
-  encoding of what it decoded. That a PNG file is read and written with the right pixels is only
-  tested, as are reading the command line, the files' names and the report.
+  exact and just its own color chunks. One that's stored independently needs no common part. `unpack`
+  writes nothing but the PNG encoding of what it decoded. That a PNG file is read and written with
+  the right pixels and chunks is only tested, as are reading the command line, the files' names and
+  the report.
 - *A whole pack.* `pack` succeeds only if the pictures are of one size, and it has saved the common
   part and every addition, or found the same bytes there already.
 - *Which pixels are swatches.* They're just the ones that a rectangle covers or the mask marks, and

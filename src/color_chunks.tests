@@ -10,3 +10,15 @@ pub fn drawn_chunks(edit rng: random.Rng, size: Size) -> ColorChunks {
 
   chunks
 }
+
+test "a chunk is usual if more than half have it, whatever their other chunks" {
+  (profile, other): (List<u8>, List<u8>) = ([1, 2], [3])
+  variants = [
+    ColorChunks { contents: [profile, profile, profile, none, other] },
+    ColorChunks { contents: [profile, profile, profile, none, profile] },
+    ColorChunks { contents: [profile, profile, none, none, profile] },
+    ColorChunks { contents: [profile, none, other, other, profile] },
+  ]
+
+  expect usual(variants) == ColorChunks { contents: [profile, profile, none, none, profile] }
+}

@@ -2,6 +2,7 @@
 // it.
 import crc
 import parallel
+import ./color_chunks
 import ./format/addition
 import ./format/common { Common }
 import ./format/envelope { Refusal }
@@ -132,7 +133,8 @@ fn plan_sharing(pictures: [Picture], teachers: [Int], tolerance: Tolerance) -> P
   }
 
   learned = learn.learn(pictures, teachers, tolerance.limit)
-  file = common.encode(learned.layout)
+  chunks = color_chunks.usual(teachers.map(at => pictures[at].color_chunks))
+  file = common.encode(learned.layout, chunks)
   shared = common.decode(file) catch e { refused_new_common(e) }
   additions = parallel.filled_by(pictures.size, at => {
     sharing = addition.encode_shared(pictures[at], tolerance, shared, learned.ramps[at])
@@ -154,7 +156,9 @@ fn smaller_of(take sharing: List<u8>, original: Picture, tolerance: Tolerance) -
     }
   }
 
-  alone = addition.encode_within(original, tolerance, budget: 2 * sharing.size)
+  // Anything can be halved by sharing a large profile, which doesn't make it a colorway.
+  budget = 2 * sharing.size + original.color_chunks.size()
+  alone = addition.encode_within(original, tolerance, budget)
     else return Draft { file: sharing, storage: :shared, is_stray: false }
 
   if alone.size <= sharing.size { return Draft { file: alone, storage: :independent } }

@@ -92,6 +92,27 @@ test "each variant keeps its own color chunks, and they count in its cost" (
   _ = pack_at(pictures, 3)
 }
 
+fn with_profile(take pictures: List<Picture>) -> List<Picture> {
+  for edit image in pictures { image.color_chunks.contents[1] = List.filled(3000, u8(7)) }
+  pictures
+}
+
+test "a profile that all the pictures have is stored once" {
+  plain = pack_at(sneakers(4, 60), 3)
+  tagged = pack_at(with_profile(sneakers(4, 60)), 3)
+  expect 3000 <= tagged.common.size - plain.common.size <= 3016
+  expect tagged.additions.map(added => added.file.size)
+    == plain.additions.map(added => added.file.size)
+}
+
+test "a shared profile can make sharing pay, but doesn't hide a stray" {
+  pictures = with_profile(sneakers(3, 90) + [Picture.filled(90, 60, [1, 2, 3, 255])])
+  expect pack_at(pictures, 3).additions.all(added => added.storage is :shared)
+
+  plan = plan_sharing(pictures, [0, 1, 2], Tolerance.without_swatches(3, 90 * 60))
+  expect plan.additions.map(draft => draft.is_stray) == [false, false, false, true]
+}
+
 test "colorways share, at any limit, and their swatches are exact" {
   set_time_limit(120s)
   pictures = sneakers(8, 120)

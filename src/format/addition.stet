@@ -61,7 +61,7 @@ pub fn encode_shared(
   _ = code_ramps(edit writer, shared.layout.materials, ramps) catch _ { panic("a stop is a byte") }
   stream = patches.write(writer, original, tolerance, shared.layout.paint(ramps))
   fields = concat([[shared_tag, tolerance.limit], shared.id.be_bytes()])
-  envelope.seal(concat([header(fields, original.color_chunks, ColorChunks {}), stream]))
+  envelope.seal(concat([header(fields, original.color_chunks, shared.color_chunks), stream]))
 }
 
 // An independent variant ignores the common part, and needs none.
@@ -88,7 +88,7 @@ pub fn decode(file: [u8], shared: read Common?) -> Picture fails Refusal {
   given = shared else fail Refusal.needs_common
   if given.id != id { fail Refusal.other_pack }
 
-  var chunks = ColorChunks {}
+  var chunks = given.color_chunks
   stream = if has_changes { chunk_changes.apply(body[10..], edit chunks) } else { body[10..] }
   var reader = Reader(stream)
   ramps = code_ramps(edit reader, given.layout.materials, [])

@@ -1,7 +1,9 @@
 // The part that all variants share: for each pixel, its material, its shade and its alpha, and
-// at an edge, the second material that's mixed in.
+// at an edge, the second material that's mixed in. It also has their usual color chunks.
 import crc
+import ../color_chunks { ColorChunks }
 import ../picture { Picture, Pixel, Side }
+import ./chunk_changes
 import ./coder { Coder, NumberOdds, Odds, Reader, Writer, code_number, code_symbol }
 import ./envelope { Refusal }
 import ./mixing { Mixing }
@@ -10,7 +12,9 @@ import ./ramp { Ramp, ShadeCount, max_shades }
 
 part cells
 
-const magic = "CWC1"
+// The second version has color chunks before the layout. It's only written if there are any.
+const first_magic = "CWC1"
+const second_magic = "CWC2"
 
 pub const max_materials = 32
 
@@ -34,11 +38,19 @@ pub data Layout {
 } where cells.size == width * height and 1 <= materials.size <= max_materials
 
 // A layout that was read from a file. Additions name the file by `id`, which is its CRC-64.
-pub type Common { pub readonly layout: Layout, pub readonly id: u64 }
+pub type Common {
+  pub readonly layout: Layout,
+  pub readonly color_chunks: ColorChunks,
+  pub readonly id: u64,
+}
   claim every cell in @layout.cells { cell.is_among(@layout.materials.size) }
 
-pub fn encode(layout: Layout) -> List<u8> {
-  var header = copy magic.bytes
+pub fn encode(layout: Layout, chunks: ColorChunks = ColorChunks {}) -> List<u8> {
+  var header = copy first_magic.bytes
+  if chunks != ColorChunks {} {
+    header = concat([second_magic, chunk_changes.encode(chunks, ColorChunks {})])
+  }
+
   envelope.put_sides(edit header, layout.width, layout.height)
   header.extend([u8(Int(layout.mixing)), u8(layout.materials.size)])
   header.extend(layout.materials.map(shades => u8(shades - 1)))
@@ -56,7 +68,12 @@ pub fn decode(file: [u8]) -> Common fails Refusal {
   claim terminates
   claim if succeeds { envelope.is_sealed(file) and result.id == crc.crc64(0, file) }
 
-  (width, height, rest) = envelope.read_sides(envelope.open(file, magic, :not_common))
+  is_second = file.starts_with(second_magic)
+  var body = envelope.open(file, if is_second { second_magic } else { first_magic }, :not_common)
+  var chunks = ColorChunks {}
+  if is_second { body = chunk_changes.apply(body, edit chunks) }
+
+  (width, height, rest) = envelope.read_sides(body)
   [mixing_code, count, ..] = rest else fail Refusal.damaged
   mixing = Mixing.all.get(mixing_code) else fail Refusal.damaged
   if count == 0 or count > max_materials or count > rest.size - 2 { fail Refusal.damaged }
@@ -65,7 +82,8 @@ pub fn decode(file: [u8]) -> Common fails Refusal {
   var reader = Reader(rest[2 + count..])
   cells = code_cells(edit reader, width, height, materials, [])
   if not reader.is_at_end() { fail Refusal.damaged }
-  Common { layout: Layout { width, height, materials, cells, mixing }, id: crc.crc64(0, file) }
+  layout = Layout { width, height, materials, cells, mixing }
+  Common { layout, color_chunks: chunks, id: crc.crc64(0, file) }
 }
 
 // Returns none for the empty common part of a pack in which nothing is shared.

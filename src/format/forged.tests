@@ -114,7 +114,7 @@ test "a header that's out of range is refused, even with a right checksum" {
   expect common.decode(with_bytes(file, 9, [33])) fails :damaged
   expect common.decode(with_bytes(file, 10, [0])) fails :damaged
 
-  expect common.decode(with_bytes(file, 3, "2")) fails :not_common
+  expect common.decode(with_bytes(file, 3, "3")) fails :not_common
   expect unpacked(with_bytes(addition_of(:lit), 3, "3"), file) fails :not_addition
   expect unpacked(with_bytes(addition_of(:lit), 4, [2]), file) fails :damaged
 }
