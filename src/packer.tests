@@ -183,3 +183,18 @@ test "colorways of flat or repeated blocks keep every promise" (
 
   _ = pack_at(pictures, limit)
 }
+
+test "a logo of random colors that every colorway has is stored once" {
+  set_time_limit(120s)
+  var pictures = sneakers(12, 600), logo = noise(64, 64, 1)
+  for edit pixel in logo.pixels { pixel[3] = 255 }
+  for edit image in pictures {
+    for y in 0..64 {
+      image.pixels.chunk(200 + y, 600)[260..324].copy_from(logo.row(y))
+    }
+  }
+
+  packed = pack(pictures, Tolerance.without_swatches(3, 600 * 400))
+  expect packed.additions.map(added => added.file.size).sorted()[6] < 600
+  expect packed.material_count <= 14
+}
