@@ -198,3 +198,52 @@ test "a logo of random colors that every colorway has is stored once" {
   expect packed.additions.map(added => added.file.size).sorted()[6] < 600
   expect packed.material_count <= 14
 }
+
+type Artwork = random_colors | random_alphas | random_grays | gradient | blocks | faint_texture
+
+fn Artwork.pixel_at(self, x: Int, y: Int, edit rng: random.Rng) -> Pixel {
+  [red, green, blue, alpha] = u32.wrap(rng.next()).le_bytes()
+  match self {
+    :random_colors => [red, green, blue, 255]
+    :random_alphas => [red, green, blue, alpha]
+    :random_grays => [red, red, red, 255]
+    :gradient => [u8(5 * x), u8(6 * y), u8(250 - 2 * x - 3 * y), 255]
+    :blocks => [u8(x / 6 * 35), u8(y / 6 * 40), u8((x / 6 + y / 6) % 3 * 120), 255]
+    :faint_texture => [200 + red % 12, 180 + green % 12, 150 + blue % 12, 255]
+  }
+}
+
+// 48x40 colorways of two flat halves. They have the same artwork inside a square whose corner is
+// drawn, or everywhere outside it if it's a backdrop.
+fn with_artwork(count: Int, artwork: Artwork, is_backdrop: Bool, seed: Int) -> List<Picture> {
+  var rng = random.new(seed)
+  (left, top) = (rng.below(24), rng.below(16))
+  drawn = List.filled_by(48 * 40, at => artwork.pixel_at(at % 48, at / 48, edit rng))
+  List.filled_by(count, _ => {
+    halves = List.filled_by(2, _ => Artwork.random_colors.pixel_at(0, 0, edit rng))
+    pixels = List.filled_by(48 * 40, at => {
+      is_inside = 0 <= at % 48 - left < 24 and 0 <= at / 48 - top < 24
+      if is_inside == is_backdrop { halves[at / 48 / 20] } else { drawn[at] }
+    })
+
+    Picture { width: 48, height: 40, pixels }
+  })
+}
+
+// An addition has 22 bytes of header and checks, and here needs only two flat ramps besides.
+const most_for_two_halves = 80
+
+test "no addition pays for artwork that all have, at any limit or under a swatch" (
+  artwork: Artwork,
+  is_backdrop: Bool,
+  count: u8,
+  limit: u8,
+  has_swatch: Bool,
+  seed: u8,
+) {
+  set_time_limit(120s)
+  pictures = with_artwork(Int(count) % 40 + 2, artwork, is_backdrop, seed)
+  swatches = List.filled_by(48 * 40, at => has_swatch and at % 48 > 10)
+  packed = pack_and_check(pictures, Tolerance { limit, swatches })
+  for added in packed.additions { expect added.file.size <= most_for_two_halves }
+}
