@@ -327,8 +327,11 @@ fn show(file: cli.File, options: ShowOptions) {
   shared = read_common(file) else fail bad_input(file, "it's empty, since no variant shares")
   folder = options.out.path()
   io.make_folders(folder)
-  io.save_new("{folder}/materials.png", png.encode(portrait.materials(shared.layout)))
-  io.save_new("{folder}/shading.png", png.encode(portrait.shading(shared.layout)))
+  io.save_new(
+    "{folder}/materials.png",
+    png.encode(shared.overlaid(portrait.materials(shared.layout))),
+  )
+  io.save_new("{folder}/shading.png", png.encode(shared.overlaid(portrait.shading(shared.layout))))
 }
 
 fn draw_samples(options: SampleOptions) {

@@ -59,7 +59,7 @@ pub fn encode_shared(
 
   var writer = Writer([])
   _ = code_ramps(edit writer, shared.layout.materials, ramps) catch _ { panic("a stop is a byte") }
-  stream = patches.write(writer, original, tolerance, shared.layout.paint(ramps))
+  stream = patches.write(writer, original, tolerance, shared.paint(ramps))
   fields = concat([[shared_tag, tolerance.limit], shared.id.be_bytes()])
   envelope.seal(concat([header(fields, original.color_chunks, shared.color_chunks), stream]))
 }
@@ -92,7 +92,7 @@ pub fn decode(file: [u8], shared: read Common?) -> Picture fails Refusal {
   stream = if has_changes { chunk_changes.apply(body[10..], edit chunks) } else { body[10..] }
   var reader = Reader(stream)
   ramps = code_ramps(edit reader, given.layout.materials, [])
-  patched(given.layout.paint(ramps), chunks, reader, limit)
+  patched(given.paint(ramps), chunks, reader, limit)
 }
 
 fn patched(

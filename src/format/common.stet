@@ -1,18 +1,22 @@
 // The part that all variants share: for each pixel, its material, its shade and its alpha, and
-// at an edge, the second material that's mixed in. It also has their usual color chunks.
+// at an edge, the second material that's mixed in. It also has their usual color chunks, and an
+// overlay of what's the same in them all.
 import crc
+import cursor
 import ../color_chunks { ColorChunks }
 import ../picture { Picture, Pixel, Side }
 import ./chunk_changes
 import ./coder { Coder, NumberOdds, Odds, Reader, Writer, code_number, code_symbol }
 import ./envelope { Refusal }
 import ./mixing { Mixing }
+import ./overlay { Overlay }
 import ./patches { continued }
 import ./ramp { Ramp, ShadeCount, max_shades }
 
 part cells
 
-// The second version has color chunks before the layout. It's only written if there are any.
+// The second version has color chunks and an overlay before the layout. It's only written if
+// there's either.
 const first_magic = "CWC1"
 const second_magic = "CWC2"
 
@@ -41,14 +45,21 @@ pub data Layout {
 pub type Common {
   pub readonly layout: Layout,
   pub readonly color_chunks: ColorChunks,
+  overlay: Overlay?,
   pub readonly id: u64,
 }
   claim every cell in @layout.cells { cell.is_among(@layout.materials.size) }
+  claim if @overlay is some(overlay) { overlay.pixel_count() == @layout.cells.size }
 
-pub fn encode(layout: Layout, chunks: ColorChunks = ColorChunks {}) -> List<u8> {
+pub fn encode(
+  layout: Layout,
+  chunks: ColorChunks = ColorChunks {},
+  overlay_bytes: [u8] = [],
+) -> List<u8> {
   var header = copy first_magic.bytes
-  if chunks != ColorChunks {} {
+  if chunks != ColorChunks {} or not overlay_bytes.is_empty() {
     header = concat([second_magic, chunk_changes.encode(chunks, ColorChunks {})])
+    cursor.put_length_prefixed(edit header, overlay_bytes)
   }
 
   envelope.put_sides(edit header, layout.width, layout.height)
@@ -70,8 +81,12 @@ pub fn decode(file: [u8]) -> Common fails Refusal {
 
   is_second = file.starts_with(second_magic)
   var body = envelope.open(file, if is_second { second_magic } else { first_magic }, :not_common)
-  var chunks = ColorChunks {}
-  if is_second { body = chunk_changes.apply(body, edit chunks) }
+  var chunks = ColorChunks {}, overlay_bytes: [u8] = []
+  if is_second {
+    var input = cursor.new(chunk_changes.apply(body, edit chunks))
+    overlay_bytes = input.length_prefixed() catch _ { fail Refusal.damaged }
+    body = input.rest
+  }
 
   (width, height, rest) = envelope.read_sides(body)
   [mixing_code, count, ..] = rest else fail Refusal.damaged
@@ -83,7 +98,12 @@ pub fn decode(file: [u8]) -> Common fails Refusal {
   cells = code_cells(edit reader, width, height, materials, [])
   if not reader.is_at_end() { fail Refusal.damaged }
   layout = Layout { width, height, materials, cells, mixing }
-  Common { layout, color_chunks: chunks, id: crc.crc64(0, file) }
+  Common {
+    layout,
+    color_chunks: chunks,
+    overlay: overlay.decode(overlay_bytes, width, height),
+    id: crc.crc64(0, file),
+  }
 }
 
 // Returns none for the empty common part of a pack in which nothing is shared.
@@ -91,7 +111,21 @@ pub fn decode_if_any(file: [u8]) -> Common? fails Refusal {
   if file.is_empty() { none } else { decode(file) }
 }
 
-// Returns the picture that a variant's ramps give, before any patches.
+// Returns the picture that a variant has before its patches.
+pub inline fn Common.paint(self, ramps: [Ramp]) -> Picture {
+  require ramps.size == @layout.materials.size
+
+  @overlaid(@layout.paint(ramps))
+}
+
+pub fn Common.overlaid(self, take canvas: Picture) -> Picture {
+  require canvas.pixels.size == @layout.cells.size
+
+  if @overlay is some(overlay) { overlay.lay_over(edit canvas.pixels) }
+  canvas
+}
+
+// Returns the picture that a variant's ramps give.
 pub inline fn Layout.paint(self, ramps: [Ramp]) -> Picture {
   require ramps.size == @materials.size
   claim result.width == @width and result.height == @height

@@ -1,4 +1,5 @@
 import random
+import ../tolerance { Tolerance }
 
 // The cells come in runs, so that neighbors are sometimes alike.
 fn random_layout(width: u8, height: u8, seed: Int) -> Layout {
@@ -43,6 +44,15 @@ test "a cell at an edge mixes two ramps" {
   cells: List<Cell> = [Cell { share: 128, second: Tone { material: 1 } }]
   expect Layout { width: 1, height: 1, materials: [1, 1], cells }.paint(ramps).pixels
     == [[20, 90, 7, 255]]
+}
+
+test "the overlay hides the cells under it, and color chunks are read back" (chunks: ColorChunks) {
+  logo = Picture.filled(2, 1, [7, 8, 9, 10])
+  overlay_bytes = overlay.encode(logo, Tolerance.without_swatches(0, 2), [false, true])
+  layout = Layout { width: 2, height: 1, materials: [1], cells: [Cell {}, Cell {}] }
+  shared = decode(encode(layout, chunks, overlay_bytes))
+  expect shared.layout == layout and shared.color_chunks == chunks
+  expect shared.paint([Ramp { stops: [[1, 2, 3]] }]).pixels == [[1, 2, 3, 255], [7, 8, 9, 10]]
 }
 
 test "a file that's cut short or changed anywhere is refused" {

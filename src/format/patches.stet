@@ -19,8 +19,17 @@ type Mode =
 
 data Tile { mode: Mode = :keep, has_swatches: Bool = false }
 
-// What a Writer is aiming at. A Reader has only the limit.
-data Target { limit: u8, pixels: [Pixel] = [], swatches: [Bool] = [], has_base: Bool = true }
+// What a Writer is aiming at. A Reader has only the limit. `covered` marks the pixels that matter,
+// and is empty if they all do.
+data Target {
+  limit: u8,
+  pixels: [Pixel] = [],
+  swatches: [Bool] = [],
+  has_base: Bool = true,
+  covered: [Bool] = [],
+}
+
+inline fn Target.covers(self, at: Int) -> Bool { @covered.is_empty() or @covered[at] }
 
 // Returns all of the writer's bytes.
 pub fn write(
@@ -31,6 +40,20 @@ pub fn write(
 ) -> List<u8> {
   target = target_of(original, tolerance, has_base: base is not none)
   var canvas = base else blank(original.width, original.height)
+  var model = Model(canvas.width)
+  for row in 0..tile_rows(original) { model.code_row(edit writer, edit canvas, target, row) }
+  writer.finish()
+}
+
+// Writes with no base. A pixel that isn't covered is left as whatever costs least.
+pub fn write_covered(
+  take writer: Writer,
+  original: Picture,
+  tolerance: Tolerance,
+  covered: [Bool],
+) -> List<u8> {
+  target = Target { ..target_of(original, tolerance, has_base: false), covered }
+  var canvas = blank(original.width, original.height)
   var model = Model(canvas.width)
   for row in 0..tile_rows(original) { model.code_row(edit writer, edit canvas, target, row) }
   writer.finish()
@@ -218,7 +241,7 @@ fn Model.code_line<C: Coder>(
 
       effort_around = 2 * (Int(left.effort) + up.effort) + @above[x].effort + @above[x + 2].effort
       context = context_of(tile.mode, is_swatch, effort_around, slope, limit)
-      wanted = if C.is_writer { target.pixels[at] } else { guess }
+      wanted = if C.is_writer and target.covers(at) { target.pixels[at] } else { guess }
       (pixel, effort) =
         code_pixel(edit coder, edit @pixels[context], guess, wanted, limit, tile.mode is not :nudge)
       canvas[at] = pixel

@@ -5,13 +5,15 @@ part of patches
 fn choose_tile(base: Picture, target: Target, left: Int, top: Int) -> Tile {
   (right, bottom) = (min(left + tile_side, base.width), min(top + tile_side, base.height))
 
-  var has_swatches = false, misses = 0
+  var has_swatches = false, is_covered = target.covered.is_empty(), misses = 0
   for y in top..bottom {
     (start, end) = (y * base.width + left, y * base.width + right)
     has_swatches = has_swatches or (target.limit > 0 and target.swatches[start..end].has(true))
+    is_covered = is_covered or target.covered[start..end].has(true)
     if target.has_base { misses += count_misses(base.pixels, target, start, end) }
   }
 
+  if not is_covered { return Tile {} }
   if not target.has_base { return Tile { mode: :repaint, has_swatches } }
   if misses == 0 { return Tile {} }
   if misses <= tile_side { return Tile { mode: :nudge, has_swatches } }

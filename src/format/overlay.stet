@@ -1,0 +1,61 @@
+// Pixels that are the same in every variant, such as a logo. They're stored once, in the common
+// part, and laid over whatever a variant's ramps paint.
+import ../picture { Picture, Side }
+import ../tolerance { Tolerance }
+import ./coder { Coder, Odds, Reader, Writer }
+import ./envelope { Refusal }
+import ./patches
+
+// `covered` has a mark for each pixel of `artwork` that counts.
+pub type Overlay { covered: List<Bool>, artwork: Picture } where covered.size == artwork.pixels.size
+
+// The covered pixels come back within the tolerance of `original`. With none, there are no bytes.
+pub fn encode(original: Picture, tolerance: Tolerance, covered: [Bool]) -> List<u8> {
+  if not covered.has(true) { return [] }
+
+  var writer = Writer([tolerance.limit])
+  _ = code_marks(edit writer, original.width, original.height, covered)
+  patches.write_covered(writer, original, tolerance, covered)
+}
+
+pub fn decode(bytes: [u8], width: Side, height: Side) -> Overlay? fails Refusal {
+  claim if succeeds and result is some(overlay) { overlay.pixel_count() == width * height }
+
+  limit = try bytes.first()
+  var reader = Reader(bytes[1..]), artwork = patches.blank(width, height)
+  covered = code_marks(edit reader, width, height, [])
+  patches.read(edit reader, limit, edit artwork)
+  if not reader.is_at_end() { fail Refusal.damaged }
+  Overlay { covered, artwork }
+}
+
+pub fn Overlay.pixel_count(self) -> Int { @covered.size }
+
+pub fn Overlay.lay_over(self, edit canvas: [picture.Pixel]) {
+  require canvas.size == @pixel_count()
+
+  for at, is_covered in @covered {
+    if is_covered { canvas[at] = @artwork.pixels[at] }
+  }
+}
+
+// Each mark is guessed from the one on its left and the three above. A Reader passes no marks.
+fn code_marks<C: Coder>(edit coder: C, width: Side, height: Side, source: [Bool]) -> List<Bool> {
+  claim result.size == width * height
+
+  var odds = [Odds {}; 16], marks = List.filled(width * height, false)
+
+  // These have a spare mark at each end, so pixel x is at x + 1.
+  var above = List.filled(width + 2, false), line = List.filled(width + 2, false)
+  for y in 0..height {
+    swap(edit above, edit line)
+    for x in 0..width {
+      at = y * width + x
+      around = 8 * Int(line[x]) + 4 * Int(above[x]) + 2 * Int(above[x + 1]) + Int(above[x + 2])
+      marks[at] = coder.bit(edit odds[around], C.is_writer and source[at])
+      line[x + 1] = marks[at]
+    }
+  }
+
+  marks
+}
