@@ -6,6 +6,7 @@ import ./color_chunks
 import ./format/addition
 import ./format/common { Common }
 import ./format/envelope { Refusal }
+import ./format/overlay
 import ./learn/learn
 import ./learn/likeness
 import ./picture { Picture }
@@ -132,9 +133,10 @@ fn plan_sharing(pictures: [Picture], teachers: [Int], tolerance: Tolerance) -> P
     if are_sizes_alone(alone, pictures, tolerance) { result.is_within(alone) }
   }
 
-  learned = learn.learn(pictures, teachers, tolerance.limit)
+  learned = learn.learn(pictures, teachers, tolerance)
   chunks = color_chunks.usual(teachers.map(at => pictures[at].color_chunks))
-  file = common.encode(learned.layout, chunks)
+  overlay_bytes = overlay.encode(pictures[teachers[0]], tolerance, learned.covered)
+  file = common.encode(learned.layout, chunks, overlay_bytes)
   shared = common.decode(file) catch e { refused_new_common(e) }
   additions = parallel.filled_by(pictures.size, at => {
     sharing = addition.encode_shared(pictures[at], tolerance, shared, learned.ramps[at])

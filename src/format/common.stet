@@ -130,6 +130,15 @@ pub inline fn Layout.paint(self, ramps: [Ramp]) -> Picture {
   require ramps.size == @materials.size
   claim result.width == @width and result.height == @height
 
+  palette = @palette(ramps)
+  pixels = @cells.map(cell => @pixel_of(cell, palette))
+  Picture { width: @width, height: @height, pixels }
+}
+
+// Returns the color that a variant's ramps give each tone, by its index.
+pub inline fn Layout.palette(self, ramps: [Ramp]) -> List<Pixel> {
+  require ramps.size == @materials.size
+
   var palette = List.filled(@materials.size * max_shades, [u8(0); 4])
   for material, shades in @materials {
     for shade in 0..shades {
@@ -137,18 +146,18 @@ pub inline fn Layout.paint(self, ramps: [Ramp]) -> Picture {
     }
   }
 
-  pixels = @cells.map(cell => {
-    var pixel = palette[cell.tone.index()]
-    if cell.share > 0 {
-      second = palette[cell.second.index()]
-      for c in 0..3 { pixel[c] = @mixing.mix(pixel[c], second[c], cell.share) }
-    }
+  palette
+}
 
-    pixel[3] = cell.alpha
-    pixel
-  })
+pub inline fn Layout.pixel_of(self, cell: Cell, palette: [Pixel]) -> Pixel {
+  var pixel = palette[cell.tone.index()]
+  if cell.share > 0 {
+    second = palette[cell.second.index()]
+    for c in 0..3 { pixel[c] = @mixing.mix(pixel[c], second[c], cell.share) }
+  }
 
-  Picture { width: @width, height: @height, pixels }
+  pixel[3] = cell.alpha
+  pixel
 }
 
 // The tone's position in a table that has room for every shade of each material.

@@ -9,7 +9,7 @@ import ./coder { Coder, NumberOdds, Odds, Reader, Writer, code_number, code_symb
 
 part tile_choice
 
-const tile_side = 8
+pub const tile_side = 8
 
 type Mode =
   | keep     // The base is good enough.

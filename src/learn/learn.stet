@@ -1,9 +1,11 @@
 // Works out the common part's layout, and every variant's ramps, from the pictures alone.
 import parallel
 import random
-import ../format/common { Layout }
+import ../format/common { Cell, Layout }
 import ../format/ramp { Ramp, ShadeCount }
 import ../picture { Picture }
+import ../tolerance { Tolerance }
+import ./artwork { Artwork }
 import ./assignment
 import ./discovery { Discovery }
 import ./edges { Mixer }
@@ -12,18 +14,21 @@ import ./signature { Panel, Signature, lanes }
 
 const members_in_a_fit = 4000
 
-// `ramps` has a list for each variant, with a ramp for each material.
-pub data Learned { layout: Layout, ramps: List<List<Ramp>> }
+// `ramps` has a list for each variant, with a ramp for each material. `covered` marks the pixels
+// that the overlay has to hold, which are the same in all the teachers.
+pub data Learned { layout: Layout, ramps: List<List<Ramp>>, covered: List<Bool> }
 
 // The layout suits the variants whose indexes are in `teachers`. If there are more than a signature
 // holds, it's learned from an even spread of them, and the rest get ramps that are fitted to it.
-pub fn learn(pictures: [Picture], teachers: [Int], limit: u8) -> Learned {
+pub fn learn(pictures: [Picture], teachers: [Int], tolerance: Tolerance) -> Learned {
+  limit = tolerance.limit
+  artwork = Artwork.of(pictures, teachers)
   var rng = random.new(1)
   chosen = scattered(teachers.size, lanes, edit rng).map(at => teachers[at])
   panel = panel_of(pictures, chosen)
   Discovery { materials, mixing } = discovery.discover(panel, limit)
   curves = materials.map(material => material.curve)
-  layout = Layout {
+  var layout = Layout {
     width: pictures[0].width,
     height: pictures[0].height,
     materials: curves.map(curve => ShadeCount(curve.shades.size)),
@@ -34,12 +39,25 @@ pub fn learn(pictures: [Picture], teachers: [Int], limit: u8) -> Learned {
   var ramps = List.filled(pictures.size, List<Ramp>())
   for material in materials { deal(material.stops, chosen, edit ramps) }
 
+  var missed = List.filled(layout.cells.size, false)
+  artwork.mark_misses(layout, pictures, ramps, chosen, tolerance, edit missed)
+
   others = List.filled_by(pictures.size, at => at).filter(variant => not chosen.has(variant))
   for batch in others.chunks(lanes) {
-    for stops in fit_to_layout(panel_of(pictures, batch), layout) { deal(stops, batch, edit ramps) }
+    for stops in fit_to_layout(panel_of(pictures, batch), layout, missed) {
+      deal(stops, batch, edit ramps)
+    }
   }
 
-  Learned { layout, ramps }
+  artwork.mark_misses(layout, pictures, ramps, others, tolerance, edit missed)
+  covered = artwork.cover(missed)
+
+  // A hidden cell costs least if it's like those around it.
+  for at, edit cell in layout.cells {
+    if covered[at] { cell = Cell {} }
+  }
+
+  Learned { layout, ramps, covered }
 }
 
 fn panel_of(pictures: [Picture], variants: [Int]) -> Panel {
@@ -60,11 +78,11 @@ fn deal(stops: [Signature], variants: [Int], edit ramps: [List<Ramp>]) {
   }
 }
 
-// Returns the stops of each material.
-fn fit_to_layout(panel: Panel, layout: Layout) -> List<List<Signature>> {
+// Returns the stops of each material. `missed` marks artwork that no material paints.
+fn fit_to_layout(panel: Panel, layout: Layout, missed: [Bool]) -> List<List<Signature>> {
   var pixels = List.filled(layout.materials.size, List<Int>())
   for at, cell in layout.cells {
-    if cell.share == 0 { pixels[cell.tone.material].push(at) }
+    if cell.share == 0 and not missed[at] { pixels[cell.tone.material].push(at) }
   }
 
   parallel.filled_by(pixels.size, material => {

@@ -6,10 +6,14 @@ import ../sample { Sneaker }
 
 fn everyone(pictures: [Picture]) -> List<Int> { List.filled_by(pictures.size, at => at) }
 
+fn learn_at(pictures: [Picture], teachers: [Int], limit: u8) -> Learned {
+  learn(pictures, teachers, Tolerance.without_swatches(limit, pictures[0].pixels.size))
+}
+
 test "the ramps alone explain the inside of each part, even past a signature's lanes" {
   sneaker = Sneaker(150)
   pictures = List.filled_by(each(3, lanes + 4), number => sneaker.colorway(5 * number))
-  learned = learn(pictures, everyone(pictures), 4)
+  learned = learn_at(pictures, everyone(pictures), 4)
   parts = sneaker.parts()
   for variant, original in pictures {
     painted = learned.layout.paint(learned.ramps[variant])
@@ -34,7 +38,7 @@ fn seamed(variant: Int) -> Picture {
 
 test "a variant that wasn't learned from gets a ramp for a thin seam" {
   pictures = List.filled_by(4, seamed)
-  learned = learn(pictures, [0, 1, 2], 3)
+  learned = learn_at(pictures, [0, 1, 2], 3)
   expect learned.layout.materials.size == 2
   expect error_between(learned.layout.paint(learned.ramps[3]).pixels[1], pictures[3].pixels[1]) <= 3
 }
@@ -55,7 +59,10 @@ test "whatever a layout can paint is fitted back, however few pixels a material 
   pictures = [layout.paint(colors.map(color => Ramp { stops: [color] }))]
 
   var ramps = [List<Ramp>()]
-  for stops in fit_to_layout(panel_of(pictures, [0]), layout) { deal(stops, [0], edit ramps) }
+  for stops in fit_to_layout(panel_of(pictures, [0]), layout, layout.cells.map(_ => false)) {
+    deal(stops, [0], edit ramps)
+  }
+
   is_same = layout.paint(ramps[0]) == pictures[0]
   expect is_same
 }
@@ -71,18 +78,19 @@ fn trimmed(count: Int, period: Int, first: Int) -> List<Picture> {
 
 test "a trim that every second one of 64 variants has is a material" {
   pictures = trimmed(64, 2, 1)
-  expect learn(pictures, everyone(pictures), 3).layout.materials.size == 2
+  expect learn_at(pictures, everyone(pictures), 3).layout.materials.size == 2
 }
 
 test "a trim is a material wherever its variants come in the list" {
   (count, period) = (lanes + 8 * each(0..=12), each(2..=4))
   pictures = trimmed(count, period, each(0..period))
-  expect learn(pictures, everyone(pictures), 3).layout.materials.size == 2
+  expect learn_at(pictures, everyone(pictures), 3).layout.materials.size == 2
 }
 
 test "a cell has the alpha that most variants have" {
   pictures = [9, 200, 200].map(alpha => Picture.filled(2, 1, [1, 2, 3, u8(alpha)]))
-  expect learn(pictures, everyone(pictures), 0).layout.cells.map(cell => cell.alpha) == [200, 200]
+  expect learn_at(pictures, everyone(pictures), 0).layout.cells.map(cell => cell.alpha)
+    == [200, 200]
 }
 
 test "reading a run of signatures agrees with reading each" (start: u8, count: u8) {
@@ -113,7 +121,7 @@ test "smooth edges need few patches, whether they mix light or levels" {
     :levels => editor_picture(number)
   })
 
-  learned = learn(pictures, everyone(pictures), 3)
+  learned = learn_at(pictures, everyone(pictures), 3)
   expect learned.layout.mixing == mixing
 
   mixed = learned.layout.cells.count(cell => cell.share > 0)
@@ -123,5 +131,34 @@ test "smooth edges need few patches, whether they mix light or levels" {
       .filled_by(painted.size, at => error_between(painted[at], original.pixels[at]))
       .count(error => error > 3)
     expect misses <= mixed / 4
+  }
+}
+
+test "whatever all the teachers have is painted or covered, in each variant that has it too" (
+  count: u8,
+  limit: u8,
+  seed: u8,
+) {
+  set_time_limit(120s)
+  var rng = random.new(seed)
+  sneaker = Sneaker(24)
+  var pictures = List.filled_by(Int(count) % 40 + 3, number => sneaker.colorway(number))
+  for _ in 0..rng.below(99) {
+    (at, pixel) = (rng.below(24 * 16), u32.wrap(rng.next()).le_bytes())
+    for edit image in pictures { image.pixels[at] = pixel }
+  }
+
+  tolerance = Tolerance { limit, swatches: List.filled_by(24 * 16, _ => rng.below(9) == 0) }
+  teachers = pictures[1..]
+  learned = learn(pictures, everyone(pictures)[1..], tolerance)
+  for variant, original in pictures {
+    painted = learned.layout.paint(learned.ramps[variant])
+    for at, pixel in original.pixels {
+      if learned.covered[at] {
+        expect teachers.all(image => image.pixels[at] == teachers[0].pixels[at])
+      } else if teachers.all(image => image.pixels[at] == pixel) {
+        expect error_between(painted.pixels[at], pixel) <= tolerance.limit_at(at)
+      }
+    }
   }
 }

@@ -1,0 +1,79 @@
+// Finds the pixels that are the same in every variant, and which of them the overlay has to hold.
+import parallel
+import ../format/common { Layout }
+import ../format/patches { tile_side }
+import ../format/ramp { Ramp }
+import ../picture { Picture, error_between }
+import ../tolerance { Tolerance }
+
+const band_size = 16_384
+
+// `is_same` marks each pixel at which all the teachers have exactly what `first` has.
+pub data Artwork { first: read Picture, is_same: List<Bool> }
+
+pub fn Artwork.of(pictures: [Picture], teachers: [Int]) -> Artwork {
+  from pictures
+
+  first = pictures[teachers[0]]
+  var is_same = List.filled(first.pixels.size, true)
+  is_same.parallel_chunks(band_size, (start, edit band) => {
+    for variant in teachers[1..] {
+      unmark_differences(first.pixels[start..], pictures[variant].pixels[start..], edit band)
+    }
+  })
+
+  Artwork { first, is_same }
+}
+
+simd fn unmark_differences(a: [picture.Pixel], b: [picture.Pixel], edit marks: [Bool]) {
+  require a.size >= marks.size, b.size >= marks.size
+
+  for at, edit mark in marks { mark = mark and a[at].load_le32(0) == b[at].load_le32(0) }
+}
+
+// Marks each pixel of the artwork that one of these variants has, and would have to patch.
+pub fn Artwork.mark_misses(
+  self,
+  layout: Layout,
+  pictures: [Picture],
+  ramps: [List<Ramp>],
+  variants: [Int],
+  tolerance: Tolerance,
+  edit missed: [Bool],
+) {
+  palettes = parallel.map(variants, variant => layout.palette(ramps[variant]))
+  missed.parallel_chunks(band_size, (start, edit band) => {
+    for offset, edit is_missed in band {
+      at = start + offset
+      if is_missed or not @is_same[at] { continue }
+      (cell, wanted, limit) = (layout.cells[at], @first.pixels[at], tolerance.limit_at(at))
+      for lane, palette in palettes {
+        if error_between(layout.pixel_of(cell, palette), wanted) > limit
+            and pictures[variants[lane]].pixels[at] == wanted {
+          is_missed = true
+          break
+        }
+      }
+    }
+  })
+}
+
+// Returns all of the artwork in each tile that has a miss. Scattered pixels would cost more, since
+// each is guessed from its neighbors.
+pub fn Artwork.cover(self, missed: [Bool]) -> List<Bool> {
+  width = @first.width
+  var covered = List.filled(missed.size, false)
+  covered.parallel_chunks(tile_side * width, (start, edit band) => {
+    var has_miss = List.filled(width.ceil_div(tile_side), false)
+    for at in 0..band.size {
+      if missed[start + at] { has_miss[at % width / tile_side] = true }
+    }
+
+    if not has_miss.has(true) { return }
+    for at, edit mark in band {
+      mark = @is_same[start + at] and has_miss[at % width / tile_side]
+    }
+  })
+
+  covered
+}
