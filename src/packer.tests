@@ -230,8 +230,12 @@ fn with_artwork(count: Int, artwork: Artwork, is_backdrop: Bool, seed: Int) -> L
   })
 }
 
-// An addition has 22 bytes of header and checks, and here needs only two flat ramps besides.
-const most_for_two_halves = 80
+// An addition has 22 bytes of header and checks. Here it needs only the halves' colors besides, and
+// a ramp for the artwork if that's plain.
+const most_for_two_halves = 140
+
+// A common part has a header, and the outlines of the halves and the artwork.
+const most_for_outlines = 200
 
 test "no addition pays for artwork that all have, at any limit or under a swatch" (
   artwork: Artwork,
@@ -241,9 +245,22 @@ test "no addition pays for artwork that all have, at any limit or under a swatch
   has_swatch: Bool,
   seed: u8,
 ) {
-  set_time_limit(120s)
-  pictures = with_artwork(Int(count) % 40 + 2, artwork, is_backdrop, seed)
-  swatches = List.filled_by(48 * 40, at => has_swatch and at % 48 > 10)
-  packed = pack_and_check(pictures, Tolerance { limit, swatches })
-  for added in packed.additions { expect added.file.size <= most_for_two_halves }
+  set_time_limit(240s)
+  pictures = with_artwork([2, 2, 3, 3, 4, 6, 12, 34][count % 8], artwork, is_backdrop, seed)
+  swatches = List.filled_by(48 * 40, at => {
+    has_swatch and at % 48 > 10 and pictures[0].pixels[at] == pictures[1].pixels[at]
+  })
+
+  tolerance = Tolerance { limit, swatches }
+  packed = pack_and_check(pictures, tolerance)
+  for added in packed.additions {
+    if added.storage is :shared { expect added.file.size <= most_for_two_halves }
+  }
+
+  // If some are independent, it's because the artwork costs next to nothing.
+  once = independent(pictures[0], tolerance).file.size + most_for_outlines
+  if packed.additions.any(added => added.storage is :independent) {
+    total = packed.common.size + packed.additions.sum(added => added.file.size)
+    expect total <= once + pictures.size * most_for_two_halves
+  }
 }

@@ -14,7 +14,7 @@ import ./edges { Mixer, Nearby, mix_cost }
 import ./fit { Member, fit_stops, rounded, scattered, spread }
 import ./signature { Lanes, Panel, Signature, errors, errors_apart_from_shading }
 
-part borders, finish, simplify
+part borders, finish, plain, simplify
 
 const max_samples = 60_000
 const seeds_in_a_round = 4
@@ -52,6 +52,7 @@ type Search {
   panel: read Panel,
   limit: u8,
   drawn: Int,
+  most_curves: Int = max_materials,
   samples: List<Sample> = [],
   curves: List<Curve> = [],
 }
@@ -62,19 +63,27 @@ pub data Material { stops: List<Signature>, curve: Curve }
 // There's at least one material.
 pub data Discovery { materials: List<Material>, mixing: Mixing }
 
-// The same pictures always give the same answer.
-pub fn discover(panel: Panel, limit: u8) -> Discovery {
+// `is_same` marks the pixels that no variant changes. The same pictures always give the same
+// answer.
+pub fn discover(panel: Panel, is_same: [Bool], limit: u8) -> Discovery {
   var rng = random.new(1)
-  samples = draw_samples(panel, edit rng)
+  drawn = draw_samples(panel, edit rng)
+  artwork = drawn.filter(sample => is_same[sample.at])
+  samples = drawn.filter(sample => not is_same[sample.at])
 
-  var search = Search { panel, limit: max(limit, least_limit), drawn: samples.size }
+  var search = Search { panel, limit: max(limit, least_limit), drawn: drawn.size }
+  search.find_backdrop(artwork, edit rng)
   search.explore(samples.filter(sample => sample.is_inner), edit rng)
+  search.find_edge_colors(is_same, artwork, edit rng)
 
   // Pixels at a border would have led those curves astray. Most are mixes of the materials that
   // are now known, and the rest may be something thin, such as laces or stitches.
   border = samples.filter(sample => not sample.is_inner)
   mixing = search.likeliest_mixing(border)
   search.explore(parallel.filter(border, sample => not search.is_mix(sample, mixing)), edit rng)
+
+  // A layout needs a material, even if the pictures are all artwork.
+  if search.curves.is_empty() { search.explore([drawn[0]], edit rng) }
 
   // A merged curve can take every sample from a material that had been judged to be needed.
   used = Set.of(search.samples.map(sample => sample.material)).keys()
@@ -93,7 +102,7 @@ fn Search.explore(edit self, samples: [Sample], edit rng: random.Rng) {
   @add_samples(samples)
 
   var fruitless_rounds = 0
-  while @curves.size < max_materials and fruitless_rounds < max_fruitless_rounds {
+  while @curves.size < @most_curves and fruitless_rounds < max_fruitless_rounds {
     seeds = @pick_seeds(edit rng)
     if seeds.is_empty() { break }
     fruitless_rounds = if @try_seeds(seeds) { 0 } else { fruitless_rounds + 1 }
@@ -181,7 +190,7 @@ fn Search.try_seeds(edit self, seeds: [Int]) -> Bool {
       .sorted_by(grown => -grown.1.size) {
     saving = members.sum(member => @saving_of(member))
     if @curves.is_empty()
-        or (@curves.size < max_materials and @is_worth_a_ramp(saving, members.size)) {
+        or (@curves.size < @most_curves and @is_worth_a_ramp(saving, members.size)) {
       @adopt(curve)
     } else {
       for member in members { @samples[member.sample].may_seed = false }

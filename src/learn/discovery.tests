@@ -1,6 +1,7 @@
 import ../format/ramp { Color, between }
 import ../picture { Picture }
 import ../sample { Part, Sneaker }
+import ./artwork { Artwork }
 
 fn materials_of(pictures: [Picture]) -> (Panel, List<Curve>) {
   first = pictures[0]
@@ -10,7 +11,8 @@ fn materials_of(pictures: [Picture]) -> (Panel, List<Curve>) {
     variants: pictures.map(image => image.pixels[..]),
   }
 
-  (panel, discover(panel, 3).materials.map(material => material.curve))
+  artwork = Artwork.of(pictures, List.filled_by(pictures.size, at => at))
+  (panel, discover(panel, artwork.is_same, 3).materials.map(material => material.curve))
 }
 
 fn nearest_material(curves: [Curve], signature: Signature) -> Int? {
@@ -102,4 +104,34 @@ test "any dark-to-light ramps give one material for each band" (seed: u8) {
     material = nearest_material(curves, panel.signature(at)) else panic("there's a material")
     expect bands.get_or_insert(material, at % 60 / 20) == at % 60 / 20
   }
+}
+
+// A cloth that changes color, with a disk that's red above and blue below in every variant. The
+// disk fades out over this many pixels.
+fn with_disk(softness: F64) -> List<Picture> {
+  List.filled_by(6, variant => {
+    cloth: Color = [u8(40 * variant), u8(250 - 30 * variant), u8(variant % 2 * 200)]
+    pixels: List<picture.Pixel> = List.filled_by(48 * 48, at => {
+      ink: Color = if at / 48 < 24 { [220, 20, 30] } else { [10, 40, 160] }
+      beyond = (F64(at % 48) - 23.5).hypot(F64(at / 48) - 23.5) - 16.0
+      share = u8((255.0 * beyond / softness).to_int_clamped(0, 255))
+
+      var pixel = [u8(255); 4]
+      for c in 0..3 { pixel[c] = between(ink[c], cloth[c], share) }
+      pixel
+    })
+
+    Picture { width: 48, height: 48, pixels }
+  })
+}
+
+test "a logo's colors are materials only if its edges mix with them" {
+  expect materials_of(with_disk(0.0001)).1.size == 1
+  expect materials_of(with_disk(1.0)).1.size == 3
+}
+
+test "pictures that are all artwork still have a material" {
+  var rng = random.new(1)
+  pixels = List.filled_by(400, _ => u32.wrap(rng.next()).le_bytes())
+  expect materials_of(List.filled(3, Picture { width: 20, height: 20, pixels })).1.size == 1
 }

@@ -26,7 +26,7 @@ pub fn learn(pictures: [Picture], teachers: [Int], tolerance: Tolerance) -> Lear
   var rng = random.new(1)
   chosen = scattered(teachers.size, lanes, edit rng).map(at => teachers[at])
   panel = panel_of(pictures, chosen)
-  Discovery { materials, mixing } = discovery.discover(panel, limit)
+  Discovery { materials, mixing } = discovery.discover(panel, artwork.is_same, limit)
   curves = materials.map(material => material.curve)
   var layout = Layout {
     width: pictures[0].width,
