@@ -8,8 +8,13 @@ import ../tolerance { Tolerance }
 
 const band_size = 16_384
 
+// Fewer grainy pictures than this agree at scattered pixels by chance. Such a pixel costs the
+// overlay more than it costs to patch, unless it's missed by more than grain could explain.
+const least_to_rule_out_chance = 4
+const most_grain = 8
+
 // `is_same` marks each pixel at which all the teachers have exactly what `first` has.
-pub data Artwork { first: read Picture, is_same: List<Bool> }
+pub data Artwork { first: read Picture, is_same: List<Bool>, teacher_count: Int }
 
 pub fn Artwork.of(pictures: [Picture], teachers: [Int]) -> Artwork {
   from pictures
@@ -22,7 +27,7 @@ pub fn Artwork.of(pictures: [Picture], teachers: [Int]) -> Artwork {
     }
   })
 
-  Artwork { first, is_same }
+  Artwork { first, is_same, teacher_count: teachers.size }
 }
 
 simd fn unmark_differences(a: [picture.Pixel], b: [picture.Pixel], edit marks: [Bool]) {
@@ -46,7 +51,8 @@ pub fn Artwork.mark_misses(
     for offset, edit is_missed in band {
       at = start + offset
       if is_missed or not @is_same[at] { continue }
-      (cell, wanted, limit) = (layout.cells[at], @first.pixels[at], tolerance.limit_at(at))
+      (cell, wanted) = (layout.cells[at], @first.pixels[at])
+      limit = Int(tolerance.limit_at(at)) + if @may_be_chance(at) { most_grain } else { 0 }
       for lane, palette in palettes {
         if error_between(layout.pixel_of(cell, palette), wanted) > limit
             and pictures[variants[lane]].pixels[at] == wanted {
@@ -56,6 +62,20 @@ pub fn Artwork.mark_misses(
       }
     }
   })
+}
+
+inline fn Artwork.may_be_chance(self, at: Int) -> Bool {
+  if @teacher_count >= least_to_rule_out_chance { return false }
+
+  (width, height) = (@first.width, @first.height)
+  (x, y) = (at % width, at / width)
+  for row in max(y - 1, 0)..min(y + 2, height) {
+    if @is_same[row * width + max(x - 1, 0)..row * width + min(x + 2, width)].has(false) {
+      return true
+    }
+  }
+
+  false
 }
 
 // Returns all of the artwork in each tile that has a miss. Scattered pixels would cost more, since

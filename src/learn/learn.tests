@@ -157,8 +157,21 @@ test "whatever all the teachers have is painted or covered, in each variant that
       if learned.covered[at] {
         expect teachers.all(image => image.pixels[at] == teachers[0].pixels[at])
       } else if teachers.all(image => image.pixels[at] == pixel) {
-        expect error_between(painted.pixels[at], pixel) <= tolerance.limit_at(at)
+        is_solid = [-25, -24, -23, -1, 1, 23, 24, 25].all(step => {
+          teachers.all(image => image.pixels.get(at + step) == teachers[0].pixels.get(at + step))
+        })
+
+        grain = if teachers.size >= 4 or is_solid { 0 } else { 8 }
+        expect error_between(painted.pixels[at], pixel) <= Int(tolerance.limit_at(at)) + grain
       }
     }
   }
+}
+
+test "pixels at which two grainy pictures agree by chance aren't covered" {
+  sneaker = Sneaker(90)
+  pictures = List.filled_by(2, number => sneaker.colorway(number, grain: 1))
+  agreed = Artwork.of(pictures, [0, 1]).is_same.count(is_same => is_same)
+  expect agreed > 100
+  expect learn_at(pictures, [0, 1], 0).covered.count(is_covered => is_covered) <= agreed / 20
 }
