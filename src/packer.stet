@@ -7,6 +7,7 @@ import ./format/addition
 import ./format/common { Common }
 import ./format/envelope { Refusal }
 import ./format/overlay
+import ./learn/artwork { Artwork }
 import ./learn/learn
 import ./learn/likeness
 import ./picture { Picture }
@@ -113,15 +114,22 @@ fn worthwhile_sharing(pictures: [Picture], tolerance: Tolerance) -> Plan? {
     }
   }
 
-  teachers = likeness.alike(pictures)
-
+  var teachers = likeness.alike(pictures)
   var plan = plan_sharing(pictures, teachers, tolerance)
 
   // A stray that passed for a colorway may have bloated the common part, so try it without them.
   kin = teachers.filter(at => not plan.additions[at].is_stray)
   if 1 < kin.size < teachers.size {
     second = plan_sharing(pictures, kin, tolerance)
-    if second.size() < plan.size() { plan = second }
+    if second.size() < plan.size() { (plan, teachers) = (second, kin) }
+  }
+
+  // A teacher that doesn't share may lack artwork that the others have, and are each paying for.
+  loop {
+    sharers = teachers.filter(at => plan.additions[at].storage is :shared)
+    if not (1 < sharers.size < teachers.size) { break }
+    if Artwork.of(pictures, sharers).is_same == Artwork.of(pictures, teachers).is_same { break }
+    (plan, teachers) = (plan_sharing(pictures, sharers, tolerance), sharers)
   }
 
   if pays_for_common(plan, pictures, tolerance) { plan } else { none }

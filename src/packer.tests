@@ -199,9 +199,9 @@ test "a logo of random colors that every colorway has is stored once" {
   expect packed.material_count <= 14
 }
 
-type Artwork = random_colors | random_alphas | random_grays | gradient | blocks | faint_texture
+type Design = random_colors | random_alphas | random_grays | gradient | blocks | faint_texture
 
-fn Artwork.pixel_at(self, x: Int, y: Int, edit rng: random.Rng) -> Pixel {
+fn Design.pixel_at(self, x: Int, y: Int, edit rng: random.Rng) -> Pixel {
   [red, green, blue, alpha] = u32.wrap(rng.next()).le_bytes()
   match self {
     :random_colors => [red, green, blue, 255]
@@ -215,12 +215,12 @@ fn Artwork.pixel_at(self, x: Int, y: Int, edit rng: random.Rng) -> Pixel {
 
 // 48x40 colorways of two flat halves. They have the same artwork inside a square whose corner is
 // drawn, or everywhere outside it if it's a backdrop.
-fn with_artwork(count: Int, artwork: Artwork, is_backdrop: Bool, seed: Int) -> List<Picture> {
+fn with_artwork(count: Int, design: Design, is_backdrop: Bool, seed: Int) -> List<Picture> {
   var rng = random.new(seed)
   (left, top) = (rng.below(24), rng.below(16))
-  drawn = List.filled_by(48 * 40, at => artwork.pixel_at(at % 48, at / 48, edit rng))
+  drawn = List.filled_by(48 * 40, at => design.pixel_at(at % 48, at / 48, edit rng))
   List.filled_by(count, _ => {
-    halves = List.filled_by(2, _ => Artwork.random_colors.pixel_at(0, 0, edit rng))
+    halves = List.filled_by(2, _ => Design.random_colors.pixel_at(0, 0, edit rng))
     pixels = List.filled_by(48 * 40, at => {
       is_inside = 0 <= at % 48 - left < 24 and 0 <= at / 48 - top < 24
       if is_inside == is_backdrop { halves[at / 48 / 20] } else { drawn[at] }
@@ -238,7 +238,7 @@ const most_for_two_halves = 140
 const most_for_outlines = 200
 
 test "no addition pays for artwork that all have, at any limit or under a swatch" (
-  artwork: Artwork,
+  design: Design,
   is_backdrop: Bool,
   count: u8,
   limit: u8,
@@ -246,7 +246,7 @@ test "no addition pays for artwork that all have, at any limit or under a swatch
   seed: u8,
 ) {
   set_time_limit(240s)
-  pictures = with_artwork([2, 2, 3, 3, 4, 6, 12, 34][count % 8], artwork, is_backdrop, seed)
+  pictures = with_artwork([2, 2, 3, 3, 4, 6, 12, 34][count % 8], design, is_backdrop, seed)
   swatches = List.filled_by(48 * 40, at => {
     has_swatch and at % 48 > 10 and pictures[0].pixels[at] == pictures[1].pixels[at]
   })
@@ -263,4 +263,25 @@ test "no addition pays for artwork that all have, at any limit or under a swatch
     total = packed.common.size + packed.additions.sum(added => added.file.size)
     expect total <= once + pictures.size * most_for_two_halves
   }
+}
+
+test "a picture that's stored independently doesn't keep the others from sharing their logo" {
+  set_time_limit(120s)
+  var pictures = with_artwork(each(2, 5), :random_colors, false, 1)
+
+  // It's rough where they are, so it passes for a colorway, but it has nothing of theirs.
+  var other = copy pictures[0]
+  for at, edit pixel in other.pixels {
+    if pixel != pictures[1].pixels[at] {
+      pixel = [u8(at / 48 / 3 * 10), 90, u8(at % 48 / 5 * 20), 255]
+    }
+
+    if pixel == pictures[1].pixels[at] { pixel = [u8(at % 2 * 255); 4] }
+  }
+
+  pictures.insert(0, other)
+  expect likeness.alike(pictures).has(0)
+  packed = pack_at(pictures, each(0, 3))
+  expect packed.additions[0].storage is :independent
+  for added in packed.additions[1..] { expect added.file.size <= most_for_two_halves }
 }
