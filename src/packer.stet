@@ -20,6 +20,9 @@ pub data Packed { file: List<u8>, storage: Storage, worst_error: u8 }
 // `common` is empty if no variant shares.
 pub data Pack { common: List<u8>, material_count: Int, additions: List<Packed> }
 
+// What a common part holds besides color chunks, in the order that they're tried.
+type Scope = materials | artwork_only
+
 // A pack that hasn't been checked yet.
 data Plan { common: List<u8>, additions: List<Draft> }
 
@@ -114,13 +117,32 @@ fn worthwhile_sharing(pictures: [Picture], tolerance: Tolerance) -> Plan? {
     }
   }
 
-  var teachers = likeness.alike(pictures)
-  var plan = plan_sharing(pictures, teachers, tolerance)
+  alike = likeness.alike(pictures)
+  for scope in Scope.all {
+    plan = best_plan(pictures, alike, tolerance, scope)
+    if pays_for_common(plan, pictures, tolerance) { return plan }
+  }
+
+  none
+}
+
+fn best_plan(
+  pictures: [Picture],
+  take teachers: List<Int>,
+  tolerance: Tolerance,
+  scope: Scope,
+) -> Plan {
+  claim result.names_its_common()
+  claim every alone: List<Int> {
+    if are_sizes_alone(alone, pictures, tolerance) { result.is_within(alone) }
+  }
+
+  var plan = plan_sharing(pictures, teachers, tolerance, scope)
 
   // A stray that passed for a colorway may have bloated the common part, so try it without them.
   kin = teachers.filter(at => not plan.additions[at].is_stray)
   if 1 < kin.size < teachers.size {
-    second = plan_sharing(pictures, kin, tolerance)
+    second = plan_sharing(pictures, kin, tolerance, scope)
     if second.size() < plan.size() { (plan, teachers) = (second, kin) }
   }
 
@@ -129,19 +151,23 @@ fn worthwhile_sharing(pictures: [Picture], tolerance: Tolerance) -> Plan? {
     sharers = teachers.filter(at => plan.additions[at].storage is :shared)
     if not (1 < sharers.size < teachers.size) { break }
     if Artwork.of(pictures, sharers).is_same == Artwork.of(pictures, teachers).is_same { break }
-    (plan, teachers) = (plan_sharing(pictures, sharers, tolerance), sharers)
+    (plan, teachers) = (plan_sharing(pictures, sharers, tolerance, scope), sharers)
   }
 
-  if pays_for_common(plan, pictures, tolerance) { plan } else { none }
+  plan
 }
 
-fn plan_sharing(pictures: [Picture], teachers: [Int], tolerance: Tolerance) -> Plan {
+fn plan_sharing(pictures: [Picture], teachers: [Int], tolerance: Tolerance, scope: Scope) -> Plan {
   claim result.names_its_common()
   claim every alone: List<Int> {
     if are_sizes_alone(alone, pictures, tolerance) { result.is_within(alone) }
   }
 
-  learned = learn.learn(pictures, teachers, tolerance)
+  learned = match scope {
+    :materials => learn.learn(pictures, teachers, tolerance)
+    :artwork_only => learn.artwork_only(pictures, teachers, tolerance)
+  }
+
   chunks = color_chunks.usual(teachers.map(at => pictures[at].color_chunks))
   overlay_bytes = overlay.encode(pictures[teachers[0]], tolerance, learned.covered)
   file = common.encode(learned.layout, chunks, overlay_bytes)

@@ -109,7 +109,7 @@ test "a shared profile can make sharing pay, but doesn't hide a stray" {
   pictures = with_profile(sneakers(3, 90) + [Picture.filled(90, 60, [1, 2, 3, 255])])
   expect pack_at(pictures, 3).additions.all(added => added.storage is :shared)
 
-  plan = plan_sharing(pictures, [0, 1, 2], Tolerance.without_swatches(3, 90 * 60))
+  plan = plan_sharing(pictures, [0, 1, 2], Tolerance.without_swatches(3, 90 * 60), :materials)
   expect plan.additions.map(draft => draft.is_stray) == [false, false, false, true]
 }
 
@@ -284,4 +284,25 @@ test "a picture that's stored independently doesn't keep the others from sharing
   packed = pack_at(pictures, each(0, 3))
   expect packed.additions[0].storage is :independent
   for added in packed.additions[1..] { expect added.file.size <= most_for_two_halves }
+}
+
+test "pictures with no materials in common still share a logo or a profile" {
+  set_time_limit(120s)
+  var pictures = List.filled_by(2, seed => noise(120, 80, seed))
+  if each(false, true) {
+    pictures = with_profile(pictures)
+  } else {
+    for edit image in pictures { image.pixels[..120 * 4].copy_from(noise(120, 4, 9).pixels) }
+  }
+
+  // Either takes more than 1,000 bytes.
+  tolerance = Tolerance.without_swatches(3, 120 * 80)
+  for at, added in pack_and_check(pictures, tolerance).additions {
+    expect added.file.size < independent(pictures[at], tolerance).file.size - 1000
+  }
+}
+
+test "a backdrop is shared even if its cells would cost more than two copies of it" {
+  packed = pack_at(with_artwork(2, :random_alphas, true, each(0..4)), 200)
+  expect packed.additions.all(added => added.file.size <= most_for_two_halves)
 }

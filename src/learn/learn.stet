@@ -60,6 +60,20 @@ pub fn learn(pictures: [Picture], teachers: [Int], tolerance: Tolerance) -> Lear
   Learned { layout, ramps, covered }
 }
 
+// For pictures whose materials aren't worth sharing. The layout is black, so all that they share is
+// the overlay.
+pub fn artwork_only(pictures: [Picture], teachers: [Int], tolerance: Tolerance) -> Learned {
+  first = pictures[0]
+  cells = List.filled(first.pixels.size, Cell {})
+  layout = Layout { width: first.width, height: first.height, materials: [1], cells }
+  ramps: List<List<Ramp>> = pictures.map(_ => [Ramp { stops: [[0; 3]] }])
+
+  artwork = Artwork.of(pictures, teachers)
+  var missed = List.filled(first.pixels.size, false)
+  artwork.mark_misses(layout, pictures, ramps, teachers[..1], tolerance, edit missed)
+  Learned { layout, ramps, covered: artwork.cover(missed) }
+}
+
 fn panel_of(pictures: [Picture], variants: [Int]) -> Panel {
   from pictures
 
