@@ -1,6 +1,7 @@
 // The chunks of a PNG file that say which colors its levels stand for. They're carried along
 // unread, and never change a level.
 
+// The file formats store them in this order.
 pub table Kind | chunk_name: Str {
   code_points  | "cICP"
   profile      | "iCCP"

@@ -8,7 +8,7 @@ import ./common
 import ./envelope
 import ./published { golden_file }
 
-type Pack = cut_out | lossless | lit
+type Pack = cut_out | lossless | lit | tagged
 
 fn common_of(pack: Pack) -> List<u8> { golden_file("{pack.name}/common.cwc") }
 
@@ -80,9 +80,11 @@ test "damage to either file is refused" (pack: Pack, changes: [Change; 3]) {
 }
 
 test "a file that's cut short or extended is refused, even with a right checksum" {
-  shared = common.decode(common_of(:cut_out))
+  pack: Pack = each(:cut_out, :tagged)
+  shared = common.decode(common_of(pack))
   kind = each(0..3)
-  body = body_of([common_of(:cut_out), addition_of(:cut_out), independent()][kind])
+  alone = golden_file("{pack.name}/independent.cwa")
+  body = body_of([common_of(pack), addition_of(pack), alone][kind])
   for size in 4..body.size + 3 {
     if size == body.size or (30 < size < body.size - 6 and size % 97 != 0) { continue }
     file = envelope.seal(copy (body + [0, 0]).first_items(size))
@@ -132,7 +134,8 @@ test "forged ramps and patches are refused, or give a picture that can be saved"
 
 test "forged cells are refused, or can be shown" (pack: Pack, changes: [Change; 2]) {
   file = envelope.seal(changed(body_of(common_of(pack)), changes, 8))
-  layout = (common.decode(file) catch :damaged { return }).layout
-  expect portrait.materials(layout).pixels.size == layout.cells.size
-  expect portrait.shading(layout).pixels.size == layout.cells.size
+  shared = common.decode(file) catch :damaged { return }
+  layout = shared.layout
+  expect shared.overlaid(portrait.materials(layout)).pixels.size == layout.cells.size
+  expect shared.overlaid(portrait.shading(layout)).pixels.size == layout.cells.size
 }

@@ -1,4 +1,4 @@
-// Pins the first version of the format. Writing and reading share their code, so a round trip can't
+// Pins both versions of the format. Writing and reading share their code, so a round trip can't
 // notice that the format has changed.
 //
 // If a test here fails, packs that shops have published no longer decode as they did. Don't change
@@ -6,6 +6,7 @@
 import codec
 import random
 import sha256
+import ../color_chunks { Kind }
 import ../picture { Picture }
 import ./addition
 import ./coder { Reader, Writer }
@@ -41,6 +42,23 @@ test unpacked {
   "lit/", "printed"         => "100x67 75e35c052586f0cf"
   "lossless/", "printed"    => "61x43 8e3f1439eb0b2f48"
   "", "shared"              => "36x24 c767a77d881c810d"
+}
+
+// `tagged` is of the second version. Its overlay has a logo with soft alpha and a swatch.
+test "a pack with an overlay and color chunks has the same pixels and chunks" {
+  (name, pixels, kinds, contents) = each(
+    ("plain", "3ccb51004ec4569c", "cICP iCCP gAMA", "0f0fad7384f24682"),
+    ("printed", "1ff991ae1f80d147", "iCCP sRGB gAMA", "fc768cff43b6b58a"),
+    ("independent", "a01a6f5f6f5dc0e5", "cICP cHRM", "742fa3c454fab3c6"),
+  )
+
+  expect unpacked("tagged/", name) == "61x41 {pixels}"
+
+  shared = common.decode(golden_file("tagged/common.cwc"))
+  chunks = addition.decode(golden_file("tagged/{name}.cwa"), shared).color_chunks.contents
+  found = Kind.all.filter(kind => chunks[Int(kind)] is not none)
+  expect found.map(kind => kind.chunk_name).join(" ") == kinds
+  expect fingerprint(chunks.flat_map(chunk => chunk else [])) == contents
 }
 
 // Real packs use little of what the format allows, so the other tests draw from all of it.
