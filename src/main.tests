@@ -1,9 +1,11 @@
 // These tests run the real main on a simulated machine.
+import codec
 import crc
 import server/scenarios {
   CommandResult, check_all_or_nothing, check_concurrent, power_loss, read_file_bytes, run_command,
   write_file,
 }
+import sha256
 import ./png/zlib
 
 fn picture_at(path: Str) -> Picture { png.decode(read_file_bytes(path) else panic("no {path}")) }
@@ -385,5 +387,55 @@ test "show draws the materials and the shading" with scenarios {
     expect run_command("pack red.png -o alone").exit_code == 0
     expect run_command("show alone/common.cwc -o none")
       == refusal("alone/common.cwc: it's empty, since no variant shares")
+  })
+}
+
+test "a lone picture with no color chunks packs to the first version's bytes" with scenarios {
+  (options, size, worst_error, fingerprint) = each(
+    (" --limit 255", "   22", 255, "cea0240acbc2a3bc"),
+    ("", "1,018", 3, "59f1aa26aad47d44"),
+    (" --swatch-mask pics/sneaker-02.png", "1,647", 0, "ab4508ca084591f5"),
+  )
+
+  scenarios.run(main, autostart: false, () => {
+    expect run_command("sample -o pics --count 2 --width 60") == CommandResult {}
+    expect run_command("pack pics/sneaker-01.png -o pack{options}").stdout.lines() == [
+      "sneaker-01.cwa       {size} bytes  independent, worst error {worst_error}",
+      "common.cwc               0 bytes  0 materials",
+      "total                {size} bytes  1 variant",
+    ]
+
+    file = read_file_bytes("pack/sneaker-01.cwa") else panic("it was packed")
+    expect codec.hex(sha256.sha256(file)[..8]) == fingerprint
+  })
+}
+
+test "a picture that was unpacked wholly clear marks nothing" with scenarios {
+  swatch = each("", " --swatch 20,20,4,4")
+  scenarios.run(main, autostart: false, () => {
+    expect run_command("sample -o pics --count 2 --width 60") == CommandResult {}
+    expect run_command("pack pics/sneaker-01.png -o flat --limit 255").exit_code == 0
+    expect run_command("unpack flat/sneaker-01.cwa -o clear.png") == CommandResult {}
+
+    pictures = "pics/sneaker-01.png pics/sneaker-02.png"
+    expect run_command("pack {pictures} -o pack{swatch} --swatch-mask clear.png")
+      == refusal("clear.png: it marks nothing, since black and clear pixels aren't marks")
+    expect read_file_bytes("pack/sneaker-01.cwa") is none
+      and read_file_bytes("pack/common.cwc") is none
+  })
+}
+
+test "show draws the overlay as it is" with scenarios {
+  with_pictures(() => {
+    for name in ["red.png", "green.png", "blue.png"] {
+      var image = picture_at(name)
+      image.pixels[0] = [200, 0, 90, 255]
+      write_file(name, png.encode(image))
+    }
+
+    expect run_command("pack red.png green.png blue.png -o pack -e 0").exit_code == 0
+    expect run_command("show pack/common.cwc -o look") == CommandResult {}
+    expect picture_at("look/materials.png").pixels[0] == [200, 0, 90, 255]
+    expect picture_at("look/shading.png").pixels[0] == [200, 0, 90, 255]
   })
 }

@@ -42,20 +42,21 @@ def level_of(light):
     return round(255 * (12.92 * light if light < 0.0031308 else 1.055 * min(light, 1) ** (1 / 2.4) - 0.055))
 
 
-def render(variant, gloss):
+def render(variant, gloss, texture):
     rng = random.Random(variant)
     colors = [[0.9] * 3] + [[0.02 + 0.8 * rng.random() ** 2 for _ in range(3)] for _ in range(MATERIALS - 1)]
     return [
-        bytes([level_of(channel * diffuse + gloss * shine) for channel in colors[material]] + [255])
-        for material, diffuse, shine in SURFACES
+        texture[at] if texture and material == BACKDROP
+        else bytes([level_of(channel * diffuse + gloss * shine) for channel in colors[material]] + [255])
+        for at, (material, diffuse, shine) in enumerate(SURFACES)
     ]
 
 
-def pack(gloss):
+def pack(gloss, texture=None):
     """Returns the count of materials, which real ones each covers, and an addition's share of its size alone."""
-    folder = f"gloss-{gloss}"
+    folder = f"gloss-{gloss}" + ("-textured" if texture else "")
     os.mkdir(folder)
-    originals = [render(variant, gloss) for variant in range(VARIANTS)]
+    originals = [render(variant, gloss, texture) for variant in range(VARIANTS)]
     names = [f"{folder}/{variant}.png" for variant in range(VARIANTS)]
     for name, pixels in zip(names, originals):
         write_png(name, WIDTH, HEIGHT, pixels)
@@ -74,7 +75,7 @@ def pack(gloss):
     found = int(report[VARIANTS].split()[-2])
     added, alone = os.path.getsize(f"{folder}/7.cwa"), os.path.getsize(f"{folder}/alone/7.cwa")
     common = os.path.getsize(f"{folder}/common.cwc")
-    print(f"gloss {gloss}: {found} materials, common part {common}, addition {added}, alone {alone}")
+    print(f"{folder}: {found} materials, common part {common}, addition {added}, alone {alone}")
     return found, overlaps, added / alone
 
 
@@ -89,3 +90,9 @@ assert share < 1 / 20
 for gloss in (0.01, 0.3):
     _, _, share = pack(gloss)
     assert share < 1 / 7
+
+# A textured backdrop is paid for once, so the additions stay about as they were on a plain one.
+grain = random.Random(1)
+pack(0.3, [bytes([150 + grain.randrange(60), 110 + grain.randrange(50), 60 + grain.randrange(40), 255]) for _ in SURFACES])
+plain, textured = (sum(os.path.getsize(f"{folder}/{variant}.cwa") for variant in range(VARIANTS)) for folder in ("gloss-0.3", "gloss-0.3-textured"))
+assert textured < 1.25 * plain, (plain, textured)

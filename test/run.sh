@@ -23,3 +23,8 @@ mv pack/common.cwc pack/sneaker-05.cwa page
 rm -r pack in
 "$PROGRAM" unpack page/sneaker-05.cwa -c page/common.cwc -o out.png
 require -s out.png
+
+# The default sample's pack is at most 2% larger than the first version's 87,965 bytes.
+"$PROGRAM" sample -o default
+"$PROGRAM" pack default/*.png -o default-pack > report
+require "$(size default-pack/*)" -le 89724
