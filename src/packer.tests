@@ -234,6 +234,10 @@ fn with_artwork(count: Int, design: Design, is_backdrop: Bool, seed: Int) -> Lis
 // a ramp for the artwork if that's plain.
 const most_for_two_halves = 140
 
+// At a higher limit, two halves may be taken for one material, and one of them patched.
+const highest_low_limit = 15
+const most_for_a_patched_half = 260
+
 // A common part has a header, and the outlines of the halves and the artwork.
 const most_for_outlines = 200
 
@@ -253,8 +257,9 @@ test "no addition pays for artwork that all have, at any limit or under a swatch
 
   tolerance = Tolerance { limit, swatches }
   packed = pack_and_check(pictures, tolerance)
+  most = most_for_two_halves + if limit > highest_low_limit { most_for_a_patched_half } else { 0 }
   for added in packed.additions {
-    if added.storage is :shared { expect added.file.size <= most_for_two_halves }
+    if added.storage is :shared { expect added.file.size <= most }
   }
 
   // If some are independent, it's because the artwork costs next to nothing.
@@ -305,4 +310,12 @@ test "pictures with no materials in common still share a logo or a profile" {
 test "a backdrop is shared even if its cells would cost more than two copies of it" {
   packed = pack_at(with_artwork(2, :random_alphas, true, each(0..4)), 200)
   expect packed.additions.all(added => added.file.size <= most_for_two_halves)
+}
+
+test "a strip of backdrop that's one pixel wide is stored once, among just a few variants" {
+  (count, seed, limit) = each((3, 22, 28), (3, 140, 3), (2, 130, 6))
+  pictures = with_artwork(count, :faint_texture, true, seed)
+  swatches = Artwork.of(pictures, [0, 1]).is_same
+  packed = pack_and_check(pictures, Tolerance { limit: u8(limit), swatches })
+  expect packed.additions.all(added => added.file.size <= 80)
 }

@@ -13,6 +13,9 @@ const band_size = 16_384
 const least_to_rule_out_chance = 4
 const most_grain = 8
 
+// Chance doesn't make this many agree in a row, across or down.
+const sure_run = 8
+
 // `is_same` marks each pixel at which all the teachers have exactly what `first` has.
 pub data Artwork { first: read Picture, is_same: List<Bool>, teacher_count: Int }
 
@@ -68,11 +71,15 @@ inline fn Artwork.may_be_chance(self, at: Int) -> Bool {
   if @teacher_count >= least_to_rule_out_chance { return false }
 
   (width, height) = (@first.width, @first.height)
-  (x, y) = (at % width, at / width)
-  for row in max(y - 1, 0)..min(y + 2, height) {
-    if @is_same[row * width + max(x - 1, 0)..row * width + min(x + 2, width)].has(false) {
-      return true
-    }
+  not @is_in_run(at, 1, at % width, width) and not @is_in_run(at, width, at / width, height)
+}
+
+// The pixel is at `place` in a row or a column of `size`, whose pixels are `step` apart.
+inline fn Artwork.is_in_run(self, at: Int, step: Int, place: Int, size: Int) -> Bool {
+  var length = 0
+  for other in max(place - sure_run + 1, 0)..min(place + sure_run, size) {
+    length = if @is_same[at + (other - place) * step] { length + 1 } else { 0 }
+    if length == sure_run { return true }
   }
 
   false

@@ -134,6 +134,18 @@ test "smooth edges need few patches, whether they mix light or levels" {
   }
 }
 
+// Whether 24x16 pictures agree on eight pixels in a row, across or down, of which this is one.
+fn is_in_a_run(pictures: [Picture], at: Int) -> Bool {
+  [(1, at % 24, 24), (24, at / 24, 16)].any(((step, place, size)) => {
+    List.filled_by(8, back => back).any(back => {
+      0 <= place - back <= size - 8
+        and List.filled_by(8, k => at + (k - back) * step).all(other => {
+          pictures.all(image => image.pixels[other] == pictures[0].pixels[other])
+        })
+    })
+  })
+}
+
 test "whatever all the teachers have is painted or covered, in each variant that has it too" (
   count: u8,
   limit: u8,
@@ -157,11 +169,7 @@ test "whatever all the teachers have is painted or covered, in each variant that
       if learned.covered[at] {
         expect teachers.all(image => image.pixels[at] == teachers[0].pixels[at])
       } else if teachers.all(image => image.pixels[at] == pixel) {
-        is_solid = [-25, -24, -23, -1, 1, 23, 24, 25].all(step => {
-          teachers.all(image => image.pixels.get(at + step) == teachers[0].pixels.get(at + step))
-        })
-
-        grain = if teachers.size >= 4 or is_solid { 0 } else { 8 }
+        grain = if teachers.size >= 4 or is_in_a_run(teachers, at) { 0 } else { 8 }
         expect error_between(painted.pixels[at], pixel) <= Int(tolerance.limit_at(at)) + grain
       }
     }
@@ -174,4 +182,20 @@ test "pixels at which two grainy pictures agree by chance aren't covered" {
   agreed = Artwork.of(pictures, [0, 1]).is_same.count(is_same => is_same)
   expect agreed > 100
   expect learn_at(pictures, [0, 1], 0).covered.count(is_covered => is_covered) <= agreed / 20
+}
+
+test "the rim of a faint logo isn't taken for chance, even if it's alone in its tiles" {
+  pictures = List.filled_by(2, variant => {
+    pixels: List<picture.Pixel> = List.filled_by(24 * 16, at => {
+      if at % 24 > 8 {
+        [u8(200 * variant), 0, 0, 255]
+      } else {
+        [u8(90 + at % 5), u8(90 + at % 3), 90, 255]
+      }
+    })
+
+    Picture { width: 24, height: 16, pixels }
+  })
+
+  expect learn_at(pictures, [0, 1], 0).covered == List.filled_by(24 * 16, at => at % 24 <= 8)
 }
