@@ -13,8 +13,6 @@ pub table Kind | chunk_name: Str {
 // `contents` has a place for each kind, so the order that a file had them in doesn't matter.
 pub data ColorChunks { contents: [List<u8>?; 5] = [none; 5] }
 
-pub fn ColorChunks.size(self) -> Size { Size(@contents.sum(contents => contents?.size else 0)) }
-
 // Returns each chunk that more than half of these have.
 pub fn usual(variants: [ColorChunks]) -> ColorChunks {
   var chunks = ColorChunks {}

@@ -26,8 +26,14 @@ type Scope = materials | artwork_only
 // A pack that hasn't been checked yet.
 data Plan { common: List<u8>, additions: List<Draft> }
 
-// A stray is a variant that sharing doesn't even halve, such as a picture of something else.
-data Draft { file: List<u8>, storage: Storage, is_stray: Bool = true }
+// A stray is a variant that sharing doesn't even halve, such as a picture of something else. Both
+// of these marks go by the pixels alone, since any picture can share a profile.
+data Draft {
+  file: List<u8>,
+  storage: Storage,
+  is_stray: Bool = true,
+  gains_by_sharing: Bool = false,
+}
 
 spec fn Plan.is_within(self, alone: [Int]) -> Bool {
   @additions.size == alone.size and every at, draft in @additions { draft.file.size <= alone[at] }
@@ -146,9 +152,9 @@ fn best_plan(
     if second.size() < plan.size() { (plan, teachers) = (second, kin) }
   }
 
-  // A teacher that doesn't share may lack artwork that the others have, and are each paying for.
+  // A teacher that gains nothing may lack artwork that the others have, and are each paying for.
   loop {
-    sharers = teachers.filter(at => plan.additions[at].storage is :shared)
+    sharers = teachers.filter(at => plan.additions[at].gains_by_sharing)
     if not (1 < sharers.size < teachers.size) { break }
     if Artwork.of(pictures, sharers).is_same == Artwork.of(pictures, teachers).is_same { break }
     (plan, teachers) = (plan_sharing(pictures, sharers, tolerance, scope), sharers)
@@ -174,14 +180,20 @@ fn plan_sharing(pictures: [Picture], teachers: [Int], tolerance: Tolerance, scop
   shared = common.decode(file) catch e { refused_new_common(e) }
   additions = parallel.filled_by(pictures.size, at => {
     sharing = addition.encode_shared(pictures[at], tolerance, shared, learned.ramps[at])
-    smaller_of(sharing, pictures[at], tolerance)
+    chunk_savings = addition.chunk_savings(pictures[at].color_chunks, shared)
+    smaller_of(sharing, pictures[at], tolerance, chunk_savings)
   })
 
   Plan { common: file, additions }
 }
 
 // A tie goes to the independent file, which needs no other download.
-fn smaller_of(take sharing: List<u8>, original: Picture, tolerance: Tolerance) -> Draft {
+fn smaller_of(
+  take sharing: List<u8>,
+  original: Picture,
+  tolerance: Tolerance,
+  chunk_savings: Size = 0,
+) -> Draft {
   claim result.file.size <= (old sharing).size
   claim if result.storage is :shared { result.file == old sharing }
   claim if addition.encode_independent(original, tolerance) returns alone {
@@ -192,13 +204,12 @@ fn smaller_of(take sharing: List<u8>, original: Picture, tolerance: Tolerance) -
     }
   }
 
-  // Anything can be halved by sharing a large profile, which doesn't make it a colorway.
-  budget = 2 * sharing.size + original.color_chunks.size()
-  alone = addition.encode_within(original, tolerance, budget)
-    else return Draft { file: sharing, storage: :shared, is_stray: false }
+  alone = addition.encode_within(original, tolerance, budget: 2 * sharing.size + chunk_savings)
+    else return Draft { file: sharing, storage: :shared, is_stray: false, gains_by_sharing: true }
 
   if alone.size <= sharing.size { return Draft { file: alone, storage: :independent } }
-  Draft { file: sharing, storage: :shared }
+  gains_by_sharing = sharing.size < alone.size - chunk_savings
+  Draft { file: sharing, storage: :shared, gains_by_sharing }
 }
 
 // Whether the variants that share save more than the common part's size. One or two usually do.

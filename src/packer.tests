@@ -286,9 +286,17 @@ test "a picture that's stored independently doesn't keep the others from sharing
 
   pictures.insert(0, other)
   expect likeness.alike(pictures).has(0)
-  packed = pack_at(pictures, each(0, 3))
+  limit = each(u8(0), u8(3))
+  packed = pack_at(pictures, limit)
   expect packed.additions[0].storage is :independent
   for added in packed.additions[1..] { expect added.file.size <= most_for_two_halves }
+
+  // Nor does it if a profile is reason enough for it to share.
+  tagged = pack_at(with_profile(pictures), limit)
+  expect tagged.additions[0].storage is :shared
+  for at in 1..pictures.size {
+    expect tagged.additions[at].file.size == packed.additions[at].file.size
+  }
 }
 
 test "pictures with no materials in common still share a logo or a profile" {

@@ -44,6 +44,12 @@ fn header(fields: [u8], chunks: ColorChunks, inherited: ColorChunks) -> List<u8>
   concat([second_magic, fields, chunk_changes.encode(chunks, inherited)])
 }
 
+// Returns how many bytes of its color chunks a variant is spared by sharing.
+pub fn chunk_savings(chunks: ColorChunks, shared: Common) -> Size {
+  alone = header([], chunks, ColorChunks {}).size
+  Size(max(alone - header([], chunks, shared.color_chunks).size, 0))
+}
+
 // Whether it's a shared addition that names the common part with this id.
 pub spec fn belongs_with(file: [u8], id: u64) -> Bool {
   file.size >= 18 and file[4] == shared_tag and file.load_be64(6) == id
