@@ -1,7 +1,7 @@
 # Notes
 
 ## Open questions about the spec
-- **Should a many-colored logo or backdrop that every variant has be stored once?** Taken as no, since the spec's common part has only shading and regions. Every addition patches it, which can make them forty times larger. Storing it once needs a new format.
+- **Does "paid for once" rule out a ramp for a plain backdrop or logo?** Taken as no. A plain backdrop is still a material, and so is a plain color of a logo if its soft edge would cost more to patch. Each costs every addition a ramp, usually of 10 to 40 bytes, and none of its pixels is patched. Storing those ramps in the common part would save that too.
 
 ## Rules that must always hold
 1. No pixel of a picture that I unpack is further from my original than the limit that I chose.
@@ -13,6 +13,7 @@
 7. A pack that I've published keeps decoding to exactly the same pixels.
 8. If I give a mask and `pack` succeeds, the mask marked something.
 9. A picture that I unpack has its own original's color chunks, and no others.
+10. What all my variants have in common is downloaded once. Where a common part wouldn't save its own size, rule 4 comes first.
 
 ## Other rules
 - The pictures and the mask have to be of one size, with no side over 16,384 pixels. Anything else is refused.
@@ -26,6 +27,9 @@
 - The same pictures, in the same order and with the same options, give the same bytes.
 - `pack` refuses a folder in which one of its files exists with other contents, before it saves any. Repeating an interrupted run finishes it. `unpack`, `show` and `sample` refuse to write a file that exists.
 - A variant costs its own file's bytes. If that's the same either way, it's stored independently. The common part is charged to the pack as a whole, and is dropped if it doesn't save more than its own size.
+- If the materials aren't worth sharing, the common part may hold just a logo, a backdrop or color chunks. It then has one black material.
+- Among two or three variants, pixels that agree are taken for chance, and patched, if they aren't in a straight run of 8 and a ramp comes within 8 levels of meeting the limit there.
+- `show` draws the overlay in its own colors, in both of its pictures.
 - If nothing is shared, as with one picture, `common.cwc` is empty.
 - At most 32 materials are found, from at most 32 of the variants. Those are spread over the list, at no fixed step. The other variants get ramps for the same materials, and patches for any that only they have.
 - Among six or more variants, a region that differs in just one is a print, and goes in that variant's patches.

@@ -3,7 +3,8 @@
 Packs aligned PNG pictures of one product in many colors. It finds the materials by grouping the
 pixels that change color together, and stores their regions and shading once, in `common.cwc`. Each
 variant's addition, `NAME.cwa`, has a dark-to-light ramp for each material, and patches wherever the
-ramps miss, as at a print. A variant that would cost more that way is stored independently.
+ramps miss, as at a print. A logo or backdrop that they all have is in the common part too. A variant
+that would cost more that way is stored independently.
 
 ## Using it
 
@@ -12,7 +13,7 @@ Build it with `stet release -o out/colorway`, and put `out` on your PATH. Then:
     colorway sample -o pictures     # draws thirty colorways of a sneaker to try it on
     colorway pack pictures/*.png -o pack --limit 3 --swatch 600,560,16,16
     colorway unpack pack/sneaker-05.cwa --common pack/common.cwc -o sneaker-05.png
-    colorway show pack/common.cwc -o found     # draws the materials and shading that it found
+    colorway show pack/common.cwc -o found     # draws the materials, shading and logos that it found
 
 - `--limit` is how far any channel of any pixel may be off, in levels of 255. It's 3 by default, and
   0 is lossless. At 3 a soft shadow can show faint bands, which a lower limit removes.
@@ -31,15 +32,21 @@ first takes 51 KB if it's stored independently at limit 3.
 
 | Pictures | Limit | Common part | Typical addition | Time to pack |
 |-|-|-|-|-|
-| 1200x800 | 3 | 67 KB | 0.3 KB, and up to 2.9 KB with a print | 0.5 s |
-| 1200x800 | 1 | 118 KB | 2.3 KB | 0.9 s |
+| 1200x800 | 3 | 67 KB | 0.3 KB, and up to 3.1 KB with a print | 0.5 s |
+| 1200x800 | 1 | 119 KB | 2.4 KB | 0.9 s |
 | 1200x800 | 0 | 162 KB | 49 KB | 1.9 s |
 | 1200x800, with 3 levels of noise | 3 | 175 KB | 16 KB | 1.0 s |
-| 3000x2000 | 3 | 221 KB | 0.3 KB | 2.2 s, in 0.9 GB of memory |
+| 3000x2000 | 3 | 216 KB | 0.5 KB | 2.2 s, in 0.9 GB of memory |
 
-Noise that differs between variants can't be shared, so choose a limit above it. A backdrop or a logo
-of many colors isn't a few ramps, so it's patched in every variant. One logo over 2% of a 600x400
-picture took each addition from 0.1 KB to 5.5 KB. It hasn't been tried on real product photographs.
+Noise that differs between variants can't be shared, so choose a limit above it. It hasn't been tried
+on real product photographs.
+
+A logo or backdrop that's identical in all the variants that share is stored once, in the common
+part, at any limit and under a swatch too. A 64x64 logo of random colors in twelve 600x400 samples
+adds 8 KB to the common part, and leaves the median addition under 0.4 KB. **What's only nearly
+identical, or only in some variants, may still be patched in each.** That includes the pixels where
+a many-colored logo or backdrop fades into the product. A plain backdrop, or a plain color with such
+a soft edge, is still a material, so that the edge is shared. Each addition has a short ramp for it.
 
 Each picture keeps its own color chunks (iCCP, sRGB, gAMA, cHRM and cICP), and its levels are never
 converted. A chunk that more than half of the colorways have is stored once, in the common part. If
@@ -56,18 +63,21 @@ are thirty 240x160 renders with 8 materials, at limit 3:
 |-|-|-|-|-|
 | None | 8 | 2.0 KB | 0.1 KB | 3.5 KB |
 | 1% | 11 | 2.3 KB | 0.2 KB | 3.6 KB |
-| 30% | 23 | 4.5 KB | 0.7 KB | 5.9 KB |
+| 30% | 22 | 4.5 KB | 0.7 KB | 5.9 KB |
 
 Other glossy renders of 8 materials have reached 32. Soft edges add materials too: 6 that were blended
 over six pixels gave 28. So do noise, a low limit and a larger picture: the sample's 9 parts give 9
-materials in the first row of the first table, and 12 to 14 in the others.
+materials in the first row of the first table, and 11 to 14 in the others.
 
 ## How it works
 
 - `src/learn` finds the materials. A pixel's colors in all the variants make one point, and a
   material's points lie along a curve. Curves are grown from seeds, and each pixel gets a place on
-  one, or at a smooth edge, a mix of two.
+  one, or at a smooth edge, a mix of two. Pixels that are the same in every variant, and that no ramp
+  paints well enough, go in an overlay that's laid over the ramps.
 - `src/format` has the two kinds of file. One description of each serves for writing and reading.
+  A file is of the second version only if it has color chunks or an overlay, which the first version
+  of the program refuses.
 - `src/packer.stet` decides what's shared, and `src/png` reads and writes pictures.
 
 ## What's proved, checked and tested
@@ -107,7 +117,9 @@ below holds because of this check. That packing always passes it is only tested.
 
 **Only tested,** besides the jobs that are named above.
 - Published packs keep decoding to exactly the same pixels. `src/format/published.tests` pins opaque,
-  cut-out and lossless packs, both kinds of mixing, and generated cells, ramps and patches.
+  cut-out and lossless packs, one with an overlay and color chunks, both kinds of mixing, and
+  generated cells, ramps and patches.
+- A logo, a backdrop or a profile that all the variants have is stored once.
 - After a kill, a power cut or a failing disk, none of a pack's files is half written, and a second
   run finishes it. Of two runs that would write different files of one name, one is refused.
 - At limit 3, the materials that it finds are the real ones on twelve small samples, on generated
