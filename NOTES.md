@@ -1,7 +1,7 @@
 # Notes
 
 ## Open questions about the spec
-- **Does "paid for once" rule out a ramp for a plain backdrop or logo?** Taken as no. A plain backdrop is still a material, and so is a plain color of a logo if its soft edge would cost more to patch. Each costs every addition a ramp, usually of 10 to 40 bytes, and none of its pixels is patched. Storing those ramps in the common part would save that too.
+- **Does "paid for once" rule out a ramp for a plain backdrop or logo?** Taken as no. A plain backdrop is still a material, and so is a plain color of a logo if its soft edge would cost more to patch. Each costs every addition a ramp, which is some tens of bytes. Storing those ramps in the common part would save that too.
 
 ## Rules that must always hold
 1. No pixel of a picture that I unpack is further from my original than the limit that I chose.
