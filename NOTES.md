@@ -1,7 +1,7 @@
 # Notes
 
 ## Open questions about the spec
-- **Does "paid for once" rule out a ramp for a plain backdrop or logo?** Taken as no. A plain backdrop is still a material, and so is a plain color of a logo if its soft edge would cost more to patch. Each costs every addition a ramp, which is some tens of bytes. Storing those ramps in the common part would save that too.
+- **Should `add` refuse a `--limit` that isn't the one that an older pack was made with?** Taken as no. The options "are then saved as its settings", so they're believed, and a wrong limit stays until `settings.cws` is removed by hand. Each addition records its limit, so that much could be checked, but not the swatches.
 
 ## Rules that must always hold
 1. No pixel of a picture that I unpack is further from my original than the limit that I chose.
@@ -13,7 +13,10 @@
 7. A pack that I've published keeps decoding to exactly the same pixels.
 8. If I give a mask and `pack` succeeds, the mask marked something.
 9. A picture that I unpack has its own original's color chunks, and no others.
-10. What all my variants have in common is downloaded once. Where a common part wouldn't save its own size, rule 4 comes first.
+10. What all my variants have in common is downloaded once. Where a common part wouldn't save its own size, rule 4 comes first, and `add` shares only what the common part already holds.
+11. Adding a colorway changes no byte that I've already published.
+12. If `add` succeeds, every picture that I gave it comes back from the folder within the pack's own limit, with its swatches exact.
+13. An added colorway is never larger than it would be stored independently.
 
 ## Other rules
 - The pictures and the mask have to be of one size, with no side over 16,384 pixels. Anything else is refused.
@@ -26,8 +29,13 @@
 - An addition is named after its picture's file. Two names that differ only in ASCII case are refused.
 - The same pictures, in the same order and with the same options, give the same bytes.
 - `pack` refuses a folder in which one of its files exists with other contents, before it saves any. Repeating an interrupted run finishes it. `unpack`, `show` and `sample` refuse to write a file that exists.
+- `settings.cws` is one of those files, so `pack` refuses a folder that has other settings, and repeating an older pack's run gives it its settings. It's saved first and `common.cwc` last, so `add` refuses a pack that was interrupted.
+- An older pack's size is its common part's. If that's empty, it's the size of any sound addition in the folder, or with none, the first picture's. If one of those additions shares, the empty common part is refused as damaged.
+- Otherwise `add` reads only the additions of the pictures that it's given, so it doesn't notice damage to the rest.
+- The swatch pixels are saved and compared even at limit 0, where they change nothing.
 - A variant costs its own file's bytes. If that's the same either way, it's stored independently. The common part is charged to the pack as a whole, and is dropped if it doesn't save more than its own size.
 - If the materials aren't worth sharing, the common part may hold just a logo, a backdrop or color chunks. It then has one black material.
+- A plain backdrop is still a material, and so is a plain color of a logo if its soft edge would cost more to patch. Each costs every addition a ramp, which is some tens of bytes.
 - Among two or three variants, pixels that agree are taken for chance, and patched, if they aren't in a straight run of 8 and a ramp comes within 8 levels of meeting the limit there.
 - `show` draws the overlay in its own colors, in both of its pictures.
 - If nothing is shared, as with one picture, `common.cwc` is empty.
