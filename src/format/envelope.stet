@@ -1,10 +1,11 @@
-// What both kinds of file have: four bytes that say which it is, and a CRC-32 at the end.
+// What every kind of file has: four bytes that say which it is, and a CRC-32 at the end.
 import crc
 import ../picture { Side }
 
 pub table Refusal | message: Str {
   not_addition    | "it isn't an addition, or is from another version"
   not_common      | "it isn't a common part, or is from another version"
+  not_settings    | "it isn't a pack's settings, or is from another version"
   damaged         | "it's damaged"
   needs_common    | "it needs its pack's common part, which --common names"
   other_pack      | "it belongs with another common part"

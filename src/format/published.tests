@@ -8,12 +8,14 @@ import random
 import sha256
 import ../color_chunks { Kind }
 import ../picture { Picture }
+import ../tolerance { Tolerance }
 import ./addition
 import ./coder { Reader, Writer }
 import ./common { Cell, Layout, Tone }
 import ./mixing { Mixing }
 import ./patches
 import ./ramp { Ramp, ShadeCount }
+import ./settings { Settings }
 
 fn fingerprint(bytes: [u8]) -> Text { codec.hex(sha256.sha256(bytes)[..8]) }
 
@@ -136,6 +138,17 @@ test "a ramp of any length has the same bytes and colors" {
 
   expect fingerprint(writer.finish()) == "705500555ee551a6"
   expect fingerprint(colors) == "b6063074f3929ef7"
+}
+
+test "settings have the same bytes" {
+  var rng = random.new(1), files = List<u8>()
+  for percent in [0, 2, 50, 100] {
+    swatches = List.filled_by(41 * 30, _ => rng.below(100) < percent)
+    chosen = Settings { width: 41, height: 30, tolerance: Tolerance { limit: 7, swatches } }
+    files.extend(settings.encode(chosen, golden_file("common.cwc")))
+  }
+
+  expect fingerprint(files) == "a9bd124552206a6d"
 }
 
 // The table of light is worked out in floats, so another compiler could change it too.
