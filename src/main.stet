@@ -7,6 +7,7 @@ import system
 import ./format/addition
 import ./format/common { Common }
 import ./format/envelope
+import ./format/settings { Settings }
 import ./packer { Pack }
 import ./picture { Picture, Side }
 import ./png/png
@@ -19,6 +20,7 @@ import ./tolerance { Tolerance }
 claim never uses files except [io.read, io.save_new, io.make_folders, io.lock, io.sync]
 
 const common_name = "common.cwc"
+const settings_name = "settings.cws"
 
 // Stores a product's color variants as one common part and a small addition for each.
 type Command =
@@ -188,8 +190,15 @@ fn pack(files: PictureFiles, options: PackOptions) {
     }
   }
 
-  claim before save_pack(_, names, saved) {
+  claim before save_pack(_, names, saved, _) {
     packer.pack returned saved and names == files.map(name_of)
+  }
+
+  // The settings that are saved are the ones that it was packed to.
+  claim before save_pack(_, _, saved, settings_file) {
+    any packer.pack(pictures, tolerance) returned _ {
+      settings.decode(settings_file, saved.common) == settings_of(pictures[0], tolerance)
+    }
   }
 
   claim if succeeds { save_pack returned _ }
@@ -200,18 +209,24 @@ fn pack(files: PictureFiles, options: PackOptions) {
   tolerance = read_tolerance(options, pictures[0])
 
   packed = packer.pack(pictures, tolerance)
-  save_pack(options.out.path(), names, packed)
+  settings_file = settings.encode(settings_of(pictures[0], tolerance), packed.common)
+  save_pack(options.out.path(), names, packed, settings_file)
   print_report(names, packed)
+}
+
+fn settings_of(image: Picture, tolerance: Tolerance) -> Settings {
+  Settings { width: image.width, height: image.height, tolerance }
 }
 
 // The same input always gives the same files. So a run that was interrupted can be repeated, and
 // finishes the pack, while a file that pages may be using is never changed.
-fn save_pack(folder: Path, names: [Text], packed: Pack) {
+fn save_pack(folder: Path, names: [Text], packed: Pack, settings_file: [u8]) {
   require names.size == packed.additions.size
 
   // Each name gets its own variant's addition.
   claim before io.save_new(path, bytes) {
     (identical(path, place(folder, common_name)) and bytes == packed.common)
+      or (identical(path, place(folder, settings_name)) and bytes == settings_file)
       or any at in 0..names.size {
         identical(path, place(folder, names[at])) and bytes == packed.additions[at].file
       }
@@ -223,6 +238,8 @@ fn save_pack(folder: Path, names: [Text], packed: Pack) {
       is_in_place(place(folder, names[at]), packed.additions[at].file)
     }
   }
+
+  claim if succeeds { is_in_place(place(folder, settings_name), settings_file) }
 
   var files = List<(Str, [u8])>()
   for at, name in names {
@@ -239,6 +256,12 @@ fn save_pack(folder: Path, names: [Text], packed: Pack) {
   io.make_folders(folder)
   _lock = io.lock("{folder}/")
   missing = files.map(((name, bytes)) => is_missing(place(folder, name), bytes))
+
+  // The settings go first, so that `add` can't take an interrupted pack for one that has none.
+  if is_missing(place(folder, settings_name), settings_file) {
+    io.save_new(place(folder, settings_name), settings_file)
+  }
+
   for at, (name, bytes) in files {
     invariant every k in 0..files.size {
       (k >= at and missing[k]) or is_in_place(place(folder, files[k].0), files[k].1)

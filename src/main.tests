@@ -179,7 +179,7 @@ test "a mask that marks nothing is refused, and nothing is saved" with scenarios
     write_file("mask.png", png.encode(mask))
     expect run_command("pack red.png green.png -o pack{swatch} --swatch-mask mask.png")
       == refusal("mask.png: it marks nothing, since black and clear pixels aren't marks")
-    for name in ["red.cwa", "green.cwa", "common.cwc"] {
+    for name in ["red.cwa", "green.cwa", "common.cwc", "settings.cws"] {
       expect read_file_bytes("pack/{name}") is none
     }
   })
@@ -251,7 +251,7 @@ test "an interrupted pack is finished by running it again" with scenarios {
     expect run_command("sample -o pack --count 1 --width 1").exit_code == 0
     write_file("pack/red.cwa", read_file_bytes("whole/red.cwa") else panic("it was packed"))
     expect run_command("pack red.png green.png blue.png -o pack -e 0") == whole
-    for name in ["red.cwa", "green.cwa", "blue.cwa", "common.cwc"] {
+    for name in ["red.cwa", "green.cwa", "blue.cwa", "common.cwc", "settings.cws"] {
       expect read_file_bytes("pack/{name}") == read_file_bytes("whole/{name}")
     }
   })
@@ -283,6 +283,30 @@ test "a file of the right size with other contents isn't taken for the pack's" w
   })
 }
 
+test "a pack remembers its size, limit and swatches" with scenarios {
+  with_pictures(() => {
+    expect run_command("pack red.png green.png blue.png -o pack -e 1 --swatch 2,1,3,1").exit_code
+      == 0
+    [some(file), some(common_file)] = ["settings.cws", "common.cwc"].map(
+      name => read_file_bytes("pack/{name}")
+    ) else panic("it was packed")
+
+    swatches = List.filled_by(96 * 64, at => 98 <= at <= 100)
+    expect settings.decode(file, common_file)
+      == Settings { width: 96, height: 64, tolerance: Tolerance { limit: 1, swatches } }
+  })
+}
+
+test "pack refuses a folder that has other settings, and saves nothing" with scenarios {
+  with_tiny_pictures(() => {
+    expect run_command("pack a.png -o pack").exit_code == 0
+    before = contents_of("pack")
+    expect run_command("pack b.png -o pack {each("-e 2", "--swatch 0,0,1,1")}")
+      == refusal("pack/settings.cws: it exists, and isn't from this pack")
+    expect contents_of("pack") == before
+  })
+}
+
 test "the report can't be rewritten by a picture's name" with scenarios {
   with_tiny_pictures(() => {
     write_file("x\u{1b}[2K.png", read_file_bytes("a.png") else panic("it was written"))
@@ -299,7 +323,7 @@ test "of two packs into one folder at once, one is saved whole and the other ref
 }
 
 fn contents_of(folder: Str) -> List<List<u8>?> {
-  ["a.cwa", "b.cwa", "common.cwc"].map(name => read_file_bytes("{folder}/{name}"))
+  ["a.cwa", "b.cwa", "common.cwc", "settings.cws"].map(name => read_file_bytes("{folder}/{name}"))
 }
 
 test "whatever fails, nothing is lost or left half written, and a second run finishes"
@@ -314,6 +338,10 @@ test "whatever fails, nothing is lost or left half written, and a second run fin
       expect file == whole[at] or (file is none and outcome.exit_code != 0)
     }
 
+    // With a common part and no settings, it would pass for an older pack.
+    expect read_file_bytes("pack/common.cwc") is none
+      or read_file_bytes("pack/settings.cws") is not none
+
     expect run_command("pack a.png b.png -o pack").exit_code == 0
     power_loss()
     expect contents_of("pack") == whole and contents_of("finished") == whole
@@ -323,7 +351,7 @@ test "whatever fails, nothing is lost or left half written, and a second run fin
 
 test "a pack that a second run found complete survives a power cut" with scenarios {
   with_tiny_pictures(() => {
-    faults = "error(Disk.sync_yielding, 7, failed(other)), late_power_loss(after_failed_sync, 1)"
+    faults = "error(Disk.sync_yielding, 9, failed(other)), late_power_loss(after_failed_sync, 1)"
     expect simulate(replay: faults, () => run_command("pack a.png b.png -o pack")).exit_code == 1
     expect contents_of("pack").all(file => file is not none)
     expect run_command("pack a.png b.png -o pack").exit_code == 0

@@ -12,10 +12,10 @@ require "$(grep -c ' shared, worst error [0-3]$' report)" = 30
 # An addition is a small fraction of what its variant costs alone, even with a print.
 for number in 01 05; do
   "$PROGRAM" pack in/sneaker-$number.png -o alone-$number > /dev/null
-  require "$(size pack/sneaker-$number.cwa)" -lt "$(($(size alone-$number/*) / 20))"
+  require "$(size pack/sneaker-$number.cwa)" -lt "$(($(size alone-$number/*.cw[ac]) / 20))"
 done
 
-require "$(size pack/*)" -lt "$(($(size alone-01/*) * 3))"
+require "$(size pack/*.cw[ac])" -lt "$(($(size alone-01/*.cw[ac]) * 3))"
 
 # A page has only the common part and one addition.
 mkdir page
@@ -27,4 +27,4 @@ require -s out.png
 # The default sample's pack is at most 2% larger than the first version's 87,965 bytes.
 "$PROGRAM" sample -o default
 "$PROGRAM" pack default/*.png -o default-pack > report
-require "$(size default-pack/*)" -le 89724
+require "$(size default-pack/*.cw[ac])" -le 89724
