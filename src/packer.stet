@@ -107,6 +107,28 @@ pub fn pack(pictures: [Picture], tolerance: Tolerance) -> Pack {
   Pack { common: plan.common, material_count: shared?.layout.materials.size else 0, additions }
 }
 
+// Returns the addition of one more picture, for a common part that's already published.
+pub fn add(original: Picture, shared: Common?, tolerance: Tolerance) -> Packed {
+  claim is_faithful(original, addition.decode(result.file, shared), tolerance)
+  claim if result.storage is :independent {
+    is_faithful(original, addition.decode(result.file, none), tolerance)
+  }
+
+  // It's smaller than the variant stored independently, or else it's just that file.
+  claim if addition.encode_independent(original, tolerance) returns alone {
+    if result.storage is :shared { result.file.size < alone.size } else { result.file == alone }
+  }
+
+  draft = if shared is some(given) {
+    sharing = addition.encode_shared(original, tolerance, given, learn.ramps_for(original, given))
+    smaller_of(sharing, original, tolerance)
+  } else {
+    independent(original, tolerance)
+  }
+
+  checked(draft, shared, original, tolerance)
+}
+
 fn independent(original: Picture, tolerance: Tolerance) -> Draft {
   Draft { file: addition.encode_independent(original, tolerance), storage: :independent }
 }

@@ -14,37 +14,54 @@ fn sneakers(count: Int, width: picture.Side, grain: u8 = 0) -> List<Picture> {
   List.filled_by(count, number => sneaker.colorway(number, grain))
 }
 
-// Checks the spec's promises in its own words, with none of the packer's checks.
+// Checks the spec's promises in its own words, with none of the packer's checks. Returns the file
+// that the picture has if it's stored independently.
+fn check_addition(
+  added: Packed,
+  common_file: [u8],
+  original: Picture,
+  tolerance: Tolerance,
+) -> List<u8> {
+  shared: Common? = if added.storage is :shared { common.decode(common_file) } else { none }
+  decoded = addition.decode(added.file, shared)
+  expect (decoded.width, decoded.height) == (original.width, original.height)
+  expect decoded.color_chunks == original.color_chunks
+
+  var worst = 0
+  for at, pixel in original.pixels {
+    for c in 0..4 {
+      worst = max(worst, (Int(pixel[c]) - decoded.pixels[at][c]).abs())
+    }
+
+    if tolerance.swatches[at] { expect decoded.pixels[at] == pixel }
+  }
+
+  expect worst <= tolerance.limit and worst == added.worst_error
+
+  alone = independent(original, tolerance).file
+  expect added.file.size <= alone.size
+  alone
+}
+
 fn pack_and_check(pictures: [Picture], tolerance: Tolerance) -> Pack {
   packed = pack(pictures, tolerance)
 
   var total = packed.common.size, total_alone = 0
   for variant, original in pictures {
     added = packed.additions[variant]
-    shared: Common? = if added.storage is :shared { common.decode(packed.common) } else { none }
-    decoded = addition.decode(added.file, shared)
-    expect (decoded.width, decoded.height) == (original.width, original.height)
-    expect decoded.color_chunks == original.color_chunks
-
-    var worst = 0
-    for at, pixel in original.pixels {
-      for c in 0..4 {
-        worst = max(worst, (Int(pixel[c]) - decoded.pixels[at][c]).abs())
-      }
-
-      if tolerance.swatches[at] { expect decoded.pixels[at] == pixel }
-    }
-
-    expect worst <= tolerance.limit and worst == added.worst_error
-
-    alone = independent(original, tolerance).file.size
-    expect added.file.size <= alone
     total += added.file.size
-    total_alone += alone
+    total_alone += check_addition(added, packed.common, original, tolerance).size
   }
 
   expect total <= total_alone
   packed
+}
+
+fn add_and_check(original: Picture, packed: Pack, tolerance: Tolerance) -> Packed {
+  added = add(original, common.decode_if_any(packed.common), tolerance)
+  alone = check_addition(added, packed.common, original, tolerance)
+  expect if added.storage is :shared { added.file.size < alone.size } else { added.file == alone }
+  added
 }
 
 fn pack_at(pictures: [Picture], limit: u8) -> Pack {
@@ -75,10 +92,11 @@ test "any mix of pictures keeps every promise" (
     pictures.push(image)
   }
 
-  _ = pack_and_check(pictures, Tolerance {
-    limit,
-    swatches: pictures[0].pixels.map(_ => rng.below(20) == 0),
-  })
+  tolerance = Tolerance { limit, swatches: pictures[0].pixels.map(_ => rng.below(20) == 0) }
+  packed = pack_and_check(pictures, tolerance)
+  for later in [sneaker.colorway(9), noise(pictures[0].width, pictures[0].height, seed)] {
+    _ = add_and_check(later, packed, tolerance)
+  }
 }
 
 test "each variant keeps its own color chunks, and they count in its cost" (
@@ -326,4 +344,41 @@ test "a strip of backdrop that's one pixel wide is stored once, among just a few
   swatches = Artwork.of(pictures, [0, 1]).is_same
   packed = pack_and_check(pictures, Tolerance { limit: u8(limit), swatches })
   expect packed.additions.all(added => added.file.size <= 80)
+}
+
+test "an added colorway shares, and a picture of something else doesn't" {
+  set_time_limit(120s)
+  pictures = sneakers(7, 90)
+  tolerance = Tolerance { limit: each(0, 3), swatches: List.filled_by(90 * 60, at => at % 97 == 0) }
+  packed = pack(pictures[..5], tolerance)
+  for image in pictures[5..] {
+    expect add_and_check(image, packed, tolerance).storage is :shared
+  }
+
+  expect add_and_check(Picture.filled(90, 60, [0; 4]), packed, tolerance).storage is :independent
+}
+
+test "an added colorway keeps its own color chunks, and doesn't pay for the common part's" {
+  pictures = sneakers(4, 60)
+  tolerance = Tolerance.without_swatches(3, 60 * 40)
+  packed = pack(with_profile(copy pictures[..3]), tolerance)
+
+  var other = copy pictures[3], rng = random.new(1)
+  other.color_chunks = drawn_chunks(edit rng, 50)
+  for image in [with_profile([pictures[3]])[0], pictures[3], other] {
+    expect add_and_check(image, packed, tolerance).file.size < 1000
+  }
+}
+
+test "an added colorway doesn't pay for the pack's artwork, and may have other artwork or none" {
+  set_time_limit(120s)
+  (design, is_backdrop) = (each(Design.all), each(false, true))
+  pictures = with_artwork(5, design, is_backdrop, 3)
+  swatches = List.filled_by(48 * 40, at => at % 48 > 30)
+  tolerance = Tolerance { limit: each(0, 3), swatches }
+  packed = pack(pictures[..4], tolerance)
+  expect add_and_check(pictures[4], packed, tolerance).file.size <= most_for_two_halves
+
+  _ = add_and_check(with_artwork(1, :random_colors, is_backdrop, 4)[0], packed, tolerance)
+  _ = add_and_check(Picture.filled(48, 40, [200, 30, 30, 255]), packed, tolerance)
 }

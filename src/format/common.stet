@@ -125,6 +125,11 @@ pub fn Common.overlaid(self, take canvas: Picture) -> Picture {
   canvas
 }
 
+// Marks the pixels that the overlay hides.
+pub fn Common.covered(self) -> List<Bool> {
+  if @overlay is some(overlay) { overlay.covered } else { List.filled(@layout.cells.size, false) }
+}
+
 // Returns the picture that a variant's ramps give.
 pub inline fn Layout.paint(self, ramps: [Ramp]) -> Picture {
   require ramps.size == @materials.size

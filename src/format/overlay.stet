@@ -8,7 +8,8 @@ import ./marks { code_marks }
 import ./patches
 
 // `covered` has a mark for each pixel of `artwork` that counts.
-pub type Overlay { covered: List<Bool>, artwork: Picture } where covered.size == artwork.pixels.size
+pub type Overlay { pub readonly covered: List<Bool>, artwork: Picture }
+  where covered.size == artwork.pixels.size
 
 // The covered pixels come back within the tolerance of `original`. With none, there are no bytes.
 pub fn encode(original: Picture, tolerance: Tolerance, covered: [Bool]) -> List<u8> {

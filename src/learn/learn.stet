@@ -1,7 +1,7 @@
 // Works out the common part's layout, and every variant's ramps, from the pictures alone.
 import parallel
 import random
-import ../format/common { Cell, Layout }
+import ../format/common { Cell, Common, Layout }
 import ../format/ramp { Ramp, ShadeCount }
 import ../picture { Picture }
 import ../tolerance { Tolerance }
@@ -72,6 +72,13 @@ pub fn artwork_only(pictures: [Picture], teachers: [Int], tolerance: Tolerance) 
   var missed = List.filled(first.pixels.size, false)
   artwork.mark_misses(layout, pictures, ramps, teachers[..1], tolerance, edit missed)
   Learned { layout, ramps, covered: artwork.cover(missed) }
+}
+
+// Returns the ramps of a picture that's added to a finished common part.
+pub fn ramps_for(original: Picture, shared: Common) -> List<Ramp> {
+  panel = Panel { width: original.width, height: original.height, variants: [original.pixels[..]] }
+  fit_to_layout(panel, shared.layout, shared.covered())
+    .map(stops => Ramp { stops: stops.map(stop => stop.color(0)) })
 }
 
 fn panel_of(pictures: [Picture], variants: [Int]) -> Panel {
