@@ -8,7 +8,7 @@ import ./format/addition
 import ./format/common { Common }
 import ./format/envelope
 import ./format/settings { Settings }
-import ./packer { Pack }
+import ./packer { Pack, Packed }
 import ./picture { Picture, Side }
 import ./png/png
 import ./portrait
@@ -16,8 +16,17 @@ import ./sample { Sneaker }
 import ./swatches { Rectangle }
 import ./tolerance { Tolerance }
 
+part adding
+
 // Files are only ever read or newly made, so none is replaced or removed.
-claim never uses files except [io.read, io.save_new, io.make_folders, io.lock, io.sync]
+claim never uses files except [
+  io.read,
+  io.list_names,
+  io.save_new,
+  io.make_folders,
+  io.lock,
+  io.sync,
+]
 
 const common_name = "common.cwc"
 const settings_name = "settings.cws"
@@ -25,6 +34,7 @@ const settings_name = "settings.cws"
 // Stores a product's color variants as one common part and a small addition for each.
 type Command =
   | pack(pictures: PictureFiles, PackOptions)  // pack aligned PNG pictures of one product
+  | add(pictures: PictureFiles, AddOptions)  // add more colorways to a pack
   | unpack(addition: cli.File, UnpackOptions)  // decode one variant
   | show(common: cli.File, ShowOptions)  // draw a common part's materials and shading
   | sample(SampleOptions)  // draw a sneaker in many colors, to try the packer on
@@ -36,6 +46,10 @@ data PackOptions {
   limit: u8 = 3,            // how many levels of 255 any channel of any pixel may be off by
   swatch: List<Rectangle>,  // keep this rectangle exact
   swatch_mask: cli.File?,   // keep exact each pixel that isn't black or clear in this picture
+}
+
+data AddOptions {
+  out: cli.File,  // the pack's folder
 }
 
 data UnpackOptions {
@@ -65,6 +79,7 @@ PackOptions is cli.Cli {
   swatch_mask as "--swatch-mask PNG"
 }
 
+AddOptions is cli.Cli { out as "-o --out FOLDER" }
 UnpackOptions is cli.Cli { out as "-o --out PNG", common as "-c --common FILE" }
 ShowOptions is cli.Cli { out as "-o --out FOLDER" }
 SampleOptions is cli.Cli { out as "-o --out FOLDER" }
@@ -77,6 +92,8 @@ BadInput is Shown {
 }
 
 fn bad_input(file: cli.File, reason: Str) -> BadInput { BadInput { name: file.text(), reason } }
+
+fn bad_file(path: Path, reason: Str) -> BadInput { BadInput { name: path.display(), reason } }
 
 fn read_picture(file: cli.File) -> Picture {
   png.decode(io.read(file.path())) catch png.Unreadable(e) { fail bad_input(file, e.message) }
@@ -286,28 +303,22 @@ fn is_missing(path: Path, bytes: [u8]) -> Bool {
   claim if succeeds and not result { io.read(path) returned bytes }
 
   found = io.read(path) catch io.Error { reason: :missing, .. } { return true }
-  if found != bytes {
-    fail BadInput { name: path.display(), reason: "it exists, and isn't from this pack" }
-  }
-
+  if found != bytes { fail bad_file(path, "it exists, and isn't from this pack") }
   false
 }
 
 fn print_report(names: [Text], packed: Pack) {
   width = names.map(name => name.char_count()).max() else 0
   for at, added in packed.additions {
-    print_line(
-      names[at],
-      width,
-      added.file.size,
-      "{added.storage.name}, worst error {added.worst_error}",
-    )
+    print_line(names[at], width, added.file.size, note_on(added))
   }
 
   print_line(common_name, width, packed.common.size, packed.material_count.with_noun("material"))
   total = packed.common.size + packed.additions.sum(added => added.file.size)
   print_line("total", width, total, names.size.with_noun("variant"))
 }
+
+fn note_on(added: Packed) -> Text { "{added.storage.name}, worst error {added.worst_error}" }
 
 fn print_line(name: Str, width: Int, size: Int, note: Str) {
   shown = printf.replace_control_chars(name).pad_end(max(width, common_name.size))
@@ -370,6 +381,7 @@ fn draw_samples(options: SampleOptions) {
 fn run(command: Command) {
   match command {
     :pack(files, options) => pack(files, options)
+    :add(files, options) => add(files, options)
     :unpack(file, options) => unpack(file, options)
     :show(file, options) => show(file, options)
     :sample(options) => draw_samples(options)

@@ -129,6 +129,19 @@ pub fn add(original: Picture, shared: Common?, tolerance: Tolerance) -> Packed {
   checked(draft, shared, original, tolerance)
 }
 
+// Describes an addition that was saved earlier. Returns none if it doesn't give this picture.
+pub fn recognize(file: [u8], original: Picture, shared: Common?, tolerance: Tolerance) -> Packed? {
+  claim if succeeds {
+    (result is not none) == is_faithful(original, addition.decode(file, shared), tolerance)
+  }
+
+  claim if succeeds and result is some(found) { found.file == file }
+
+  worst_error = try tolerance.check(original, addition.decode(file, shared))
+  storage: Storage = if addition.is_shared(file) { :shared } else { :independent }
+  Packed { file, storage, worst_error }
+}
+
 fn independent(original: Picture, tolerance: Tolerance) -> Draft {
   Draft { file: addition.encode_independent(original, tolerance), storage: :independent }
 }

@@ -50,6 +50,9 @@ pub fn chunk_savings(chunks: ColorChunks, shared: Common) -> Size {
   Size(max(alone - header([], chunks, shared.color_chunks).size, 0))
 }
 
+// This only reads the header, so it says nothing of a file that `decode` would refuse.
+pub fn is_shared(file: [u8]) -> Bool { file.get(first_magic.size) == shared_tag }
+
 // Whether it's a shared addition that names the common part with this id.
 pub spec fn belongs_with(file: [u8], id: u64) -> Bool {
   file.size >= 18 and file[4] == shared_tag and file.load_be64(6) == id

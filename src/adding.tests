@@ -1,0 +1,181 @@
+// These tests run the real main on a simulated machine.
+import server/scenarios {
+  CommandResult, main_host, read_file_bytes, remove_file, run_command, write_file,
+}
+
+// Red, green and blue are in a pack, with these options. pink.png and gray.png aren't yet.
+fn with_pack(options: Str, scene: fn()) {
+  with_pictures(() => {
+    write_file("pink.png", png.encode(Sneaker(96).colorway(3)))
+    write_file("gray.png", png.encode(Sneaker(96).colorway(4)))
+    expect run_command("pack red.png green.png blue.png -o pack {options}").exit_code == 0
+    scene()
+  })
+}
+
+fn bytes_at(path: Str) -> List<u8> { read_file_bytes(path) else panic("no {path}") }
+
+fn all_files() -> Map<Text, List<u8>> { main_host().edit_disk(disk => copy disk.files) }
+
+fn expect_refused(command: Str, message: Str) {
+  before = all_files()
+  expect run_command(command) == refusal(message)
+  is_unchanged = all_files() == before
+  expect is_unchanged
+}
+
+test "an added colorway meets the pack's settings, with the originals and the mask gone"
+    with scenarios {
+  with_pictures(() => {
+    var mask = Picture.filled(96, 64, [0; 4]), swatches = List.filled(96 * 64, false)
+    mask.pixels[44 * 96..45 * 96].fill([255; 4])
+    swatches[44 * 96..45 * 96].fill(true)
+    swatches[32 * 96 + 20..32 * 96 + 50].fill(true)
+    write_file("mask.png", png.encode(mask))
+    marks = "--swatch 20,32,30,1 --swatch-mask mask.png"
+    expect run_command("pack red.png green.png -o pack -e 2 {marks}").exit_code == 0
+    for name in ["red.png", "green.png", "mask.png"] { remove_file(name) }
+
+    before = all_files()
+    expect run_command("add blue.png -o pack").stdout.contains(" shared, ")
+    after = all_files()
+    expect after.size == before.size + 1 and before.all((path, bytes) => after.get(path) == bytes)
+
+    expect run_command("unpack pack/blue.cwa -c pack/common.cwc -o out.png") == CommandResult {}
+    expect Tolerance { limit: 2, swatches }.check(picture_at("blue.png"), picture_at("out.png"))
+      == 2
+  })
+}
+
+test "the report has each picture in order, and its total counts just the new ones" with scenarios {
+  with_pack("-e 1", () => {
+    write_file("a-long-name.png", png.encode(Picture.filled(96, 64, [0; 4])))
+    report = run_command("add pink.png red.png a-long-name.png -o pack").stdout
+    sizes = ["pink", "red", "a-long-name"].map(name => bytes_at("pack/{name}.cwa").size)
+    shown = (sizes + [sizes[0] + sizes[2]]).map(size => size.with_commas().pad_start(11))
+    expect report.lines() == [
+      "pink.cwa        {shown[0]} bytes  shared, worst error 1",
+      "red.cwa         {shown[1]} bytes  shared, worst error 1, already there",
+      "a-long-name.cwa {shown[2]} bytes  independent, worst error 0",
+      "total           {shown[3]} bytes  2 variants added",
+    ]
+
+    expect run_command("add a-long-name.png -o pack").stdout.lines() == [
+      "a-long-name.cwa {shown[2]} bytes  independent, worst error 0, already there",
+      "total                     0 bytes  0 variants added",
+    ]
+  })
+}
+
+test "an addition's bytes don't depend on what else is added" with scenarios {
+  with_pack("", () => {
+    expect run_command("add gray.png pink.png red.png -o pack").exit_code == 0
+    together = bytes_at("pack/pink.cwa")
+    for name in ["gray", "pink", "red"] { remove_file("pack/{name}.cwa") }
+    expect run_command("add pink.png -o pack").exit_code == 0
+    expect bytes_at("pack/pink.cwa") == together
+  })
+}
+
+test "with an empty common part, an addition is what packing it alone gives" with scenarios {
+  with_pictures(() => {
+    expect run_command("pack red.png -o pack -e 5 --swatch 40,30,9,9").exit_code == 0
+    expect run_command("pack blue.png -o alone -e 5 --swatch 40,30,9,9").exit_code == 0
+    expect run_command("add blue.png -o pack").exit_code == 0
+    expect bytes_at("pack/blue.cwa") == bytes_at("alone/blue.cwa")
+  })
+}
+
+test "an addition that's there but doesn't give its picture is refused" with scenarios {
+  with_pack("-e 1 --swatch 40,30,9,9", () => {
+    (command, sound) = ("add pink.png red.png -o pack", bytes_at("pack/red.cwa"))
+    write_file("pack/red.cwa", sound[..sound.size - 1])
+    expect_refused(command, "pack/red.cwa: it's damaged")
+
+    expect run_command("pack red.png green.png blue.png -o other -e 0").exit_code == 0
+    write_file("pack/red.cwa", bytes_at("other/red.cwa"))
+    expect_refused(command, "pack/red.cwa: it belongs with another common part")
+
+    // These are another picture, one with inexact swatches, and one that's past the limit.
+    unlike = "pack/red.cwa: it exists, and isn't this picture within the pack's settings"
+    expect run_command("pack red.png -o inexact -e 1").exit_code == 0
+    expect run_command("pack red.png -o loose -e 2 --swatch 40,30,9,9").exit_code == 0
+    for path in ["pack/blue.cwa", "inexact/red.cwa", "loose/red.cwa"] {
+      write_file("pack/red.cwa", bytes_at(path))
+      expect_refused(command, unlike)
+    }
+
+    write_file("pack/red.cwa", sound)
+    write_file("red.png", with_chunk(bytes_at("red.png"), "cICP", [12, 13, 0, 1]))
+    expect_refused(command, unlike)
+  })
+}
+
+test "a name that would clash, or a picture that doesn't suit the pack, is refused" with scenarios {
+  with_pack("", () => {
+    write_file("RED.png", bytes_at("red.png"))
+    expect_refused(
+      "add pink.png RED.png -o pack",
+      "RED.png: it would be RED.cwa, but the pack has red.cwa",
+    )
+    expect_refused(
+      "add pink.png new/Pink.png -o pack",
+      "new/Pink.png: two pictures would be Pink.cwa",
+    )
+
+    write_file("notes.png", "hello")
+    expect_refused("add pink.png notes.png -o pack", "notes.png: it isn't a PNG file")
+    for (width, height) in [(95, 64), (96, 65), (64, 96)] {
+      write_file("odd.png", png.encode(Picture.filled(Side(width), Side(height), [0; 4])))
+      for pictures in ["odd.png", "pink.png odd.png"] {
+        expect_refused(
+          "add {pictures} -o pack",
+          "odd.png: it's {width}x{height}, but the pack is 96x64",
+        )
+      }
+    }
+  })
+}
+
+test "a common part that's missing or damaged is refused, and no folder is made" with scenarios {
+  with_pack("", () => {
+    outcome = run_command("add pink.png -o nowhere")
+    expect outcome.exit_code == 1 and outcome.stderr.contains("nowhere/common.cwc")
+    expect not main_host()
+      .edit_disk(disk => disk.folders.keys().any(path => path.contains("nowhere")))
+
+    write_file("pack/common.cwc", bytes_at("pack/common.cwc")[..99])
+    expect_refused("add pink.png -o pack", "pack/common.cwc: it's damaged")
+    write_file("pack/common.cwc", "")
+    expect_refused(
+      "add pink.png -o pack",
+      "pack/settings.cws: it belongs with another common part, or else common.cwc is damaged, since it's empty",
+    )
+  })
+}
+
+test "settings that are damaged or from another pack are refused, and unpack needs none"
+    with scenarios {
+  with_pack("", () => {
+    command = "add pink.png -o pack"
+    write_file("pack/settings.cws", bytes_at("pack/settings.cws")[..18])
+    expect_refused(command, "pack/settings.cws: it's damaged")
+    write_file("pack/settings.cws", "")
+    expect_refused(
+      command,
+      "pack/settings.cws: it isn't a pack's settings, or is from another version",
+    )
+
+    expect run_command("pack red.png -o other").exit_code == 0
+    tiny = settings_of(Picture.filled(1, 1, [0; 4]), Tolerance.without_swatches(3, 1))
+    for file in [
+      bytes_at("other/settings.cws"),
+      settings.encode(tiny, bytes_at("pack/common.cwc")),
+    ] {
+      write_file("pack/settings.cws", file)
+      expect_refused(command, "pack/settings.cws: it belongs with another common part")
+    }
+
+    expect run_command("unpack pack/red.cwa -c pack/common.cwc -o out.png") == CommandResult {}
+  })
+}
