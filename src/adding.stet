@@ -20,14 +20,16 @@ fn add(files: PictureFiles, options: AddOptions) {
   _lock = io.lock("{folder}/")
   published = Published { folder, names: io.list_names(folder), common_file, shared }
   published.refuse_lookalikes(files, names)
-  chosen = published.read_settings()
-  for at, image in pictures {
-    require_pack_size(files[at], image, chosen.width, chosen.height)
-  }
+  chosen = published.settings_for(files, pictures, options.stated())
 
   entries = cores.map(List.filled_by(files.size, at => at), at => {
     published.entry_for(names[at], pictures[at], chosen.tolerance)
   })
+
+  // The settings go first, so that an interrupted run can't be finished with others.
+  if not published.has_settings() {
+    io.save_new(place(folder, settings_name), settings.encode(chosen, published.common_file))
+  }
 
   for at, entry in entries {
     if entry.is_new { io.save_new(place(folder, names[at]), entry.packed.file) }
@@ -38,6 +40,13 @@ fn add(files: PictureFiles, options: AddOptions) {
   print_added(names, entries)
 }
 
+fn AddOptions.has_swatches(self) -> Bool { not @swatch.is_empty() or @swatch_mask is not none }
+
+// Returns the settings that the command line states, if any, as `pack` would have been given them.
+fn AddOptions.stated(self) -> PackOptions? {
+  PackOptions { out: @out, limit: try @limit, swatch: @swatch, swatch_mask: @swatch_mask }
+}
+
 // Many disks can't tell apart names that differ only in case.
 fn Published.refuse_lookalikes(self, files: [cli.File], names: [Text]) {
   for at, name in names {
@@ -46,6 +55,59 @@ fn Published.refuse_lookalikes(self, files: [cli.File], names: [Text]) {
       fail bad_input(files[at], "it would be {name}, but the pack has {other}")
     }
   }
+}
+
+// An older pack has none.
+fn Published.has_settings(self) -> Bool { @names.has(settings_name) }
+
+// Fails unless the pictures and any stated settings agree with the pack.
+fn Published.settings_for(
+  self,
+  files: [cli.File],
+  pictures: [Picture],
+  stated: PackOptions?,
+) -> Settings {
+  (path, first) = (place(@folder, settings_name), pictures[0])
+  if not @has_settings() {
+    options =
+      stated else fail bad_file(path, "it's missing, so give the pack's --limit and any swatches")
+    require_pack_size(files, pictures, @older_size(first))
+    return settings_of(first, read_tolerance(options, first))
+  }
+
+  saved = @read_settings()
+  require_pack_size(files, pictures, (saved.width, saved.height))
+  if stated is some(options) and read_tolerance(options, first) != saved.tolerance {
+    pixels = saved.tolerance.swatches.count(is_swatch => is_swatch).with_noun("swatch pixel")
+    fail bad_file(
+      path,
+      "it has limit {saved.tolerance.limit} and {pixels}, which the options don't match",
+    )
+  }
+
+  saved
+}
+
+// If the common part is empty, only the additions know the size. Pictures of several sizes could
+// each be packed alone into one folder, so `first` may match any of them.
+fn Published.older_size(self, first: Picture) -> (Side, Side) {
+  if @shared is some(given) { return (given.layout.width, given.layout.height) }
+
+  names = @names.filter(name => name.ends_with(".cwa"))
+  sizes = cores.map(names, name => @size_alone(name)).filter_map(size => size)
+  own = (first.width, first.height)
+  if sizes.is_empty() or sizes.has(own) { own } else { sizes[0] }
+}
+
+// Returns none for a damaged addition, which is only refused if its picture is given.
+fn Published.size_alone(self, name: Str) -> (Side, Side)? {
+  path = place(@folder, name)
+  image = addition.decode(io.read(path), none) catch envelope.Refusal(refusal) {
+    if refusal is :needs_common { fail bad_file(path, @explain(refusal)) }
+    return none
+  }
+
+  (image.width, image.height)
 }
 
 fn Published.read_settings(self) -> Settings {
@@ -72,9 +134,12 @@ fn Published.explain(self, refusal: envelope.Refusal) -> Text {
   refusal.message
 }
 
-fn require_pack_size(file: cli.File, image: Picture, width: Side, height: Side) {
-  if image.width == width and image.height == height { return }
-  fail bad_input(file, "it's {image.width}x{image.height}, but the pack is {width}x{height}")
+fn require_pack_size(files: [cli.File], pictures: [Picture], size: (Side, Side)) {
+  for at, image in pictures {
+    if (image.width, image.height) == size { continue }
+    sizes = "{image.width}x{image.height}, but the pack is {size.0}x{size.1}"
+    fail bad_input(files[at], "it's {sizes}")
+  }
 }
 
 fn Published.entry_for(self, name: Str, original: Picture, tolerance: Tolerance) -> Entry {

@@ -179,3 +179,85 @@ test "settings that are damaged or from another pack are refused, and unpack nee
     expect run_command("unpack pack/red.cwa -c pack/common.cwc -o out.png") == CommandResult {}
   })
 }
+
+test "stated settings have to come to just the saved limit and swatch pixels" with scenarios {
+  with_pack("-e 1 --swatch 4,0,2,1", () => {
+    for options in [
+      "-e 1",
+      "-e 2 --swatch 4,0,2,1",
+      "-e 1 --swatch 5,0,2,1",
+      "-e 1 --swatch 4,0,3,1",
+    ] {
+      expect_refused(
+        "add pink.png -o pack {options}",
+        "pack/settings.cws: it has limit 1 and 2 swatch pixels, which the options don't match",
+      )
+    }
+
+    var mask = Picture.filled(96, 64, [0; 4])
+    write_file("mask.png", png.encode(mask))
+    marks = "--swatch 4,0,1,1 --swatch-mask mask.png"
+    expect_refused(
+      "add pink.png -o pack -e 1 {marks}",
+      "mask.png: it marks nothing, since black and clear pixels aren't marks",
+    )
+
+    mask.pixels[5] = [255; 4]
+    write_file("mask.png", png.encode(mask))
+    expect run_command("add pink.png -o pack -e 1 {marks}").exit_code == 0
+  })
+}
+
+test "swatch options without a limit are a wrong command line" with scenarios {
+  with_tiny_pictures(() => {
+    expect run_command("pack a.png -o pack --swatch 0,0,1,1").exit_code == 0
+    for options in ["--swatch 0,0,1,1", "--swatch-mask a.png"] {
+      outcome = run_command("add b.png -o pack {options}")
+      expect outcome.exit_code == 2 and outcome.stderr.contains("need --limit")
+    }
+
+    expect read_file_bytes("pack/b.cwa") is none
+  })
+}
+
+test "an older pack needs its settings stated, and then remembers them" with scenarios {
+  options = "-e 1 --swatch 40,30,9,9"
+  with_pack(options, () => {
+    saved = bytes_at("pack/settings.cws")
+    remove_file("pack/settings.cws")
+    expect_refused(
+      "add pink.png -o pack",
+      "pack/settings.cws: it's missing, so give the pack's --limit and any swatches",
+    )
+    expect_refused(
+      "add pink.png red.png -o pack -e 0",
+      "pack/red.cwa: it exists, and isn't this picture within the pack's settings",
+    )
+
+    expect run_command("add {each("pink", "red")}.png -o pack {options}").exit_code == 0
+    expect bytes_at("pack/settings.cws") == saved
+    expect run_command("add gray.png -o pack").exit_code == 0
+  })
+}
+
+test "an older pack has a size, even if its common part is empty" with scenarios {
+  with_pictures(() => {
+    expect run_command("pack {each("red.png", "red.png green.png")} -o pack").exit_code == 0
+    remove_file("pack/settings.cws")
+    write_file("pack/broken.cwa", "CWA1")
+    write_file("odd.png", png.encode(Picture.filled(2, 2, [0; 4])))
+    expect_refused("add odd.png -o pack -e 3", "odd.png: it's 2x2, but the pack is 96x64")
+    expect run_command("add blue.png -o pack -e 3").exit_code == 0
+  })
+}
+
+test "an older pack whose common part has lost all its bytes is refused" with scenarios {
+  with_pack("", () => {
+    remove_file("pack/settings.cws")
+    write_file("pack/common.cwc", "")
+    expect_refused(
+      "add pink.png -o pack -e 3",
+      "pack/blue.cwa: it belongs with another common part, or else common.cwc is damaged, since it's empty",
+    )
+  })
+}

@@ -49,7 +49,10 @@ data PackOptions {
 }
 
 data AddOptions {
-  out: cli.File,  // the pack's folder
+  out: cli.File,            // the pack's folder
+  limit: u8?,               // the pack's limit, which is only needed if it has no settings.cws
+  swatch: List<Rectangle>,  // with --limit, a rectangle that the pack keeps exact
+  swatch_mask: cli.File?,   // with --limit, the pack's mask
 }
 
 data UnpackOptions {
@@ -79,7 +82,13 @@ PackOptions is cli.Cli {
   swatch_mask as "--swatch-mask PNG"
 }
 
-AddOptions is cli.Cli { out as "-o --out FOLDER" }
+AddOptions is cli.Cli {
+  out as "-o --out FOLDER",
+  limit as "-e --limit LEVELS",
+  swatch as "--swatch LEFT,TOP,WIDTH,HEIGHT",
+  swatch_mask as "--swatch-mask PNG"
+}
+
 UnpackOptions is cli.Cli { out as "-o --out PNG", common as "-c --common FILE" }
 ShowOptions is cli.Cli { out as "-o --out FOLDER" }
 SampleOptions is cli.Cli { out as "-o --out FOLDER" }
@@ -390,6 +399,10 @@ fn run(command: Command) {
 
 fn main() -> u8 {
   command = cli.read<Command>("colorway", reject_repeats: true) catch e { return cli.report(e) }
+  if command is :add(_, options) and options.limit is none and options.has_swatches() {
+    return cli.report(cli.invalid("colorway", "--swatch and --swatch-mask need --limit"))
+  }
+
   run(command) catch e {
     return io.report(1, "colorway: {system.unquoted_line("{e}")}")
   }
