@@ -1,6 +1,7 @@
 // These tests run the real main on a simulated machine.
 import server/scenarios {
-  CommandResult, main_host, read_file_bytes, remove_file, run_command, write_file,
+  CommandResult, check_concurrent, main_host, power_loss, read_file_bytes, remove_file, run_command,
+  write_file,
 }
 
 // Red, green and blue are in a pack, with these options. pink.png and gray.png aren't yet.
@@ -258,6 +259,116 @@ test "an older pack whose common part has lost all its bytes is refused" with sc
     expect_refused(
       "add pink.png -o pack -e 3",
       "pack/blue.cwa: it belongs with another common part, or else common.cwc is damaged, since it's empty",
+    )
+  })
+}
+
+// a.png is in a pack, and b.png and c.png aren't yet.
+fn with_tiny_pack(is_older: Bool, scene: fn()) {
+  with_tiny_pictures(() => {
+    write_file("c.png", png.encode(Picture.filled(1, 1, [200; 4])))
+    expect run_command("pack a.png -o pack -e 0").exit_code == 0
+    if is_older { remove_file("pack/settings.cws") }
+    scene()
+  })
+}
+
+test "two runs at once end as if one had come after the other" with scenarios {
+  set_time_limit(120s)
+  (is_older, second) = each(
+    (false, "add c.png b.png -o pack"),
+    (false, "add other/b.png -o pack"),
+    (false, "add other/C.png -o pack"),
+    (true, "add other/d.png -o pack -e 7"),
+    (true, "add other/d.png -o pack"),
+    (true, "pack other/d.png -o pack -e 7"),
+  )
+
+  with_tiny_pack(is_older, () => {
+    for name in ["b", "C", "d"] { write_file("other/{name}.png", bytes_at("a.png")) }
+    check_concurrent("add b.png c.png -o pack -e 0", second)
+  })
+}
+
+test "an add and the pack that makes its folder can run at once" with scenarios {
+  (first, second) = ("pack a.png -o pack -e 0", "add b.png -o pack -e 7")
+  with_tiny_pictures(() => {
+    if each(false, true) {
+      check_concurrent(first, second)
+    } else {
+      check_concurrent(second, first)
+    }
+  })
+}
+
+test "whatever fails, add changes nothing published, and a second run finishes" with scenarios {
+  with_tiny_pack(each(false, true), () => {
+    names = ["a.cwa", "common.cwc", "settings.cws", "b.cwa", "c.cwa"]
+    expect run_command("pack a.png b.png c.png -o finished -e 0").exit_code == 0
+    whole = names.map(name => read_file_bytes("finished/{name}"))
+    before = names.map(name => read_file_bytes("pack/{name}"))
+
+    command = "add a.png b.png c.png -o pack -e 0"
+    outcome = simulate(() => run_command(command))
+    after = names.map(name => read_file_bytes("pack/{name}"))
+    for at, file in after {
+      expect file == whole[at] or (file == before[at] and outcome.exit_code != 0)
+    }
+
+    // Nothing is added until the settings are there.
+    expect after == before or after[2] is not none
+
+    expect run_command(command).exit_code == 0
+    power_loss()
+    expect names.map(name => read_file_bytes("pack/{name}")) == whole
+  })
+}
+
+test "an addition that a second run found there survives a power cut" with scenarios {
+  with_tiny_pack(false, () => {
+    faults = "error(Disk.sync_yielding, 2, failed(other)), late_power_loss(after_failed_sync, 1)"
+    expect simulate(replay: faults, () => run_command("add b.png -o pack")).exit_code == 1
+    expect run_command("add b.png -o pack").stdout.contains("already there")
+    power_loss()
+    expect read_file_bytes("pack/b.cwa") is not none
+  })
+}
+
+test "three small samples are packed and added, one run after another" with scenarios {
+  scenarios.run(main, autostart: false, () => {
+    options = "--limit 1 --swatch 20,20,8,8"
+    expect run_command("sample -o pics --count 3 --width 60") == CommandResult {}
+    expect run_command("pack pics/sneaker-01.png -o pack {options}").stdout.lines() == [
+      "sneaker-01.cwa       1,371 bytes  independent, worst error 1",
+      "common.cwc               0 bytes  0 materials",
+      "total                1,371 bytes  1 variant",
+    ]
+
+    expect_refused(
+      "add pics/sneaker-02.png -o pack --limit 1",
+      "pack/settings.cws: it has limit 1 and 64 swatch pixels, which the options don't match",
+    )
+    expect run_command("add pics/sneaker-02.png -o pack").stdout.lines() == [
+      "sneaker-02.cwa       1,019 bytes  independent, worst error 1",
+      "total                1,019 bytes  1 variant added",
+    ]
+
+    pictures = "pics/sneaker-03.png pics/sneaker-01.png pics/sneaker-02.png"
+    expect run_command("add {pictures} -o pack {options}").stdout.lines() == [
+      "sneaker-03.cwa       1,253 bytes  independent, worst error 1",
+      "sneaker-01.cwa       1,371 bytes  independent, worst error 1, already there",
+      "sneaker-02.cwa       1,019 bytes  independent, worst error 1, already there",
+      "total                1,253 bytes  1 variant added",
+    ]
+
+    expect run_command("unpack pack/sneaker-03.cwa -o sneaker-02.png") == CommandResult {}
+    expect_refused(
+      "add sneaker-02.png -o pack",
+      "pack/sneaker-02.cwa: it exists, and isn't this picture within the pack's settings",
+    )
+    expect_refused(
+      "add pics/sneaker-02.png -o pics --limit 1",
+      "\"pics/common.cwc\": no such file or folder",
     )
   })
 }
