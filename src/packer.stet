@@ -120,7 +120,12 @@ pub fn add(original: Picture, shared: Common?, tolerance: Tolerance) -> Packed {
   }
 
   draft = if shared is some(given) {
-    sharing = addition.encode_shared(original, tolerance, given, learn.ramps_for(original, given))
+    sharing = addition.encode_shared(
+      original,
+      tolerance,
+      given,
+      learn.ramps_for(original, given, tolerance),
+    )
     smaller_of(sharing, original, tolerance)
   } else {
     independent(original, tolerance)

@@ -382,3 +382,42 @@ test "an added colorway doesn't pay for the pack's artwork, and may have other a
   _ = add_and_check(with_artwork(1, :random_colors, is_backdrop, 4)[0], packed, tolerance)
   _ = add_and_check(Picture.filled(48, 40, [200, 30, 30, 255]), packed, tolerance)
 }
+
+// Returns how many bytes more the first picture takes if it's added than it took in the pack.
+fn extra_cost_of_adding(pictures: [Picture], limit: u8) -> Int {
+  tolerance = Tolerance.without_swatches(limit, pictures[0].pixels.size)
+  packed = pack(pictures, tolerance)
+  expect packed.additions[0].storage is :shared
+  add_and_check(pictures[0], packed, tolerance).file.size - packed.additions[0].file.size
+}
+
+// Six 150x100 colorways of a flat oval. `artwork` is given each pixel's place and color.
+fn ovals(artwork: fn(Int, Int, Pixel?) -> Pixel) -> List<Picture> {
+  var rng = random.new(1)
+  List.filled_by(6, _ => {
+    color = Design.random_colors.pixel_at(0, 0, edit rng)
+    pixels = List.filled_by(150 * 100, at => {
+      (x, y) = (at % 150, at / 150)
+      is_inside = (x - 75).pow(2) + 2 * (y - 50).pow(2) < 3600
+      artwork(x, y, if is_inside { color } else { none })
+    })
+
+    Picture { width: 150, height: 100, pixels }
+  })
+}
+
+test "large plain colors need no patches in an added colorway, even at limit 0" {
+  expect extra_cost_of_adding(ovals((_, _, color) => color else [250, 250, 250, 255]), 0) <= 0
+}
+
+test "an added colorway doesn't pay for a grainy backdrop that a ramp only just paints" {
+  set_time_limit(120s)
+  grain = noise(150, 100, 1)
+  pictures = ovals((x, y, color) => {
+    [red, green, blue, _] = grain.row(y)[x]
+    base = u8(200 + y / 5)
+    color else [base + red % 8, base + green % 8, base + blue % 8, 255]
+  })
+
+  expect extra_cost_of_adding(pictures, 3) <= 10
+}

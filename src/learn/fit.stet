@@ -135,13 +135,19 @@ pub fn scattered(size: Int, budget: Int, edit rng: random.Rng) -> List<Int> {
 // Returns about `budget` of the items.
 // Half of it is shared equally among the shades, so that rare ones are heard, and half by their
 // counts.
-pub fn spread<T: Copy>(items: [T], budget: Int, shade_of: fn(T) -> Int) -> List<T> {
+pub fn spread<T: Copy>(
+  items: [T],
+  budget: Int,
+  shade_of: fn(T) -> Int,
+  most_of_a_shade: Int? = none,
+) -> List<T> {
   var counts = [0; ramp.max_shades], seen = [0; ramp.max_shades]
   for item in items { counts[shade_of(item)] += 1 }
   equal_part = max(budget / 2 / max(counts.count(count => count > 0), 1), 2)
   items.filter(item => {
     shade = shade_of(item)
-    quota = equal_part + budget / 2 * counts[shade] / items.size
+    share = equal_part + budget / 2 * counts[shade] / items.size
+    quota = min(share, most_of_a_shade else share)
     seen[shade] += 1
     seen[shade] * quota % counts[shade] < quota
   })

@@ -11,8 +11,14 @@ import ./discovery { Discovery }
 import ./edges { Mixer }
 import ./fit { Member, fit_stops, rounded, scattered, spread }
 import ./signature { Panel, Signature, lanes }
+import ./tuning
 
 const members_in_a_fit = 4000
+
+// With thousands of members at one shade, as a plain color has, a fit's sums lose too much to
+// rounding, and its ramp can miss them all. Only `add` has this limit, since it would change the
+// bytes that `pack` gives.
+const most_of_a_shade_to_add = 64
 
 // `ramps` has a list for each variant, with a ramp for each material. `covered` marks the pixels
 // that the overlay has to hold, which are the same in all the teachers.
@@ -75,10 +81,14 @@ pub fn artwork_only(pictures: [Picture], teachers: [Int], tolerance: Tolerance) 
 }
 
 // Returns the ramps of a picture that's added to a finished common part.
-pub fn ramps_for(original: Picture, shared: Common) -> List<Ramp> {
+pub fn ramps_for(original: Picture, shared: Common, tolerance: Tolerance) -> List<Ramp> {
   panel = Panel { width: original.width, height: original.height, variants: [original.pixels[..]] }
-  fit_to_layout(panel, shared.layout, shared.covered())
+  covered = shared.covered()
+
+  var ramps = fit_to_layout(panel, shared.layout, covered, most_of_a_shade_to_add)
     .map(stops => Ramp { stops: stops.map(stop => stop.color(0)) })
+  tuning.tune(edit ramps, original, shared.layout, covered, tolerance)
+  ramps
 }
 
 fn panel_of(pictures: [Picture], variants: [Int]) -> Panel {
@@ -100,7 +110,12 @@ fn deal(stops: [Signature], variants: [Int], edit ramps: [List<Ramp>]) {
 }
 
 // Returns the stops of each material. `missed` marks artwork that no material paints.
-fn fit_to_layout(panel: Panel, layout: Layout, missed: [Bool]) -> List<List<Signature>> {
+fn fit_to_layout(
+  panel: Panel,
+  layout: Layout,
+  missed: [Bool],
+  most_of_a_shade: Int? = none,
+) -> List<List<Signature>> {
   var pixels = List.filled(layout.materials.size, List<Int>())
   for at, cell in layout.cells {
     if cell.share == 0 and not missed[at] { pixels[cell.tone.material].push(at) }
@@ -111,8 +126,12 @@ fn fit_to_layout(panel: Panel, layout: Layout, missed: [Bool]) -> List<List<Sign
 
     // With no pixel to itself, a material stays black, and any mix that has it is patched.
     if pixels[material].is_empty() { return List.filled(ramp.stop_count(shades), Signature {}) }
-    members = spread(pixels[material], members_in_a_fit, at => layout.cells[at].tone.shade)
-      .map(at => Member { shade: layout.cells[at].tone.shade, signature: panel.signature(at) })
+    members = spread(
+      pixels[material],
+      members_in_a_fit,
+      at => layout.cells[at].tone.shade,
+      most_of_a_shade,
+    ).map(at => Member { shade: layout.cells[at].tone.shade, signature: panel.signature(at) })
     fit_stops(members, shades).map(rounded)
   })
 }

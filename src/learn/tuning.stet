@@ -1,0 +1,127 @@
+// Moves the stops of one variant's ramps by a few levels, to where the fewest pixels need a patch.
+//
+// A fit is only close on average, and sees no mixed pixels. But a common part leaves out of its
+// overlay whatever its own variants' ramps got right, sometimes with nothing to spare. A ramp
+// that's off by one level there would pay again for a whole backdrop, or for all of a logo's edge.
+import ../format/common { Layout }
+import ../format/ramp { Ramp, ShadeCount, between, max_shades, place_of }
+import ../picture { Picture, difference }
+import ../tolerance { Tolerance }
+
+// A move is an index, from 0 for `reach` levels down to `moves - 1` for `reach` levels up.
+const reach = 8
+const moves = 2 * reach + 1
+
+// The second round judges each mix by what the first made of its other color.
+const rounds = 2
+
+// These are about in bits. A stop that moves costs one more for each level.
+const miss_cost = 8
+const moving_cost = 4
+
+// For one tone, by channel and move, how many pixels would be within their limit.
+type Hits = [[Int; moves]; 3]
+
+// `covered` marks the pixels that the ramps don't paint.
+pub fn tune(
+  edit ramps: [Ramp],
+  original: Picture,
+  layout: Layout,
+  covered: [Bool],
+  tolerance: Tolerance,
+) {
+  for _ in 0..rounds {
+    hits = count_hits(layout.palette(ramps), original, layout, covered, tolerance)
+    for material, shades in layout.materials {
+      ramps[material] = tuned(ramps[material], shades, hits.chunk(material, max_shades))
+    }
+  }
+}
+
+// Returns the hits of each tone, by its index.
+fn count_hits(
+  palette: [picture.Pixel],
+  original: Picture,
+  layout: Layout,
+  covered: [Bool],
+  tolerance: Tolerance,
+) -> List<Hits> {
+  var hits = List.filled(palette.size, [[0; moves]; 3])
+  for at, cell in layout.cells {
+    if covered[at] { continue }
+    (wanted, limit) = (original.pixels[at], tolerance.limit_at(at))
+    (main, second) = (cell.tone.index(), cell.second.index())
+    for c in 0..3 {
+      if cell.share == 0 {
+        exact = Int(wanted[c]) - palette[main][c] + reach
+        for move in max(exact - limit, 0)..min(exact + limit + 1, moves) {
+          hits[main][c][move] += 1
+        }
+
+        continue
+      }
+
+      (a, b) = (palette[main][c], palette[second][c])
+      for move in 0..moves {
+        with_main = layout.mixing.mix(moved(a, move), b, cell.share)
+        with_second = layout.mixing.mix(a, moved(b, move), cell.share)
+        hits[main][c][move] += Int(difference(with_main, wanted[c]) <= limit)
+        hits[second][c][move] += Int(difference(with_second, wanted[c]) <= limit)
+      }
+    }
+  }
+
+  hits
+}
+
+// A level stops at black and white.
+inline fn moved(level: u8, move: Int) -> u8 { u8((Int(level) + move - reach).clamp(0, 255)) }
+
+// The best gain that a ramp can have up to one move of a stop, and the move before that gives it.
+data Step { gain: Int, previous: Int = reach }
+
+// Finds each channel's best moves by Viterbi's algorithm, since a shade depends on just two stops.
+fn tuned(fitted: Ramp, shades: ShadeCount, hits: [Hits]) -> Ramp {
+  places = List.filled_by(shades, shade => (shade, place_of(shade, shades, fitted.stops.size)))
+
+  var stops = copy fitted.stops
+  for c in 0..3 {
+    var steps = List<List<Step>>()
+    for stop, color in fitted.stops {
+      // These shades are past the stop before, and not past this one.
+      stretch = places.filter(((_, place)) => place.stop + Int(place.fraction > 0) == stop)
+      steps.push(List.filled_by(moves, move => {
+        options = List.filled_by(moves, previous => {
+          var gain = if stop > 0 { steps[stop - 1][previous].gain } else { 0 }
+          for (shade, place) in stretch {
+            (low, high) = (fitted.stops[place.stop][c], color[c])
+            start = moved(low, if place.stop == stop { move } else { previous })
+            change = Int(between(start, moved(high, move), place.fraction))
+              - between(low, high, place.fraction)
+            gain += miss_cost * hits[shade][c][change + reach]
+          }
+
+          Step { gain: gain - cost_of(move), previous }
+        })
+
+        options[best_of(options)]
+      }))
+    }
+
+    var move = best_of(steps[stops.size - 1])
+    for stop, edit color in reverse stops {
+      color[c] = moved(color[c], move)
+      move = steps[stop][move].previous
+    }
+  }
+
+  Ramp { stops }
+}
+
+fn cost_of(move: Int) -> Int {
+  if move == reach { 0 } else { moving_cost + (move - reach).abs() }
+}
+
+fn best_of(steps: [Step]) -> Int {
+  steps.find_max_by(step => step.gain) else panic("there's a step for each move")
+}
