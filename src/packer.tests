@@ -1,3 +1,4 @@
+import arrays
 import random
 import ./color_chunks { drawn_chunks }
 import ./picture { Pixel }
@@ -417,6 +418,26 @@ test "an added colorway doesn't pay for a grainy backdrop that a ramp only just 
     [red, green, blue, _] = grain.row(y)[x]
     base = u8(200 + y / 5)
     color else [base + red % 8, base + green % 8, base + blue % 8, 255]
+  })
+
+  expect extra_cost_of_adding(pictures, 3) <= 10
+}
+
+test "an added colorway doesn't pay for the soft edge of a plain color that the overlay hides" {
+  set_time_limit(120s)
+  logo = noise(150, 100, 1)
+
+  // These are squares of random colors, each with a yellow frame and a rim that's half yellow.
+  pictures = ovals((x, y, color) => {
+    under = color else return [250, 250, 250, 255]
+    yellow: Pixel = [240, 200, 20, 255]
+    if not (31 <= x <= 120 and 31 <= y <= 72) { return under }
+    match min(min((x - 31) % 24, 17 - (x - 31) % 24), min((y - 31) % 24, 17 - (y - 31) % 24)) {
+      0 => arrays.map([0, 1, 2, 3], c => u8((Int(under[c]) + yellow[c]) / 2))
+      1 | 2 => yellow
+      3..=8 => logo.row(y)[x]
+      else => under
+    }
   })
 
   expect extra_cost_of_adding(pictures, 3) <= 10

@@ -12,6 +12,7 @@ import ./edges { Mixer }
 import ./fit { Member, fit_stops, rounded, scattered, spread }
 import ./signature { Panel, Signature, lanes }
 import ./tuning
+import ./unmixing
 
 const members_in_a_fit = 4000
 
@@ -87,6 +88,14 @@ pub fn ramps_for(original: Picture, shared: Common, tolerance: Tolerance) -> Lis
 
   var ramps = fit_to_layout(panel, shared.layout, covered, most_of_a_shade_to_add)
     .map(stops => Ramp { stops: stops.map(stop => stop.color(0)) })
+  unmixing.fit_hidden(
+    edit ramps,
+    original,
+    shared.layout,
+    covered,
+    members_in_a_fit,
+    most_of_a_shade_to_add,
+  )
   tuning.tune(edit ramps, original, shared.layout, covered, tolerance)
   ramps
 }
