@@ -2,7 +2,7 @@
 """Checks the built program, $PROGRAM, from outside: Python writes the PNG files and reads them back.
 
 The pictures aren't the program's own sample. They're recolored as an editor would do it, with soft
-masks and a cut-out background, and one of them is noise.
+masks and a cut-out background, and one of them is noise. The last few are added to the finished pack.
 """
 import math
 import random
@@ -10,6 +10,7 @@ import random
 from harness import read_png, run, write_png
 
 WIDTH, HEIGHT, VARIANTS, NOISE_VARIANT = 180, 120, 10, 6
+ADDED = 3
 SWATCH = (40, 50, 30, 9)
 rng = random.Random(1)
 
@@ -31,7 +32,7 @@ def colorway(shades):
 
 
 shades = [0.5 + 0.3 * math.sin(at % WIDTH / 20) + rng.uniform(-0.1, 0.1) for at in range(WIDTH * HEIGHT)]
-originals = [colorway(shades) for _ in range(VARIANTS)]
+originals = [colorway(shades) for _ in range(VARIANTS + ADDED)]
 originals[NOISE_VARIANT] = [rng.randbytes(4) for _ in shades]
 for number, pixels in enumerate(originals):
     write_png(f"{number}.png", WIDTH, HEIGHT, pixels)
@@ -43,11 +44,12 @@ write_png("mask.png", WIDTH, HEIGHT, mask)
 
 for limit in (0, 4):
     pack = f"pack-{limit}"
-    names = [f"{number}.png" for number in range(VARIANTS)]
+    names = [f"{number}.png" for number in range(VARIANTS + ADDED)]
     marks = ["--swatch", ",".join(map(str, SWATCH)), "--swatch-mask", "mask.png"]
-    report = run("pack", *names, "-o", pack, "-e", str(limit), *marks)
+    report = run("pack", *names[:VARIANTS], "-o", pack, "-e", str(limit), *marks).splitlines()[:VARIANTS]
+    report += run("add", *names[VARIANTS:], "-o", pack).splitlines()
     for number, original in enumerate(originals):
-        is_shared = "shared" in report.splitlines()[number]
+        is_shared = "shared" in report[number]
         assert is_shared or number == NOISE_VARIANT, report
         common = ["-c", f"{pack}/common.cwc"] if is_shared else []
         run("unpack", f"{pack}/{number}.cwa", *common, "-o", f"{pack}/{number}.png")

@@ -89,6 +89,6 @@ for (width, height), (color, depth), is_interlaced, has_transparency in itertool
         continue
     name = f"{width}x{height}-color-{color}-depth-{depth}-{is_interlaced}-{has_transparency}"
     pixels = write_form(f"{name}.png", width, height, color, depth, is_interlaced, has_transparency)
-    run("pack", f"{name}.png", "-o", "pack", "-e", "0")
-    run("unpack", f"pack/{name}.cwa", "-o", f"pack/{name}.png")
-    assert read_png(f"pack/{name}.png", width, height) == pixels, name
+    run("pack", f"{name}.png", "-o", name, "-e", "0")
+    run("unpack", f"{name}/{name}.cwa", "-o", f"{name}/{name}.png")
+    assert read_png(f"{name}/{name}.png", width, height) == pixels, name

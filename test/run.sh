@@ -17,6 +17,11 @@ done
 
 require "$(size pack/*.cw[ac])" -lt "$(($(size alone-01/*.cw[ac]) * 3))"
 
+# So is one that's added later.
+cp in/sneaker-05.png later.png
+"$PROGRAM" add later.png -o pack > report
+require "$(size pack/later.cwa)" -lt "$(($(size alone-05/*.cw[ac]) / 20))"
+
 # A page has only the common part and one addition.
 mkdir page
 mv pack/common.cwc pack/sneaker-05.cwa page
@@ -28,3 +33,12 @@ require -s out.png
 "$PROGRAM" sample -o default
 "$PROGRAM" pack default/*.png -o default-pack > report
 require "$(size default-pack/*.cw[ac])" -le 89724
+
+# The last six can be added to a pack of the first 24, and change none of its files.
+"$PROGRAM" pack $(ls default/*.png | head -24) -o season > report
+cp -r season published
+"$PROGRAM" add default/*.png -o season > report
+require "$(grep -c ' shared, worst error [0-3], already there$' report)" = 24
+require "$(grep -c ' shared, worst error [0-3]$' report)" = 6
+require "$(($(size season/*) - $(size published/*)))" -lt 8000
+for file in published/*; do cmp "$file" "season/${file#*/}"; done
