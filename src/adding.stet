@@ -8,6 +8,36 @@ data Published { folder: Path, names: List<Text>, common_file: List<u8>, shared:
 data Entry { packed: Packed, is_new: Bool }
 
 fn add(files: PictureFiles, options: AddOptions) {
+  // It goes by the common part that's in the folder, and the settings on the command line.
+  claim before Published.settings_for(published, _, _, stated) {
+    identical(published.folder, options.out.path())
+      and io.read(place(published.folder, common_name)) returned published.common_file
+      and identical(published.shared, common.decode_if_any(published.common_file))
+      and identical(stated, options.stated())
+  }
+
+  claim before Published.entries_for(_, _, pictures, _) {
+    pictures.size == files.size and every at in 0..files.size {
+      any read_picture(file) returned image { identical(file, files[at]) and image == pictures[at] }
+    }
+  }
+
+  // What's saved is each picture's entry, under its own name and within those settings.
+  claim before Published.save(published, names, entries, chosen) {
+    names == files.map(name_of)
+      and (any Published.settings_for(asked, _, _, _) returned found {
+        identical(asked, published) and found == chosen
+      })
+      and any Published.entries_for(asked, named, _, tolerance) returned made {
+        identical(asked, published)
+          and named == names
+          and tolerance == chosen.tolerance
+          and made == entries
+      }
+  }
+
+  claim if succeeds { Published.save returned _ }
+
   folder = options.out.path()
   names = addition_names(files)
 
@@ -21,23 +51,29 @@ fn add(files: PictureFiles, options: AddOptions) {
   published = Published { folder, names: io.list_names(folder), common_file, shared }
   published.refuse_lookalikes(files, names)
   chosen = published.settings_for(files, pictures, options.stated())
-
-  entries = cores.map(List.filled_by(files.size, at => at), at => {
-    published.entry_for(names[at], pictures[at], chosen.tolerance)
-  })
-
-  // The settings go first, so that an interrupted run can't be finished with others.
-  if not published.has_settings() {
-    io.save_new(place(folder, settings_name), settings.encode(chosen, published.common_file))
-  }
-
-  for at, entry in entries {
-    if entry.is_new { io.save_new(place(folder, names[at]), entry.packed.file) }
-  }
-
-  // An interrupted run may have left a file whose name hasn't reached the disk yet.
-  io.sync(folder)
+  entries = published.entries_for(names, pictures, chosen.tolerance)
+  published.save(names, entries, chosen)
   print_added(names, entries)
+}
+
+// Whether it gives the picture back, and is either no larger than that stored independently, or
+// was read from the folder.
+spec fn Published.suits(
+  self,
+  entry: Entry,
+  name: Str,
+  original: Picture,
+  tolerance: Tolerance,
+) -> Bool {
+  addition.decode(entry.packed.file, @shared) returns decoded
+    and is_faithful(original, decoded, tolerance)
+    and if entry.is_new {
+      if addition.encode_independent(original, tolerance) returns alone {
+        entry.packed.file.size <= alone.size
+      }
+    } else {
+      io.read(place(@folder, name)) returned entry.packed.file
+    }
 }
 
 fn AddOptions.has_swatches(self) -> Bool { not @swatch.is_empty() or @swatch_mask is not none }
@@ -67,6 +103,26 @@ fn Published.settings_for(
   pictures: [Picture],
   stated: PackOptions?,
 ) -> Settings {
+  claim if succeeds and @has_settings() {
+    any Published.read_settings(asked) returned saved { identical(asked, self) and saved == result }
+  }
+
+  claim if succeeds {
+    if stated is some(options) {
+      any read_tolerance(given, first) returned asked {
+        identical(given, options) and first == pictures[0] and asked == result.tolerance
+      }
+    } else {
+      @has_settings()
+    }
+  }
+
+  claim if succeeds {
+    every image in pictures {
+      image.width == result.width and image.height == result.height
+    }
+  }
+
   (path, first) = (place(@folder, settings_name), pictures[0])
   if not @has_settings() {
     options =
@@ -111,6 +167,13 @@ fn Published.size_alone(self, name: Str) -> (Side, Side)? {
 }
 
 fn Published.read_settings(self) -> Settings {
+  claim if succeeds {
+    any io.read(path) returned file {
+      identical(path, place(@folder, settings_name))
+        and settings.decode(file, @common_file) == result
+    }
+  }
+
   path = place(@folder, settings_name)
   saved = settings.decode(io.read(path), @common_file) catch envelope.Refusal(refusal) {
     fail bad_file(path, @explain(refusal))
@@ -142,7 +205,27 @@ fn require_pack_size(files: [cli.File], pictures: [Picture], size: (Side, Side))
   }
 }
 
+fn Published.entries_for(
+  self,
+  names: [Text],
+  pictures: [Picture],
+  tolerance: Tolerance,
+) -> List<Entry> {
+  require names.size == pictures.size
+  claim if succeeds {
+    result.size == names.size
+      and every at in 0..names.size { @suits(result[at], names[at], pictures[at], tolerance) }
+  }
+
+  cores.map(
+    List.filled_by(names.size, at => at),
+    at => @entry_for(names[at], pictures[at], tolerance),
+  )
+}
+
 fn Published.entry_for(self, name: Str, original: Picture, tolerance: Tolerance) -> Entry {
+  claim if succeeds { @suits(result, name, original, tolerance) }
+
   if not @names.has(name) {
     return Entry { packed: packer.add(original, @shared, tolerance), is_new: true }
   }
@@ -160,6 +243,43 @@ fn Published.entry_for(self, name: Str, original: Picture, tolerance: Tolerance)
   packed =
     found else fail bad_file(path, "it exists, and isn't this picture within the pack's settings")
   Entry { packed, is_new: false }
+}
+
+fn Published.save(self, names: [Text], entries: [Entry], chosen: Settings) {
+  require names.size == entries.size
+
+  // It saves nothing but the new additions, each under its own name, and an older pack's settings.
+  claim before io.save_new(path, bytes) {
+    (identical(path, place(@folder, settings_name))
+        and bytes == settings.encode(chosen, @common_file))
+      or any at in 0..names.size {
+        identical(path, place(@folder, names[at])) and bytes == entries[at].packed.file
+      }
+  }
+
+  claim if succeeds {
+    every at in 0..names.size {
+      if entries[at].is_new {
+        io.save_new(place(@folder, names[at]), entries[at].packed.file) returned _
+      }
+    }
+  }
+
+  claim if succeeds and not @has_settings() {
+    io.save_new(place(@folder, settings_name), settings.encode(chosen, @common_file)) returned _
+  }
+
+  // The settings go first, so that an interrupted run can't be finished with others.
+  if not @has_settings() {
+    io.save_new(place(@folder, settings_name), settings.encode(chosen, @common_file))
+  }
+
+  for at, entry in entries {
+    if entry.is_new { io.save_new(place(@folder, names[at]), entry.packed.file) }
+  }
+
+  // An interrupted run may have left a file whose name hasn't reached the disk yet.
+  io.sync(@folder)
 }
 
 fn print_added(names: [Text], entries: [Entry]) {

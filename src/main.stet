@@ -14,7 +14,7 @@ import ./png/png
 import ./portrait
 import ./sample { Sneaker }
 import ./swatches { Rectangle }
-import ./tolerance { Tolerance }
+import ./tolerance { Tolerance, is_faithful }
 
 part adding
 
