@@ -226,17 +226,13 @@ fn Published.entries_for(
 fn Published.entry_for(self, name: Str, original: Picture, tolerance: Tolerance) -> Entry {
   claim if succeeds { @suits(result, name, original, tolerance) }
 
-  if not @names.has(name) {
+  path = place(@folder, name)
+  if not io.exists(path) {
     return Entry { packed: packer.add(original, @shared, tolerance), is_new: true }
   }
 
-  path = place(@folder, name)
-  found = packer.recognize(
-    io.read(path),
-    original,
-    @shared,
-    tolerance,
-  ) catch envelope.Refusal(refusal) {
+  file = io.read(path)
+  found = packer.recognize(file, original, @shared, tolerance) catch refusal {
     fail bad_file(path, @explain(refusal))
   }
 

@@ -138,6 +138,15 @@ test "a name that would clash, or a picture that doesn't suit the pack, is refus
   })
 }
 
+test "a name that's too long for the disk is refused before anything is saved" with scenarios {
+  with_pack("", () => {
+    name = "x".repeat(254)
+    write_file(name, bytes_at("pink.png"))
+    outcome = run_command("add pink.png {name} -o pack")
+    expect outcome.exit_code == 1 and read_file_bytes("pack/pink.cwa") is none
+  })
+}
+
 test "a common part that's missing or damaged is refused, and no folder is made" with scenarios {
   with_pack("", () => {
     outcome = run_command("add pink.png -o nowhere")

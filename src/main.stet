@@ -21,6 +21,7 @@ part adding
 // Files are only ever read or newly made, so none is replaced or removed.
 claim never uses files except [
   io.read,
+  io.exists,
   io.list_names,
   io.save_new,
   io.make_folders,
