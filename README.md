@@ -25,6 +25,28 @@ Build it with `stet release -o out/colorway`, and put `out` on your PATH. Then:
   independent variant needs no `--common`.
 - It exits with 1 if it can't use a file or a swatch, and with 2 for a wrong command line.
 
+## Adding colorways
+
+`add` puts new colorways in a pack, without the earlier originals, and changes no file that's there:
+
+    colorway pack pictures/sneaker-{01..24}.png -o shop
+    colorway add pictures/*.png -o shop     # adds the other six, in under 6 KB
+
+- **It finds no new materials,** so a very different colorway costs more than it would after a fresh
+  pack. That's likeliest in a pack of just a few, where two parts may never have differed in color.
+  It never costs more than it would alone, and a logo or backdrop in the common part isn't paid for
+  again.
+- A picture whose addition is there, and gives that picture within the settings, is left alone and
+  reported as `already there`. So you can give it the whole folder, or repeat an interrupted run.
+- `pack` saves the pictures' size, the limit and the swatch pixels in `settings.cws`, and `add` uses
+  those. Keep it with the pack. Pages and `unpack` don't need it, and it's in no report or total.
+- An older pack has no `settings.cws`, so give `add` its `--limit`, with any `--swatch` and
+  `--swatch-mask`. They're then saved as its settings. For any other pack, they have to match the
+  saved ones if they're given.
+- It refuses, and saves nothing, if a picture's addition is there but doesn't give that picture, if
+  two names differ only in case, if a picture is of another size, or if the common part or the
+  settings are damaged or don't belong together.
+
 ## What to expect
 
 These are the thirty sample pictures, on four cores. At 1200x800 they take 9 MB as PNG files, and the
@@ -74,18 +96,21 @@ materials in the first row of the first table, and 11 to 14 in the others.
 - `src/learn` finds the materials. A pixel's colors in all the variants make one point, and a
   material's points lie along a curve. Curves are grown from seeds, and each pixel gets a place on
   one, or at a smooth edge, a mix of two. Pixels that are the same in every variant, and that no ramp
-  paints well enough, go in an overlay that's laid over the ramps.
-- `src/format` has the two kinds of file. One description of each serves for writing and reading.
+  paints well enough, go in an overlay that's laid over the ramps. An added colorway's ramps are
+  fitted to the finished common part, and then tuned to leave the fewest pixels to patch.
+- `src/format` has the three kinds of file. One description of each serves for writing and reading.
   A file is of the second version only if it has color chunks or an overlay, which the first version
   of the program refuses.
-- `src/packer.stet` decides what's shared, and `src/png` reads and writes pictures.
+- `src/packer.stet` decides what's shared, `src/adding.stet` is the `add` command, and `src/png`
+  reads and writes pictures.
 
 ## What's proved, checked and tested
 
-**Checked on every run.** Before it saves anything, `pack` decodes each addition from its bytes and
-the common part's, or from its own alone if it's independent. It stops unless every pixel is within
-the limit, every swatch pixel is exact and the color chunks are the original's. So the first proof
-below holds because of this check. That packing always passes it is only tested.
+**Checked on every run.** Before they save anything, `pack` and `add` decode each addition from its
+bytes and the common part's, or from its own alone if it's new and independent. They stop unless every
+pixel is within the limit, every swatch pixel is exact and the color chunks are the original's. New
+settings are decoded and compared too. So what's proved below about limits, swatches, colors and
+saved settings holds because of these checks. That new files always pass them is only tested.
 
 **Proved,** each with where its proof stops.
 - *Limit, swatches and colors.* If `pack` saves an addition, then those bytes and the common part's
@@ -95,33 +120,43 @@ below holds because of this check. That packing always passes it is only tested.
   the right pixels and chunks is only tested, as are reading the command line, the files' names and
   the report.
 - *A whole pack.* `pack` succeeds only if the pictures are of one size, and it has saved the common
-  part and every addition, or found the same bytes there already.
+  part, every addition and the settings that it packed to, or found the same bytes there already.
+- *Adding.* If `add` succeeds, then for each picture it has saved or read an addition of that name,
+  which decodes with the folder's common part to that picture, within the pack's settings. Those are
+  the ones in `settings.cws`, and any on the command line are the same. If the folder lists no such
+  file, they're the command line's, and have been saved. That it leaves a good addition alone and
+  doesn't refuse it is only tested, as are names that clash and an older pack's size.
 - *Which pixels are swatches.* They're just the ones that a rectangle covers or the mask marks, and
   a mask is only accepted if it marks a pixel. Reading a rectangle's four numbers, and the mask's
   file, is only tested.
-- *Sharing never costs bytes.* No addition is larger than its variant stored independently, and no
-  pack is larger than all of them stored independently. That it shares whenever that's smaller, and
+- *Sharing never costs bytes.* No addition that's packed or added is larger than its variant stored
+  independently, and `pack`'s total is never larger than all of them stored independently. That it shares whenever that's smaller, and
   that additions are small, is only tested.
 - *Another pack.* A shared addition is refused without a common part, or with one whose CRC-64 isn't
-  that of its own. An independent one isn't tied to a pack.
-- *Damage.* A common part or an addition is only decoded if its CRC-32 is right, and changing any one
-  byte makes that wrong. Wider damage is only tested, and about one in four billion would pass a
-  CRC-32. Neither checksum stops a forger, who can make a file that decodes to another picture.
-- *No crash.* No bytes at all make the decoder of an addition, a common part or a PNG file panic or
-  run forever. That leaves out memory: a 49 KB addition can take 3 GB to unpack. That packing,
-  `show` and writing a PNG file don't panic is only tested.
-- *Your files.* The program only reads files, makes new files and folders, and locks and syncs a
-  folder. It replaces and removes nothing.
+  that of its own. An independent one isn't tied to a pack. Settings are refused unless they have the
+  CRC-64 of the common part beside them.
+- *Damage.* A common part, an addition or the settings are only decoded if the file's CRC-32 is right,
+  and changing any one byte makes that wrong. Wider damage is only tested, and about one in four
+  billion would pass a CRC-32. Neither checksum stops a forger, who can make a file that decodes to
+  another picture.
+- *No crash.* No bytes at all make the decoder of an addition, a common part, settings or a PNG file
+  panic or run forever. That leaves out memory: a 49 KB addition can take 3 GB to unpack. That
+  packing, adding, `show` and writing a PNG file don't panic is only tested.
+- *Your files.* The program only reads files and folders, makes new ones, and locks and syncs a
+  folder. It replaces and removes nothing, so adding changes no published byte.
 - A patch's correction brings a channel within the limit, and is zero if it already was.
 - The guess of PNG's Paeth filter is the standard's.
 
 **Only tested,** besides the jobs that are named above.
 - Published packs keep decoding to exactly the same pixels. `src/format/published.tests` pins opaque,
   cut-out and lossless packs, one with an overlay and color chunks, both kinds of mixing, and
-  generated cells, ramps and patches.
-- A logo, a backdrop or a profile that all the variants have is stored once.
+  generated cells, ramps, patches and settings.
+- A logo, a backdrop or a profile that all the variants have is stored once, and an added colorway
+  doesn't pay for it again.
+- An added colorway's bytes don't depend on what else is added, and a refused `add` saves nothing.
 - After a kill, a power cut or a failing disk, none of a pack's files is half written, and a second
-  run finishes it. Of two runs that would write different files of one name, one is refused.
+  run finishes it. Of two runs that would write different files of one name, one is refused. Two
+  runs of `add` at once end as if one had come after the other.
 - At limit 3, the materials that it finds are the real ones on twelve small samples, on generated
   ramps between two colors, and on matte renders from `test/lit_materials.py`. **That isn't true of
   glossy products, or of every run on the sample,** as "What to expect" shows.
