@@ -1,4 +1,3 @@
-import arrays
 import random
 import ./color_chunks { drawn_chunks }
 import ./picture { Pixel }
@@ -430,11 +429,10 @@ test "an added colorway doesn't pay for the soft edge of a plain color that the 
   // These are squares of random colors, each with a yellow frame and a rim that's half yellow.
   pictures = ovals((x, y, color) => {
     under = color else return [250, 250, 250, 255]
-    yellow: Pixel = [240, 200, 20, 255]
     if not (31 <= x <= 120 and 31 <= y <= 72) { return under }
     match min(min((x - 31) % 24, 17 - (x - 31) % 24), min((y - 31) % 24, 17 - (y - 31) % 24)) {
-      0 => arrays.map([0, 1, 2, 3], c => u8((Int(under[c]) + yellow[c]) / 2))
-      1 | 2 => yellow
+      0 => [under[0] / 2 + 120, under[1] / 2 + 100, under[2] / 2 + 10, 255]
+      1 | 2 => [240, 200, 20, 255]
       3..=8 => logo.row(y)[x]
       else => under
     }
