@@ -381,3 +381,10 @@ test "three small samples are packed and added, one run after another" with scen
     )
   })
 }
+
+test "packing an older pack again gives it its settings" with scenarios {
+  with_tiny_pack(true, () => {
+    expect run_command("pack a.png -o pack -e 0").exit_code == 0
+    expect run_command("add b.png -o pack").stdout.contains("worst error 0")
+  })
+}
