@@ -1,11 +1,11 @@
 # Notes
 
 ## Open questions about the spec
-- **Should `add` refuse a `--limit` that isn't the one that an older pack was made with?** Taken as no. The options "are then saved as its settings", so they're believed, and a wrong limit stays until `settings.cws` is removed by hand. Each addition records its limit, so that much could be checked, but not the swatches.
+- **Should `--drop-hidden` blank a clear pixel that's marked as a swatch?** Taken as no. The option is for each pixel whose alpha is 0, but it's only named as an exception to the limit, and rule 2 says that swatches come back exactly. So such a pixel keeps its color, and just there, the files aren't those of pictures that were blanked by hand.
 
 ## Rules that must always hold
-1. No pixel of a picture that I unpack is further from my original than the limit that I chose.
-2. The pixels that I marked as swatches come back exactly.
+1. No pixel of a picture that I unpack is further from my original than the limit that I chose. The one exception is that with `--drop-hidden`, a pixel whose alpha is 0 is measured from clear black. Every other pixel is still measured from my original.
+2. The pixels that I marked as swatches come back exactly, even clear ones with `--drop-hidden`.
 3. The common part and one addition are all that I need to get that variant.
 4. Sharing never costs me bytes: no addition is larger than that variant stored independently, and no pack is larger than all of them stored independently.
 5. A damaged file, or an addition from another pack, is refused. I never get a wrong picture or a crash.
@@ -15,8 +15,9 @@
 9. A picture that I unpack has its own original's color chunks, and no others.
 10. What all my variants have in common is downloaded once. Where a common part wouldn't save its own size, rule 4 comes first, and `add` shares only what the common part already holds.
 11. Adding a colorway changes no byte that I've already published.
-12. If `add` succeeds, every picture that I gave it comes back from the folder within the pack's own limit, with its swatches exact.
+12. If `add` succeeds, every picture that I gave it comes back from the folder within the pack's own limit, as rule 1 measures it, with its swatches exact.
 13. An added colorway is never larger than it would be stored independently.
+14. Without `--drop-hidden`, `pack` writes every file byte for byte as it did before there was that option.
 
 ## Other rules
 - The pictures and the mask have to be of one size, with no side over 16,384 pixels. Anything else is refused.
@@ -25,14 +26,17 @@
 - A grayscale picture with an iCCP chunk is refused, unless that chunk is one that's ignored.
 - Other metadata, including orientation, is dropped, and of an animated PNG file only the still picture is kept.
 - The swatches apply to every variant.
-- The color of a fully transparent pixel meets the limit too.
+- Without `--drop-hidden`, the color of a fully transparent pixel meets the limit too.
+- With it, the report, the common part and the additions are those of pictures that were blanked by hand, apart from swatches. "Stored independently" in rules 4 and 13 then means with the option too.
+- `--drop-hidden` is one of a pack's settings, even if no picture had a clear pixel, and is off in settings from before there was that option. `add` follows it, also in deciding what's already there.
 - An addition is named after its picture's file. Two names that differ only in ASCII case are refused.
 - The same pictures, in the same order and with the same options, give the same bytes.
 - `pack` refuses a folder in which one of its files exists with other contents, before it saves any. Repeating an interrupted run finishes it. `unpack`, `show` and `sample` refuse to write a file that exists.
 - `settings.cws` is one of those files, so `pack` refuses a folder that has other settings, and repeating an older pack's run gives it its settings. It's saved first and `common.cwc` last, so `add` refuses a pack that was interrupted.
 - An older pack's size is its common part's. If that's empty, it's the size of any sound addition in the folder, or with none, the first picture's. If one of those additions shares, the empty common part is refused as damaged.
+- `add` refuses a `--limit` for an older pack that has undamaged additions, unless one of them was made with it. It names the first by name, and that one's limit. An addition counts if it decodes with the folder's common part, so one from another pack doesn't. With none, the limit is believed. The swatches and `--drop-hidden` aren't recorded in an addition, so they're believed unless a given picture's addition breaks them.
 - Otherwise `add` reads only the additions of the pictures that it's given, so it doesn't notice damage to the rest.
-- The swatch pixels are saved and compared even at limit 0, where they change nothing.
+- The swatch pixels are saved and compared even at limit 0, where they change nothing without `--drop-hidden`.
 - A variant costs its own file's bytes. If that's the same either way, it's stored independently. The common part is charged to the pack as a whole, and is dropped if it doesn't save more than its own size.
 - If the materials aren't worth sharing, the common part may hold just a logo, a backdrop or color chunks. It then has one black material.
 - A plain backdrop is still a material, and so is a plain color of a logo if its soft edge would cost more to patch. Each costs every addition a ramp, which is some tens of bytes.
