@@ -43,6 +43,9 @@ Build it with `stet release -o out/colorway`, and put `out` on your PATH. Then:
 - An older pack has no `settings.cws`, so give `add` its `--limit`, with any `--swatch` and
   `--swatch-mask`. They're then saved as its settings. For any other pack, they have to match the
   saved ones if they're given.
+- **An older pack's limit is checked.** If it has undamaged additions, and none was made with that
+  `--limit`, `add` refuses, and names one with its limit. With no undamaged addition, the limit is
+  believed.
 - It refuses, and saves nothing, if a picture's addition is there but doesn't give that picture, if
   two names differ only in case, if a picture is of another size, or if the common part or the
   settings are damaged or don't belong together.

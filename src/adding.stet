@@ -96,6 +96,8 @@ fn Published.refuse_lookalikes(self, files: [cli.File], names: [Text]) {
 // An older pack has none.
 fn Published.has_settings(self) -> Bool { @names.has(settings_name) }
 
+fn Published.additions(self) -> List<Text> { @names.filter(name => name.ends_with(".cwa")) }
+
 // Fails unless the pictures and any stated settings agree with the pack.
 fn Published.settings_for(
   self,
@@ -128,6 +130,7 @@ fn Published.settings_for(
     options =
       stated else fail bad_file(path, "it's missing, so give the pack's --limit and any swatches")
     require_pack_size(files, pictures, @older_size(first))
+    @require_older_limit(options.limit)
     return settings_of(first, read_tolerance(options, first))
   }
 
@@ -149,8 +152,7 @@ fn Published.settings_for(
 fn Published.older_size(self, first: Picture) -> (Side, Side) {
   if @shared is some(given) { return (given.layout.width, given.layout.height) }
 
-  names = @names.filter(name => name.ends_with(".cwa"))
-  sizes = cores.map(names, name => @size_alone(name)).filter_map(size => size)
+  sizes = cores.map(@additions(), name => @size_alone(name)).filter_map(size => size)
   own = (first.width, first.height)
   if sizes.is_empty() or sizes.has(own) { own } else { sizes[0] }
 }
@@ -164,6 +166,23 @@ fn Published.size_alone(self, name: Str) -> (Side, Side)? {
   }
 
   (image.width, image.height)
+}
+
+// Fails if the pack has undamaged additions, and none was made with this limit. Decoding is slow,
+// so it's skipped for a file that couldn't change the answer.
+fn Published.require_older_limit(self, limit: u8) {
+  var objection: BadInput? = none
+  for name in @additions() {
+    path = place(@folder, name)
+    file = io.read(path) catch io.Error { reason: :is_folder, .. } { continue }
+    made_with = addition.limit_of(file) else continue
+    if made_with != limit and objection is not none { continue }
+    _ = addition.decode(file, @shared) catch _ { continue }
+    if made_with == limit { return }
+    objection = bad_file(path, "it was made with limit {made_with}, and no addition with {limit}")
+  }
+
+  if objection is some(reason) { fail reason }
 }
 
 fn Published.read_settings(self) -> Settings {

@@ -240,13 +240,86 @@ test "an older pack needs its settings stated, and then remembers them" with sce
       "pack/settings.cws: it's missing, so give the pack's --limit and any swatches",
     )
     expect_refused(
-      "add pink.png red.png -o pack -e 0",
+      "add pink.png red.png -o pack -e 1 --swatch 0,0,96,64",
       "pack/red.cwa: it exists, and isn't this picture within the pack's settings",
     )
 
     expect run_command("add {each("pink", "red")}.png -o pack {options}").exit_code == 0
     expect bytes_at("pack/settings.cws") == saved
     expect run_command("add gray.png -o pack").exit_code == 0
+  })
+}
+
+test "an older pack refuses a limit that none of its additions was made with" with scenarios {
+  with_pictures(() => {
+    expect run_command("pack {each("green.png", "red.png green.png")} -o pack -e 2").exit_code == 0
+    remove_file("pack/settings.cws")
+    for limit in [0, 1, 3, 255] {
+      for pictures in ["blue.png", "green.png", "blue.png red.png"] {
+        expect_refused(
+          "add {pictures} -o pack -e {limit}",
+          "pack/green.cwa: it was made with limit 2, and no addition with {limit}",
+        )
+      }
+    }
+
+    expect run_command("add blue.png -o pack -e 2").exit_code == 0
+  })
+}
+
+fn saved_settings() -> Settings {
+  settings.decode(bytes_at("pack/settings.cws"), bytes_at("pack/common.cwc"))
+}
+
+test "an older pack of several limits takes any one of them" with scenarios {
+  with_tiny_pictures(() => {
+    for (name, limit) in [("x", 5), ("y", 0), ("z", 9)] {
+      write_file("{name}.png", bytes_at("a.png"))
+      expect run_command("pack {name}.png -o pack -e {limit}").exit_code == 0
+      remove_file("pack/settings.cws")
+    }
+
+    expect_refused(
+      "add b.png -o pack -e 3",
+      "pack/x.cwa: it was made with limit 5, and no addition with 3",
+    )
+
+    stated: u8 = each(5, 0, 9)
+    expect run_command("add b.png -o pack -e {stated}").exit_code == 0
+    expect saved_settings().tolerance.limit == stated
+  })
+}
+
+test "a file that isn't one of an older pack's sound additions says nothing of its limit"
+    with scenarios {
+  with_pack("-e 1", () => {
+    expect run_command("pack red.png green.png blue.png -o other -e 7").exit_code == 0
+    expect run_command("pack red.png -o alone -e 7").exit_code == 0
+    (foreign, alone) = (bytes_at("other/red.cwa"), bytes_at("alone/red.cwa"))
+    expect addition.is_shared(foreign)
+
+    var altered = bytes_at("pack/red.cwa")
+    altered[5] = 7
+    write_file("pack/altered.cwa", altered)
+    write_file("pack/another-pack.cwa", foreign)
+    write_file("pack/bare.cwa", "")
+    write_file("pack/cut-and-sealed.cwa", envelope.seal(copy alone[..40]))
+    write_file("pack/a-folder.cwa/red.cwa", alone)
+    write_file("pack/backup.old", alone)
+    remove_file("pack/settings.cws")
+    expect_refused(
+      "add pink.png -o pack -e 7",
+      "pack/blue.cwa: it was made with limit 1, and no addition with 7",
+    )
+
+    // With just those files left, any limit is believed.
+    stated: u8 = each(1, 2, 7)
+    if stated != 1 {
+      for name in ["red", "green", "blue"] { remove_file("pack/{name}.cwa") }
+    }
+
+    expect run_command("add pink.png -o pack -e {stated}").exit_code == 0
+    expect saved_settings().tolerance.limit == stated
   })
 }
 

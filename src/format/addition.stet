@@ -53,6 +53,9 @@ pub fn chunk_savings(chunks: ColorChunks, shared: Common) -> Size {
 // This only reads the header, so it says nothing of a file that `decode` would refuse.
 pub fn is_shared(file: [u8]) -> Bool { file.get(first_magic.size) == shared_tag }
 
+// Returns the limit that it was made with. This too only reads the header.
+pub fn limit_of(file: [u8]) -> u8? { file.get(first_magic.size + 1) }
+
 // Whether it's a shared addition that names the common part with this id.
 pub spec fn belongs_with(file: [u8], id: u64) -> Bool {
   file.size >= 18 and file[4] == shared_tag and file.load_be64(6) == id
