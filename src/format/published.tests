@@ -151,6 +151,23 @@ test "settings have the same bytes" {
   expect fingerprint(files) == "a9bd124552206a6d"
 }
 
+// These files were worked out apart from the program.
+test "only the second version of the settings drops hidden color" {
+  (drops_hidden, hex) = each(
+    (false, "435753310000000000000000070003000205c6d730"),
+    (true, "435753320000000000000000070003000279a7f2eb"),
+  )
+
+  chosen = Settings {
+    width: 3,
+    height: 2,
+    tolerance: Tolerance.without_swatches(7, 6),
+    drops_hidden,
+  }
+
+  expect codec.hex(settings.encode(chosen, [])) == hex
+}
+
 // The table of light is worked out in floats, so another compiler could change it too.
 test "every pair of levels mixes to the same level" {
   var mixed = List<u8>()
