@@ -17,8 +17,8 @@ fn add(files: PictureFiles, options: AddOptions) {
   }
 
   claim before Published.entries_for(_, _, pictures, _) {
-    pictures.size == files.size and every at in 0..files.size {
-      any read_picture(file) returned image { identical(file, files[at]) and image == pictures[at] }
+    any Published.settings_for(_, _, _, _) returned chosen {
+      are_taken_from(files, pictures, chosen)
     }
   }
 
@@ -45,12 +45,13 @@ fn add(files: PictureFiles, options: AddOptions) {
   common_path = place(folder, common_name)
   common_file = io.read(common_path)
   shared = common.decode_if_any(common_file) catch e { fail bad_file(common_path, e.message) }
-  pictures = cores.map(files, file => read_picture(file))
+  var pictures = cores.map(files, file => read_picture(file))
 
   _lock = io.lock("{folder}/")
   published = Published { folder, names: io.list_names(folder), common_file, shared }
   published.refuse_lookalikes(files, names)
   chosen = published.settings_for(files, pictures, options.stated())
+  hidden.drop_if_chosen(edit pictures, chosen)
   entries = published.entries_for(names, pictures, chosen.tolerance)
   published.save(names, entries, chosen)
   print_added(names, entries)
@@ -80,7 +81,13 @@ fn AddOptions.has_swatches(self) -> Bool { not @swatch.is_empty() or @swatch_mas
 
 // Returns the settings that the command line states, if any, as `pack` would have been given them.
 fn AddOptions.stated(self) -> PackOptions? {
-  PackOptions { out: @out, limit: try @limit, swatch: @swatch, swatch_mask: @swatch_mask }
+  PackOptions {
+    out: @out,
+    limit: try @limit,
+    swatch: @swatch,
+    swatch_mask: @swatch_mask,
+    drop_hidden: false,
+  }
 }
 
 // Many disks can't tell apart names that differ only in case.
@@ -111,8 +118,8 @@ fn Published.settings_for(
 
   claim if succeeds {
     if stated is some(options) {
-      any read_tolerance(given, first) returned asked {
-        identical(given, options) and first == pictures[0] and asked == result.tolerance
+      any read_options(given, first) returned asked {
+        identical(given, options) and first == pictures[0] and asked == result
       }
     } else {
       @has_settings()
@@ -131,20 +138,24 @@ fn Published.settings_for(
       stated else fail bad_file(path, "it's missing, so give the pack's --limit and any swatches")
     require_pack_size(files, pictures, @older_size(first))
     @require_older_limit(options.limit)
-    return settings_of(first, read_tolerance(options, first))
+    return read_options(options, first)
   }
 
   saved = @read_settings()
   require_pack_size(files, pictures, (saved.width, saved.height))
-  if stated is some(options) and read_tolerance(options, first) != saved.tolerance {
-    pixels = saved.tolerance.swatches.count(is_swatch => is_swatch).with_noun("swatch pixel")
-    fail bad_file(
-      path,
-      "it has limit {saved.tolerance.limit} and {pixels}, which the options don't match",
-    )
+  if stated is some(options) and read_options(options, first) != saved {
+    fail bad_file(path, "it has {describe(saved, options)}, which the options don't match")
   }
 
   saved
+}
+
+// Leaves out --drop-hidden if neither side has it.
+fn describe(saved: Settings, stated: PackOptions) -> Text {
+  limit = "limit {saved.tolerance.limit}"
+  pixels = saved.tolerance.swatches.count(is_swatch => is_swatch).with_noun("swatch pixel")
+  if saved.drops_hidden { return "{limit}, {pixels} and --drop-hidden" }
+  if stated.drop_hidden { "{limit}, {pixels} and no --drop-hidden" } else { "{limit} and {pixels}" }
 }
 
 // If the common part is empty, only the additions know the size. Pictures of several sizes could

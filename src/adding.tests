@@ -177,7 +177,7 @@ test "settings that are damaged or from another pack are refused, and unpack nee
     )
 
     expect run_command("pack red.png -o other").exit_code == 0
-    tiny = settings_of(Picture.filled(1, 1, [0; 4]), Tolerance.without_swatches(3, 1))
+    tiny = Settings { width: 1, height: 1, tolerance: Tolerance.without_swatches(3, 1) }
     for file in [
       bytes_at("other/settings.cws"),
       settings.encode(tiny, bytes_at("pack/common.cwc")),
@@ -459,5 +459,43 @@ test "packing an older pack again gives it its settings" with scenarios {
   with_tiny_pack(true, () => {
     expect run_command("pack a.png -o pack -e 0").exit_code == 0
     expect run_command("add b.png -o pack").stdout.contains("worst error 0")
+  })
+}
+
+test "add follows a saved --drop-hidden, also in deciding what's already there" with scenarios {
+  with_cut_outs(() => {
+    expect run_command("pack {three_in("masked")} -o pack --drop-hidden").exit_code == 0
+    expect run_command("pack {three_in("blanked")} -o by-hand").exit_code == 0
+
+    by_hand = run_command("add blanked/pink.png blanked/red.png blanked/blue.png -o by-hand")
+    expect by_hand.stdout.count("already there") == 2
+    expect run_command("add masked/pink.png masked/red.png blanked/blue.png -o pack") == by_hand
+    expect bytes_at("pack/pink.cwa") == bytes_at("by-hand/pink.cwa")
+
+    // A pack without the option still tells the two apart, and keeps what's hidden.
+    expect_refused(
+      "add masked/red.png -o by-hand",
+      "by-hand/red.cwa: it exists, and isn't this picture within the pack's settings",
+    )
+
+    remove_file("by-hand/pink.cwa")
+    expect run_command("add masked/pink.png -o by-hand").exit_code == 0
+    expect run_command("unpack by-hand/pink.cwa -c by-hand/common.cwc -o out.png").exit_code == 0
+    tolerance = Tolerance.without_swatches(3, 96 * 64)
+    expect tolerance.check(picture_at("masked/pink.png"), picture_at("out.png")) == 3
+  })
+}
+
+test "an added colorway's clear swatch keeps its color" with scenarios {
+  with_cut_outs(() => {
+    expect run_command("pack {three_in("masked")} -o pack --drop-hidden --swatch 2,0,3,1").exit_code
+      == 0
+    expect run_command("add masked/pink.png -o pack").exit_code == 0
+    expect run_command("unpack pack/pink.cwa -c pack/common.cwc -o out.png") == CommandResult {}
+
+    var wanted = picture_at("blanked/pink.png")
+    wanted.pixels[2..5].copy_from(picture_at("masked/pink.png").pixels[2..5])
+    swatches = List.filled_by(96 * 64, at => 2 <= at < 5)
+    expect Tolerance { limit: 3, swatches }.check(wanted, picture_at("out.png")) == 3
   })
 }

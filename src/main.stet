@@ -8,6 +8,7 @@ import ./format/addition
 import ./format/common { Common }
 import ./format/envelope
 import ./format/settings { Settings }
+import ./hidden
 import ./packer { Pack, Packed }
 import ./picture { Picture, Side }
 import ./png/png
@@ -47,6 +48,7 @@ data PackOptions {
   limit: u8 = 3,            // how many levels of 255 any channel of any pixel may be off by
   swatch: List<Rectangle>,  // keep this rectangle exact
   swatch_mask: cli.File?,   // keep exact each pixel that isn't black or clear in this picture
+  drop_hidden: Bool,        // take each pixel whose alpha is 0 as clear black, unless it's a swatch
 }
 
 data AddOptions {
@@ -80,7 +82,8 @@ PackOptions is cli.Cli {
   out as "-o --out FOLDER",
   limit as "-e --limit LEVELS",
   swatch as "--swatch LEFT,TOP,WIDTH,HEIGHT",
-  swatch_mask as "--swatch-mask PNG"
+  swatch_mask as "--swatch-mask PNG",
+  drop_hidden as "--drop-hidden"
 }
 
 AddOptions is cli.Cli {
@@ -177,6 +180,16 @@ fn read_tolerance(options: PackOptions, first: Picture) -> Tolerance {
   tolerance
 }
 
+fn read_options(options: PackOptions, first: Picture) -> Settings {
+  tolerance = read_tolerance(options, first)
+  Settings {
+    width: first.width,
+    height: first.height,
+    tolerance,
+    drops_hidden: options.drop_hidden,
+  }
+}
+
 // Returns a file's name without its folder or its extension.
 fn stem_of(path: Str) -> Str {
   name = path.cut_last('/').1 else path
@@ -197,17 +210,22 @@ fn addition_names(files: [cli.File]) -> List<Text> {
   })
 }
 
-fn pack(files: PictureFiles, options: PackOptions) {
-  // What's saved was packed to the limit and the swatches on the command line.
-  claim before packer.pack(pictures, tolerance) {
-    any read_tolerance(given, first) returned asked {
-      identical(given, options) and first == pictures[0] and tolerance == asked
+// Whether these are the files' pictures, as those settings take them.
+spec fn are_taken_from(files: [cli.File], pictures: [Picture], chosen: Settings) -> Bool {
+  pictures.size == files.size and every at in 0..files.size {
+    any read_picture(file) returned original {
+      identical(file, files[at]) and hidden.is_taken_as(original, pictures[at], chosen)
     }
   }
+}
 
-  claim before packer.pack(pictures, _) {
-    pictures.size == files.size and every at in 0..files.size {
-      any read_picture(file) returned image { identical(file, files[at]) and image == pictures[at] }
+fn pack(files: PictureFiles, options: PackOptions) {
+  // What's saved was packed from these files, to the settings on the command line.
+  claim before packer.pack(pictures, tolerance) {
+    any read_options(given, _) returned chosen {
+      identical(given, options)
+        and tolerance == chosen.tolerance
+        and are_taken_from(files, pictures, chosen)
     }
   }
 
@@ -223,26 +241,23 @@ fn pack(files: PictureFiles, options: PackOptions) {
 
   // The settings that are saved are the ones that it was packed to.
   claim before save_pack(_, _, saved, settings_file) {
-    any packer.pack(pictures, tolerance) returned _ {
-      settings.decode(settings_file, saved.common) == settings_of(pictures[0], tolerance)
+    any read_options(_, _) returned chosen {
+      settings.decode(settings_file, saved.common) == chosen
     }
   }
 
   claim if succeeds { save_pack returned _ }
 
   names = addition_names(files)
-  pictures = cores.map(files, file => read_picture(file))
+  var pictures = cores.map(files, file => read_picture(file))
   for at, image in pictures { require_size(files[at], image, pictures[0]) }
-  tolerance = read_tolerance(options, pictures[0])
+  chosen = read_options(options, pictures[0])
+  hidden.drop_if_chosen(edit pictures, chosen)
 
-  packed = packer.pack(pictures, tolerance)
-  settings_file = settings.encode(settings_of(pictures[0], tolerance), packed.common)
+  packed = packer.pack(pictures, chosen.tolerance)
+  settings_file = settings.encode(chosen, packed.common)
   save_pack(options.out.path(), names, packed, settings_file)
   print_report(names, packed)
-}
-
-fn settings_of(image: Picture, tolerance: Tolerance) -> Settings {
-  Settings { width: image.width, height: image.height, tolerance }
 }
 
 // The same input always gives the same files. So a run that was interrupted can be repeated, and

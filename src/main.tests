@@ -1,6 +1,7 @@
 // These tests run the real main on a simulated machine.
 import codec
 import crc
+import random
 import server/scenarios {
   CommandResult, check_all_or_nothing, check_concurrent, power_loss, read_file_bytes, run_command,
   write_file,
@@ -465,5 +466,83 @@ test "show draws the overlay as it is" with scenarios {
     expect run_command("show pack/common.cwc -o look") == CommandResult {}
     expect picture_at("look/materials.png").pixels[0] == [200, 0, 90, 255]
     expect picture_at("look/shading.png").pixels[0] == [200, 0, 90, 255]
+  })
+}
+
+// Writes NAME.png in two folders. In masked/, a noisy backdrop is still there under the clear
+// pixels, and in blanked/ it isn't. Each colorway is cut out a little differently.
+fn write_cut_out(name: Str, number: Size) {
+  var rng = random.new(number), masked = Sneaker(96).colorway(number)
+  masked.color_chunks.contents[0] = [12, 13, 0, 1]
+  var blanked = copy masked
+  for at in 0..96 * 64 {
+    edge = 10 + number
+    if at % 96 > edge { continue }
+    noise = [u8(rng.below(256)), u8(rng.below(256)), u8(rng.below(256)), u8(Int(at % 96 == edge))]
+    masked.pixels[at] = noise
+    blanked.pixels[at] = if at % 96 == edge { noise } else { [0; 4] }
+  }
+
+  write_file("masked/{name}.png", png.encode(masked))
+  write_file("blanked/{name}.png", png.encode(blanked))
+}
+
+// Starts with red.png, green.png, blue.png and pink.png, in masked/ and in blanked/.
+fn with_cut_outs(scene: fn()) {
+  scenarios.run(main, autostart: false, () => {
+    for number, name in ["red", "green", "blue", "pink"] { write_cut_out(name, number) }
+    scene()
+  })
+}
+
+fn three_in(folder: Str) -> Text { "{folder}/red.png {folder}/green.png {folder}/blue.png" }
+
+test "--drop-hidden gives the report and files of pictures that were blanked by hand"
+    with scenarios {
+  options = each("-e 0", "-e 3", "-e 3 --swatch 40,30,9,9")
+  with_cut_outs(() => {
+    by_hand = run_command("pack {three_in("blanked")} -o by-hand {options}")
+    expect by_hand.stdout.contains(" shared, ")
+    expect run_command("pack {three_in("masked")} -o pack {options} --drop-hidden") == by_hand
+    for name in ["red.cwa", "green.cwa", "blue.cwa", "common.cwc"] {
+      expect read_file_bytes("pack/{name}") == read_file_bytes("by-hand/{name}")
+    }
+  })
+}
+
+test "only --drop-hidden blanks a pixel, and only a clear one that isn't a swatch" with scenarios {
+  clear: picture.Pixel = [200, 30, 40, 0]
+  faint: picture.Pixel = [200, 30, 40, 1]
+  black: picture.Pixel = [0; 4]
+  (options, wanted) = each(
+    ("", [clear, faint, clear]),
+    (" --drop-hidden", [black, faint, black]),
+    (" --drop-hidden --swatch 1,0,2,1", [black, faint, clear]),
+    (" --drop-hidden --swatch-mask mask.png", [clear, faint, black]),
+  )
+
+  scenarios.run(main, autostart: false, () => {
+    write_file("a.png", png.encode(Picture { width: 3, height: 1, pixels: [clear, faint, clear] }))
+    write_file("mask.png", png.encode(Picture {
+      width: 3,
+      height: 1,
+      pixels: [faint, black, clear],
+    }))
+
+    expect run_command("pack a.png -o pack -e 0{options}").stdout.contains("worst error 0")
+    expect run_command("unpack pack/a.cwa -o out.png") == CommandResult {}
+    expect picture_at("out.png").pixels == wanted
+  })
+}
+
+test "--drop-hidden is one of the settings, even if no pixel is clear" with scenarios {
+  (first, second) = each(("", " --drop-hidden"), (" --drop-hidden", ""))
+  with_tiny_pictures(() => {
+    expect run_command("pack a.png -o pack{first}").exit_code == 0
+    before = contents_of("pack")
+    expect run_command("pack a.png b.png -o pack{second}")
+      == refusal("pack/settings.cws: it exists, and isn't from this pack")
+    expect contents_of("pack") == before
+    expect run_command("pack a.png b.png -o pack{first}").exit_code == 0
   })
 }
