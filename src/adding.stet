@@ -86,7 +86,7 @@ fn AddOptions.stated(self) -> PackOptions? {
     limit: try @limit,
     swatch: @swatch,
     swatch_mask: @swatch_mask,
-    drop_hidden: false,
+    drop_hidden: @drop_hidden,
   }
 }
 

@@ -362,6 +362,7 @@ test "two runs at once end as if one had come after the other" with scenarios {
     (false, "add other/b.png -o pack"),
     (false, "add other/C.png -o pack"),
     (true, "add other/d.png -o pack -e 7"),
+    (true, "add other/d.png -o pack -e 0 --drop-hidden"),
     (true, "add other/d.png -o pack"),
     (true, "pack other/d.png -o pack -e 7"),
   )
@@ -497,5 +498,62 @@ test "an added colorway's clear swatch keeps its color" with scenarios {
     wanted.pixels[2..5].copy_from(picture_at("masked/pink.png").pixels[2..5])
     swatches = List.filled_by(96 * 64, at => 2 <= at < 5)
     expect Tolerance { limit: 3, swatches }.check(wanted, picture_at("out.png")) == 3
+  })
+}
+
+test "an older pack saves a stated --drop-hidden, unless a given picture's addition breaks it"
+    with scenarios {
+  with_cut_outs(() => {
+    expect run_command("pack {three_in("masked")} -o pack").exit_code == 0
+    remove_file("pack/settings.cws")
+    expect_refused(
+      "add masked/pink.png masked/red.png -o pack -e 3 --drop-hidden",
+      "pack/red.cwa: it exists, and isn't this picture within the pack's settings",
+    )
+
+    expect run_command("add masked/pink.png -o pack -e 3 --drop-hidden").exit_code == 0
+    expect saved_settings().drops_hidden
+    expect run_command("add blanked/pink.png -o pack").stdout.contains("already there")
+  })
+}
+
+test "three small samples are packed and added, with --drop-hidden and without" with scenarios {
+  scenarios.run(main, autostart: false, () => {
+    expect run_command("sample -o pics --count 3 --width 60") == CommandResult {}
+    packing = "pack pics/sneaker-01.png pics/sneaker-02.png -o pack --limit 1"
+    expect run_command("{packing} --drop-hidden").stdout.lines() == [
+      "sneaker-01.cwa         648 bytes  shared, worst error 1",
+      "sneaker-02.cwa         593 bytes  shared, worst error 1",
+      "common.cwc             898 bytes  5 materials",
+      "total                2,139 bytes  2 variants",
+    ]
+
+    expect_refused(packing, "pack/settings.cws: it exists, and isn't from this pack")
+    expect_refused(
+      "add pics/sneaker-03.png -o pack --limit 1",
+      "pack/settings.cws: it has limit 1, 0 swatch pixels and --drop-hidden, which the options don't match",
+    )
+
+    outcome = run_command("add pics/sneaker-03.png -o pack --drop-hidden")
+    expect outcome.exit_code == 2 and outcome.stderr.contains("--drop-hidden needs --limit")
+    expect outcome.stdout == "" and read_file_bytes("pack/sneaker-03.cwa") is none
+
+    pictures = "pics/sneaker-03.png pics/sneaker-01.png"
+    expect run_command("add {pictures} -o pack --limit 1 --drop-hidden").stdout.lines() == [
+      "sneaker-03.cwa       1,146 bytes  independent, worst error 1",
+      "sneaker-01.cwa         648 bytes  shared, worst error 1, already there",
+      "total                1,146 bytes  1 variant added",
+    ]
+
+    expect run_command("pack pics/sneaker-01.png -o plain").stdout.lines() == [
+      "sneaker-01.cwa       1,018 bytes  independent, worst error 3",
+      "common.cwc               0 bytes  0 materials",
+      "total                1,018 bytes  1 variant",
+    ]
+
+    expect_refused(
+      "add pics/sneaker-02.png -o plain --limit 3 --drop-hidden",
+      "plain/settings.cws: it has limit 3, 0 swatch pixels and no --drop-hidden, which the options don't match",
+    )
   })
 }

@@ -56,6 +56,7 @@ data AddOptions {
   limit: u8?,               // the pack's limit, which is only needed if it has no settings.cws
   swatch: List<Rectangle>,  // with --limit, a rectangle that the pack keeps exact
   swatch_mask: cli.File?,   // with --limit, the pack's mask
+  drop_hidden: Bool,        // with --limit, the pack drops the color of clear pixels
 }
 
 data UnpackOptions {
@@ -90,7 +91,8 @@ AddOptions is cli.Cli {
   out as "-o --out FOLDER",
   limit as "-e --limit LEVELS",
   swatch as "--swatch LEFT,TOP,WIDTH,HEIGHT",
-  swatch_mask as "--swatch-mask PNG"
+  swatch_mask as "--swatch-mask PNG",
+  drop_hidden as "--drop-hidden"
 }
 
 UnpackOptions is cli.Cli { out as "-o --out PNG", common as "-c --common FILE" }
@@ -415,8 +417,14 @@ fn run(command: Command) {
 
 fn main() -> u8 {
   command = cli.read<Command>("colorway", reject_repeats: true) catch e { return cli.report(e) }
-  if command is :add(_, options) and options.limit is none and options.has_swatches() {
-    return cli.report(cli.invalid("colorway", "--swatch and --swatch-mask need --limit"))
+  if command is :add(_, options) and options.limit is none {
+    if options.has_swatches() {
+      return cli.report(cli.invalid("colorway", "--swatch and --swatch-mask need --limit"))
+    }
+
+    if options.drop_hidden {
+      return cli.report(cli.invalid("colorway", "--drop-hidden needs --limit"))
+    }
   }
 
   run(command) catch e {
