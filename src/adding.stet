@@ -16,9 +16,15 @@ fn add(files: PictureFiles, options: AddOptions) {
       and identical(stated, options.stated())
   }
 
+  claim before hidden.drop_if_chosen(pictures, _) {
+    pictures.size == files.size and every at in 0..files.size {
+      any read_picture(file) returned image { identical(file, files[at]) and image == pictures[at] }
+    }
+  }
+
   claim before Published.entries_for(_, _, pictures, _) {
     any Published.settings_for(_, _, _, _) returned chosen {
-      are_taken_from(files, pictures, chosen)
+      hidden.drop_if_chosen(_, chosen) returned pictures
     }
   }
 
@@ -45,13 +51,13 @@ fn add(files: PictureFiles, options: AddOptions) {
   common_path = place(folder, common_name)
   common_file = io.read(common_path)
   shared = common.decode_if_any(common_file) catch e { fail bad_file(common_path, e.message) }
-  var pictures = cores.map(files, file => read_picture(file))
+  originals = cores.map(files, file => read_picture(file))
 
   _lock = io.lock("{folder}/")
   published = Published { folder, names: io.list_names(folder), common_file, shared }
   published.refuse_lookalikes(files, names)
-  chosen = published.settings_for(files, pictures, options.stated())
-  hidden.drop_if_chosen(edit pictures, chosen)
+  chosen = published.settings_for(files, originals, options.stated())
+  pictures = hidden.drop_if_chosen(originals, chosen)
   entries = published.entries_for(names, pictures, chosen.tolerance)
   published.save(names, entries, chosen)
   print_added(names, entries)
@@ -81,6 +87,9 @@ fn AddOptions.has_swatches(self) -> Bool { not @swatch.is_empty() or @swatch_mas
 
 // Returns the settings that the command line states, if any, as `pack` would have been given them.
 fn AddOptions.stated(self) -> PackOptions? {
+  claim result?.limit == @limit
+  claim if result is some(options) { options.drop_hidden == @drop_hidden }
+
   PackOptions {
     out: @out,
     limit: try @limit,

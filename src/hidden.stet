@@ -1,6 +1,7 @@
 // Drops the color that nobody can see, under a picture's clear pixels.
 import ./format/settings { Settings }
 import ./picture { Picture, Pixel }
+import ./tolerance { is_faithful, is_within }
 
 const clear_black: Pixel = [0; 4]
 
@@ -17,17 +18,49 @@ pub spec fn is_taken_as(original: Picture, taken: Picture, chosen: Settings) -> 
     }
 }
 
+// What the owner gets back, if an addition is faithful to the picture that was packed.
+pub proof fn only_hidden_color_is_lost(
+  original: Picture,
+  taken: Picture,
+  decoded: Picture,
+  chosen: Settings,
+) {
+  require is_taken_as(original, taken, chosen), is_faithful(taken, decoded, chosen.tolerance)
+
+  // A pixel that can be seen at all is within the limit of the original.
+  claim every at, pixel in original.pixels {
+    if pixel[3] > 0 { is_within(pixel, decoded.pixels[at], chosen.tolerance.limit) }
+  }
+
+  // A swatch is exact, even if it's clear.
+  claim every at, pixel in original.pixels {
+    if chosen.tolerance.swatches[at] { is_within(pixel, decoded.pixels[at], 0) }
+  }
+
+  // Without the option there's no exception.
+  claim if not chosen.drops_hidden { is_faithful(original, decoded, chosen.tolerance) }
+
+  // With it, any other clear pixel is within the limit of clear black.
+  claim every at, pixel in original.pixels {
+    if chosen.drops_hidden and pixel[3] == 0 and not chosen.tolerance.swatches[at] {
+      is_within([0, 0, 0, 0], decoded.pixels[at], chosen.tolerance.limit)
+    }
+  }
+}
+
 // Leaves the pictures alone unless the settings drop hidden color. A swatch has to come back
 // exactly, so it keeps its color even if it's clear.
-pub fn drop_if_chosen(edit pictures: [Picture], chosen: Settings) {
+pub fn drop_if_chosen(take pictures: List<Picture>, chosen: Settings) -> List<Picture> {
   require every image in pictures {
     image.width == chosen.width and image.height == chosen.height
   }
 
-  claim every at, original in old pictures { is_taken_as(original, pictures[at], chosen) }
+  claim result.size == (old pictures).size
+  claim every at, original in old pictures { is_taken_as(original, result[at], chosen) }
 
-  if not chosen.drops_hidden { return }
+  if not chosen.drops_hidden { return pictures }
   for edit image in pictures { blank(edit image.pixels, chosen.tolerance.swatches) }
+  pictures
 }
 
 fn blank(edit pixels: [Pixel], swatches: [Bool]) {

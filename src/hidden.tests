@@ -3,9 +3,8 @@ import ./tolerance { Tolerance }
 // Returns what becomes of a picture of one pixel.
 fn taken(pixel: Pixel, is_swatch: Bool, drops_hidden: Bool) -> Pixel {
   tolerance = Tolerance { limit: 3, swatches: [is_swatch] }
-  var pictures = [Picture.filled(1, 1, pixel)]
-  drop_if_chosen(edit pictures, Settings { width: 1, height: 1, tolerance, drops_hidden })
-  pictures[0].pixels[0]
+  chosen = Settings { width: 1, height: 1, tolerance, drops_hidden }
+  drop_if_chosen([Picture.filled(1, 1, pixel)], chosen)[0].pixels[0]
 }
 
 test taken {

@@ -183,6 +183,14 @@ fn read_tolerance(options: PackOptions, first: Picture) -> Tolerance {
 }
 
 fn read_options(options: PackOptions, first: Picture) -> Settings {
+  claim if succeeds {
+    (result.width, result.height) == (first.width, first.height)
+      and result.drops_hidden == options.drop_hidden
+      and any read_tolerance(given, image) returned asked {
+        identical(given, options) and image == first and asked == result.tolerance
+      }
+  }
+
   tolerance = read_tolerance(options, first)
   Settings {
     width: first.width,
@@ -212,22 +220,19 @@ fn addition_names(files: [cli.File]) -> List<Text> {
   })
 }
 
-// Whether these are the files' pictures, as those settings take them.
-spec fn are_taken_from(files: [cli.File], pictures: [Picture], chosen: Settings) -> Bool {
-  pictures.size == files.size and every at in 0..files.size {
-    any read_picture(file) returned original {
-      identical(file, files[at]) and hidden.is_taken_as(original, pictures[at], chosen)
-    }
-  }
-}
-
 fn pack(files: PictureFiles, options: PackOptions) {
   // What's saved was packed from these files, to the settings on the command line.
   claim before packer.pack(pictures, tolerance) {
     any read_options(given, _) returned chosen {
       identical(given, options)
         and tolerance == chosen.tolerance
-        and are_taken_from(files, pictures, chosen)
+        and hidden.drop_if_chosen(_, chosen) returned pictures
+    }
+  }
+
+  claim before hidden.drop_if_chosen(pictures, _) {
+    pictures.size == files.size and every at in 0..files.size {
+      any read_picture(file) returned image { identical(file, files[at]) and image == pictures[at] }
     }
   }
 
@@ -251,10 +256,10 @@ fn pack(files: PictureFiles, options: PackOptions) {
   claim if succeeds { save_pack returned _ }
 
   names = addition_names(files)
-  var pictures = cores.map(files, file => read_picture(file))
-  for at, image in pictures { require_size(files[at], image, pictures[0]) }
-  chosen = read_options(options, pictures[0])
-  hidden.drop_if_chosen(edit pictures, chosen)
+  originals = cores.map(files, file => read_picture(file))
+  for at, image in originals { require_size(files[at], image, originals[0]) }
+  chosen = read_options(options, originals[0])
+  pictures = hidden.drop_if_chosen(originals, chosen)
 
   packed = packer.pack(pictures, chosen.tolerance)
   settings_file = settings.encode(chosen, packed.common)

@@ -7,6 +7,7 @@ import server/scenarios {
   write_file,
 }
 import sha256
+import ./picture { Pixel }
 import ./png/zlib
 
 fn picture_at(path: Str) -> Picture { png.decode(read_file_bytes(path) else panic("no {path}")) }
@@ -511,9 +512,9 @@ test "--drop-hidden gives the report and files of pictures that were blanked by 
 }
 
 test "only --drop-hidden blanks a pixel, and only a clear one that isn't a swatch" with scenarios {
-  clear: picture.Pixel = [200, 30, 40, 0]
-  faint: picture.Pixel = [200, 30, 40, 1]
-  black: picture.Pixel = [0; 4]
+  clear: Pixel = [200, 30, 40, 0]
+  faint: Pixel = [200, 30, 40, 1]
+  black: Pixel = [0; 4]
   (options, wanted) = each(
     ("", [clear, faint, clear]),
     (" --drop-hidden", [black, faint, black]),
