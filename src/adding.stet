@@ -191,8 +191,18 @@ fn Published.size_alone(self, name: Str) -> (Side, Side)? {
 // Fails if the pack has undamaged additions, and none was made with this limit. Decoding is slow,
 // so it's skipped for a file that couldn't change the answer.
 fn Published.require_older_limit(self, limit: u8) {
+  // Once it has seen a sound addition, it only accepts a limit that a sound one was made with.
+  claim if succeeds and (any io.read(_) returned file { addition.decode(file, @shared) succeeds }) {
+    any io.read(_) returned file {
+      addition.limit_of(file) == limit and addition.decode(file, @shared) succeeds
+    }
+  }
+
   var objection: BadInput? = none
   for name in @additions() {
+    invariant objection is not none
+      or not any io.read(_) returned seen { addition.decode(seen, @shared) succeeds }
+
     path = place(@folder, name)
     file = io.read(path) catch io.Error { reason: :is_folder, .. } { continue }
     made_with = addition.limit_of(file) else continue
