@@ -19,11 +19,27 @@ Build it with `stet release -o out/colorway`, and put `out` on your PATH. Then:
   0 is lossless. At 3 a soft shadow can show faint bands, which a lower limit removes.
 - `--swatch LEFT,TOP,WIDTH,HEIGHT` keeps a rectangle exact, and may be repeated. `--swatch-mask PNG`
   does so for each pixel that isn't black or fully transparent in that picture, and a mask with no
-  such pixel is refused. Any option but `--swatch` is refused if it's given twice, so several masks
-  have to be merged into one.
+  such pixel is refused. Apart from `--swatch`, an option that takes a value is refused if it's
+  given twice, so several masks have to be merged into one.
 - `pack` prints each file's size, whether it's shared or independent, and its worst error. An
   independent variant needs no `--common`.
 - It exits with 1 if it can't use a file or a swatch, and with 2 for a wrong command line.
+
+## Dropping hidden color
+
+A masked cut-out still has its backdrop under its clear pixels, and every shopper downloads it. To
+leave it out:
+
+    colorway pack cut-outs/*.png -o shop --drop-hidden
+
+- Each pixel whose alpha is 0 is taken as clear black, (0, 0, 0, 0). The report, the common part and
+  the additions are those of pictures that were blanked by hand. `unpack` needs no option.
+- **This is the one exception to the limit.** For such a pixel, the limit and the worst error are
+  measured from clear black. At limit 0, (200, 30, 40, 0) comes back as (0, 0, 0, 0), and
+  (200, 30, 40, 1) comes back unchanged.
+- **Swatches are still exact,** so a clear pixel that's marked as a swatch isn't blanked.
+- The option is one of the pack's settings, even if no picture had a clear pixel. It's off in
+  settings from before there was such an option.
 
 ## Adding colorways
 
@@ -38,11 +54,12 @@ Build it with `stet release -o out/colorway`, and put `out` on your PATH. Then:
   again.
 - A picture whose addition is there, and gives that picture within the settings, is left alone and
   reported as `already there`. So you can give it the whole folder, or repeat an interrupted run.
-- `pack` saves the pictures' size, the limit and the swatch pixels in `settings.cws`, and `add` uses
-  those. Keep it with the pack. Pages and `unpack` don't need it, and it's in no report or total.
-- An older pack has no `settings.cws`, so give `add` its `--limit`, with any `--swatch` and
-  `--swatch-mask`. They're then saved as its settings. For any other pack, they have to match the
-  saved ones if they're given.
+- `pack` saves the pictures' size, the limit, the swatch pixels and `--drop-hidden` in
+  `settings.cws`, and `add` uses those. Keep it with the pack. Pages and `unpack` don't need it, and
+  it's in no report or total.
+- An older pack has no `settings.cws`, so give `add` its `--limit`, with any `--swatch`,
+  `--swatch-mask` and `--drop-hidden`, which all need `--limit`. They're then saved as its settings.
+  For any other pack, they have to match the saved ones in full if they're given.
 - **An older pack's limit is checked.** If it has undamaged additions, and none was made with that
   `--limit`, `add` refuses, and names one with its limit. With no undamaged addition, the limit is
   believed.
@@ -102,10 +119,10 @@ materials in the first row of the first table, and 11 to 14 in the others.
   paints well enough, go in an overlay that's laid over the ramps. An added colorway's ramps are
   fitted to the finished common part, and then tuned to leave the fewest pixels to patch.
 - `src/format` has the three kinds of file. One description of each serves for writing and reading.
-  A file is of the second version only if it has color chunks or an overlay, which the first version
-  of the program refuses.
-- `src/packer.stet` decides what's shared, `src/adding.stet` is the `add` command, and `src/png`
-  reads and writes pictures.
+  A file is of the second version only if it has color chunks or an overlay, or is settings with
+  `--drop-hidden`. A program from before those refuses it.
+- `src/packer.stet` decides what's shared, `src/adding.stet` is the `add` command, `src/hidden.stet`
+  blanks clear pixels before they're packed, and `src/png` reads and writes pictures.
 
 ## What's proved, checked and tested
 
@@ -113,7 +130,8 @@ materials in the first row of the first table, and 11 to 14 in the others.
 bytes and the common part's, or from its own alone if it's new and independent. They stop unless every
 pixel is within the limit, every swatch pixel is exact and the color chunks are the original's. New
 settings are decoded and compared too. So what's proved below about limits, swatches, colors and
-saved settings holds because of these checks. That new files always pass them is only tested.
+saved settings holds because of these checks. That new files always pass them is only tested. With
+`--drop-hidden`, a variant's picture is the blanked one, both here and below.
 
 **Proved,** each with where its proof stops.
 - *Limit, swatches and colors.* If `pack` saves an addition, then those bytes and the common part's
@@ -122,6 +140,9 @@ saved settings holds because of these checks. That new files always pass them is
   writes nothing but the PNG encoding of what it decoded. That a PNG file is read and written with
   the right pixels and chunks is only tested, as are reading the command line, the files' names and
   the report.
+- *Hidden color.* With `--drop-hidden`, `pack` and `add` blank just the pixels whose alpha is 0 and
+  that aren't swatches. So every pixel whose alpha isn't 0 comes back within the limit of the
+  original, and every swatch exactly. Without the option they blank nothing.
 - *A whole pack.* `pack` succeeds only if the pictures are of one size, and it has saved the common
   part, every addition and the settings that it packed to, or found the same bytes there already.
 - *Adding.* If `add` succeeds, then for each picture it has saved or read an addition of that name,
@@ -129,6 +150,9 @@ saved settings holds because of these checks. That new files always pass them is
   the ones in `settings.cws`, and any on the command line are the same. If the folder lists no such
   file, they're the command line's, and have been saved. That it leaves a good addition alone and
   doesn't refuse it is only tested, as are names that clash and an older pack's size.
+- *An older pack's limit.* Once the check of that limit has read a sound addition, it only accepts a
+  limit that a sound addition records. That `add` makes this check, that it looks through the whole
+  folder and that it accepts a right limit are only tested.
 - *Which pixels are swatches.* They're just the ones that a rectangle covers or the mask marks, and
   a mask is only accepted if it marks a pixel. Reading a rectangle's four numbers, and the mask's
   file, is only tested.
@@ -156,6 +180,7 @@ saved settings holds because of these checks. That new files always pass them is
   generated cells, ramps, patches and settings.
 - A logo, a backdrop or a profile that all the variants have is stored once, and an added colorway
   doesn't pay for it again.
+- `--drop-hidden` gives the bytes of pictures that were blanked by hand.
 - An added colorway's bytes don't depend on what else is added, and a refused `add` saves nothing.
 - After a kill, a power cut or a failing disk, none of a pack's files is half written, and a second
   run finishes it. Of two runs that would write different files of one name, one is refused. Two
