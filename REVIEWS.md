@@ -1,0 +1,60 @@
+# Reviews
+
+## 2027-01-09, at c4b285c
+
+Four bugs, none of which gave a wrong pixel, a panic or a lost file.
+
+**Tried,** with the built program:
+- 4,000 generated packs, through `pack`, `add`, `unpack` and `show`: 2 to 70 variants, limits from 0
+  to 255, swatches, masks, cut-outs, color chunks, twins and strays, half as older packs. Up to three
+  variants of each were checked from Python, for the limit, swatches, chunks, report and size.
+- Logos, five kinds of backdrop, flat colors, heavy grain, 999 variants, and 16384x16384 (two
+  pictures packed in 157 s and 8.9 GB).
+- Odd names, links, pipes, cut and changed files, two runs of `add` at once, and a killed `pack`.
+- No real photographs, since there were none to try.
+
+### Bugs, worst first
+
+1. **At limit 0, every flat-colored variant past 32 gets an addition 70 to 250 times too large.**
+   - Input: 64 opaque 600x400 pictures, each with four random colors, where pixel (x, y) has color
+     number `(x + y) // 20 % 4`. Run `pack *.png -o shop --limit 0`.
+   - Right: about 5 KB in all, since SPEC.md promises a small addition for each color, and these
+     have no print or noise. Packing 32 and adding the other 32 takes 4,897 bytes.
+   - Got: 682,160 bytes. Half of the additions take 89 to 125 bytes, and the rest 8 to 30 KB. With 33
+     pictures, one takes 16 KB. Two other flat patterns did the same, at 13 and 41 times the total.
+     Limits 1 and 3 were fine.
+2. **One addition from another pack lets `add` lower an older pack's quality for good.**
+   - Input: pack six 120-wide samples into `old` at limit 1, and remove its `settings.cws`. Pack one
+     60-wide sample alone at limit 9, and copy its addition to `old/thumb.cwa`. Then run
+     `add sneaker-07.png -o old --limit 9`.
+   - Right: exit 1 and nothing saved, as happens without `thumb.cwa`. NOTES.md says that an addition
+     from another pack doesn't count, and this one isn't even of the pack's size.
+   - Got: exit 0, a worst error of 9, and limit 9 saved as the pack's. `--limit 1` is then refused.
+3. **A profile that most colorways have is paid for by each, if some of those are grainy.**
+   - Input: twelve 300-wide samples. Give the first five and the last two the same 20 KB iCCP chunk,
+     and add up to 12 levels of noise to the last two. Pack them with the defaults.
+   - Right: README.md says that a chunk that more than half have is stored once. Seven of twelve have
+     it, and without the noise it's in the common part, and the first five take 202 to 695 bytes.
+   - Got: all twelve are shared, but the common part has no profile, and those five take 20 KB each.
+4. **A second `pack` saves a name that differs only in case from one in the folder.**
+   - Input: `pack Red.png blue.png -o shop`, rename `Red.png` to `red.png`, and pack them again.
+   - Right: a refusal, as NOTES.md says of two such names, and as `add` gives.
+   - Got: exit 0, with both `Red.cwa` and `red.cwa` in the folder. `add` then refuses that picture, so
+     it can no longer be given the whole folder of pictures.
+
+### For the owner to decide
+
+- **Should `pack` check an older pack's limit, as `add` does?** Pack one picture at limit 0, and
+  remove `settings.cws`. `add` refuses limit 3 there, but `pack other.png` into that folder succeeds
+  and saves limit 3, and `add --limit 0` is refused from then on. It can happen where nothing is
+  shared.
+- **Should a forgotten `--swatch` be believed for an older pack?** One `add new.png --limit 3` saved
+  settings with no swatches, without a warning. The right options were then refused, and the next
+  colorway had 205 of its 256 swatch pixels off. Removing `settings.cws` by hand is the only way back.
+  A wrong `--drop-hidden` is believed too. NOTES.md names both gaps.
+- **Should an opaque picture come back opaque?** An opaque sample that's stored independently comes
+  back with alpha 252 at every pixel at the default limit, and 246 at limit 20. In a shared one, just
+  the tiles of its logo did. That's within the limit, but the page shows through.
+- **Should `add` follow a link out of the pack's folder?** If `common.cwc` or an older pack's addition
+  is such a link, it says "access is denied", with advice about package.stet. `unpack` follows it. A
+  dangling link named `*.cwa` also stops `add` for an older pack. All of these exit with 1.
