@@ -126,42 +126,35 @@ materials in the first row of the first table, and 11 to 14 in the others.
 
 ## What's proved, checked and tested
 
-**Checked on every run.** Before they save anything, `pack` and `add` decode each addition from its
-bytes and the common part's, or from its own alone if it's new and independent. They stop unless every
-pixel is within the limit, every swatch pixel is exact and the color chunks are the original's. New
-settings are decoded and compared too. So what's proved below about limits, swatches, colors and
-saved settings holds because of these checks. That new files always pass them is only tested. With
-`--drop-hidden`, a variant's picture is the blanked one, both here and below.
+**Checked on every run.** Before they save anything, `pack` and `add` decode each new addition, as a
+page would. They stop unless every pixel is within the limit, every swatch pixel is exact and the
+color chunks are the original's. New settings are read back and compared too. The rules below about
+limits, swatches, colors and saved settings hold because of these checks. That new files always pass
+them is only tested.
 
-**Proved,** each with where its proof stops.
-- *Limit, swatches and colors.* If `pack` saves an addition, then those bytes and the common part's
-  decode to that variant's own picture, within the limit on the command line, and with its swatches
-  exact and just its own color chunks. One that's stored independently needs no common part. `unpack`
-  writes nothing but the PNG encoding of what it decoded. That a PNG file is read and written with
-  the right pixels and chunks is only tested, as are reading the command line, the files' names and
-  the report.
-- *Hidden color.* With `--drop-hidden`, `pack` and `add` blank just the pixels whose alpha is 0 and
-  that aren't swatches. So every pixel whose alpha isn't 0 comes back within the limit of the
-  original, and every swatch exactly. Without the option they blank nothing.
-- *A whole pack.* `pack` succeeds only if the pictures are of one size, and it has saved the common
-  part, every addition and the settings that it packed to, or found the same bytes there already.
-- *Adding.* If `add` succeeds, then for each picture it has saved or read an addition of that name,
-  which decodes with the folder's common part to that picture, within the pack's settings. Those are
-  the ones in `settings.cws`, and any on the command line are the same. If the folder lists no such
-  file, they're the command line's, and have been saved. That it leaves a good addition alone and
-  doesn't refuse it is only tested, as are names that clash and an older pack's size.
-- *An older pack's limit.* Once the check of that limit has read a sound addition, it only accepts a
-  limit that a sound addition records. That `add` makes this check, that it looks through the whole
-  folder and that it accepts a right limit are only tested.
-- *Which pixels are swatches.* They're just the ones that a rectangle covers or the mask marks, and
-  a mask is only accepted if it marks a pixel. Reading a rectangle's four numbers, and the mask's
-  file, is only tested.
-- *Sharing never costs bytes.* No addition that's packed or added is larger than its variant stored
-  independently, and `pack`'s total is never larger than all of them stored independently. That it shares whenever that's smaller, and
-  that additions are small, is only tested.
-- *Another pack.* A shared addition is refused without a common part, or with one whose CRC-64 isn't
-  that of its own. An independent one isn't tied to a pack. Settings are refused unless they have the
-  CRC-64 of the common part beside them.
+**Proved.** The proofs start from the options and pictures once they've been read. Reading the command
+line, reading and writing a PNG file's pixels and chunks, naming the files and printing the report
+are only tested.
+- *Limit, swatches and colors.* Each addition that `pack` saves decodes, with the common part, to its
+  own picture: within the limit, with its swatches exact and with just its own color chunks. An
+  independent one needs no common part. `unpack` writes only the picture that it decoded.
+- *Hidden color.* In a pack with `--drop-hidden`, just the pixels whose alpha is 0 and that aren't
+  swatches are blanked, and the other rules measure those from clear black. Every other pixel is
+  measured from your original. In any other pack, nothing is blanked.
+- *Which pixels are swatches.* For `pack`, they're just the ones that a rectangle covers or the mask
+  marks, and a mask that marks nothing is refused.
+- *A whole pack.* If `pack` succeeds, the pictures are of one size, and the common part, every
+  addition and the settings have been saved, or were there already.
+- *Adding.* If `add` succeeds, each picture has an addition in the folder that gives it back within
+  the pack's settings. A `--limit` that you give, with or without `--drop-hidden`, matches those
+  settings, or is saved for an older pack. **That `add` matches or saves your `--swatch` and
+  `--swatch-mask` too is only tested.** So are accepting an addition that's already there, refusing
+  names that clash, and finding an older pack's size.
+- *Sharing never costs bytes.* No addition is larger than its variant stored independently, and
+  `pack`'s total is never larger than all of them stored independently. That it shares whenever
+  that's smaller, and that additions are small, is only tested.
+- *Another pack.* A shared addition, or a pack's settings, is refused unless the common part has the
+  CRC-64 of the one that it was made with. An independent addition isn't tied to a pack.
 - *Damage.* A common part, an addition or the settings are only decoded if the file's CRC-32 is right,
   and changing any one byte makes that wrong. Wider damage is only tested, and about one in four
   billion would pass a CRC-32. Neither checksum stops a forger, who can make a file that decodes to
@@ -171,13 +164,14 @@ saved settings holds because of these checks. That new files always pass them is
   packing, adding, `show` and writing a PNG file don't panic is only tested.
 - *Your files.* The program only reads files and folders, makes new ones, and locks and syncs a
   folder. It replaces and removes nothing, so adding changes no published byte.
-- A patch's correction brings a channel within the limit, and is zero if it already was.
-- The guess of PNG's Paeth filter is the standard's.
 
 **Only tested,** besides the jobs that are named above.
 - Published packs keep decoding to exactly the same pixels. `src/format/published.tests` pins opaque,
   cut-out and lossless packs, one with an overlay and color chunks, both kinds of mixing, and
   generated cells, ramps, patches and settings.
+- `add` refuses a limit that none of an older pack's additions was made with, and accepts a right one.
+  Just the comparison is proved, and not finding the additions, reading their limits or that `add`
+  makes the check. An independent addition from another pack counts as one of this pack's.
 - A logo, a backdrop or a profile that all the variants have is stored once, and an added colorway
   doesn't pay for it again.
 - `--drop-hidden` gives the bytes of pictures that were blanked by hand.
