@@ -58,3 +58,57 @@ Four bugs, none of which gave a wrong pixel, a panic or a lost file.
 - **Should `add` follow a link out of the pack's folder?** If `common.cwc` or an older pack's addition
   is such a link, it says "access is denied", with advice about package.stet. `unpack` follows it. A
   dangling link named `*.cwa` also stops `add` for an older pack. All of these exit with 1.
+
+## 2027-01-09, second review, at 2bfc0ff
+
+Two more bugs, both in the size of a pack. Neither gave a wrong pixel, a panic or a lost file.
+
+**Tried,** with the built program, where the first review hadn't looked:
+- 900 rendered scenes and 1,050 flat patterns, comparing each addition from `pack` with the one that
+  `add` makes of the same picture. Also large swatches, repeated pictures, blank, mirrored or shifted
+  ones among the colorways, JPEG noise, and recolored icons and one small photograph.
+- 7,500 tiny packs of extreme levels and limits, 16384x1, 1x16384, and 4,995 variants.
+- 4,952 PNG files from other programs, at limit 0. Each that it accepted came back as Go's decoder
+  reads it, and it refused only 16-bit and invalid ones.
+- 80 packs gave the same bytes on 1, 3 and 4 cores, from a debug and a release build, and from the
+  program at 0bb7903 (rule 14). Packs from the program at efd0868 decoded as before (rule 7), and
+  could be added to.
+- A write that fails midway, few file handles, odd output paths, and names that aren't UTF-8.
+- Still no real photographs of colorways.
+
+### Bugs, worst first
+
+1. **At the default limit, thirty colorways with flat shading can pack 58 times too large.**
+   - Input: thirty opaque 600x400 pictures, numbered `v` from 0, each with two materials in two
+     shades. At pixel (x, y), let `n = 2 * v + x // 300` and `s = 5 - (x + y) // 20 % 2`. Red, green
+     and blue are `(m * n % 256) * s // 5`, for `m` of 17, 43 and 61. Run `pack *.png -o shop`.
+   - Right: about 3.3 KB, since SPEC.md promises a small addition for each color, and these have no
+     print, noise or gloss. Packing the first two and adding the other 28 takes 3,298 bytes.
+   - Got: 190,177 bytes. The additions take 2.4 to 9.9 KB, and 14 are independent. Copies of the same
+     pictures, given to `add` for that very pack, all share and take 38 to 50 bytes.
+   - Seven of ten choices of `m` were 3 to 58 times too large, and it happens with as few as four
+     variants. So unlike the first review's bug 1, it needs neither limit 0 nor more than 32. That
+     bug also shows at limit 3 with such shading: 64 pictures took 27 KB in place of 8.7 KB.
+2. **With a large swatch, a higher limit makes a pack larger, even than a lossless one.**
+   - Input: `sample -o pictures`, and then `pack pictures/*.png -o shop --swatch 60,200,1080,480`,
+     which keeps the shoe exact and leaves the limit to the backdrop. A mask of the shoe does the same.
+   - Right: at most about 1,798,762 bytes. That's what `--limit 0` takes, and those files meet every
+     limit and swatch. Someone who allows more error does so to save bytes.
+   - Got: 3,173,849 bytes at the default limit, and 4,058,852 at limit 10, where the common part has
+     just one material. The median addition goes from 50 KB to 102 KB and 128 KB. Nothing warns of it.
+   - A 128x128 swatch at 400,440 also turns the limit around: the median addition is 6 KB at limit 3
+     and 16 KB at limit 20. A 16x16 one costs little.
+
+Mending either changes the bytes that `pack` writes, which rule 14 in NOTES.md forbids.
+
+### For the owner to decide
+
+- **Should one odd colorway make all the others pay for their logo?** Paste one 64x64 block of random
+  colors at 260,200 in the thirty 600-wide samples, and paint it plain red in just the last. The median
+  addition goes from 311 bytes to 6,747, and the pack from 49 KB to 236 KB. Packing 29 and adding the
+  last takes 50 KB. On a photographic backdrop, one picture whose red was off by one level took a pack
+  from 157 KB to 986 KB. README.md allows this, for what's "only in some variants". But NOTES.md says
+  that a region that differs in just one "goes in that variant's patches", so one of them has to give.
+- **Should `pack` report how many pixels a mask marked?** A black square painted on white marks
+  everything but the square, as README.md says. `pack` succeeded, and 216 of the 400 painted pixels
+  came back changed. Nothing in the report shows that the mask was the wrong way round.
