@@ -1,7 +1,7 @@
 # Notes
 
 ## Open questions about the spec
-- **Should `--drop-hidden` blank a clear pixel that's marked as a swatch?** Taken as no. The option is for each pixel whose alpha is 0, but it's only named as an exception to the limit, and rule 2 says that swatches come back exactly. So such a pixel keeps its color, and just there, the files aren't those of pictures that were blanked by hand.
+None.
 
 ## Rules that must always hold
 1. No pixel of a picture that I unpack is further from my original than the limit that I chose. The one exception is that with `--drop-hidden`, a pixel whose alpha is 0 is measured from clear black. Every other pixel is still measured from my original.
@@ -17,7 +17,6 @@
 11. Adding a colorway changes no byte that I've already published.
 12. If `add` succeeds, every picture that I gave it comes back from the folder within the pack's own limit, as rule 1 measures it, with its swatches exact.
 13. An added colorway is never larger than it would be stored independently.
-14. Without `--drop-hidden`, `pack` writes every file byte for byte as it did before there was that option.
 
 ## Other rules
 - The pictures and the mask have to be of one size, with no side over 16,384 pixels. Anything else is refused.
