@@ -547,3 +547,12 @@ test "--drop-hidden is one of the settings, even if no pixel is clear" with scen
     expect run_command("pack a.png b.png -o pack{first}").exit_code == 0
   })
 }
+
+test "an opaque picture comes back opaque" with scenarios {
+  scenarios.run(main, autostart: false, () => {
+    expect run_command("sample -o pics --count 1 --width 60") == CommandResult {}
+    expect run_command("pack pics/sneaker-01.png -o solo{each("", " --limit 20")}").exit_code == 0
+    expect run_command("unpack solo/sneaker-01.cwa -o back.png") == CommandResult {}
+    expect Set.of(picture_at("back.png").pixels.map(pixel => pixel[3])).keys() == [255]
+  })
+}
