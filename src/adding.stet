@@ -63,8 +63,8 @@ fn add(files: PictureFiles, options: AddOptions) {
   print_added(names, entries)
 }
 
-// Whether it gives the picture back, and is either no larger than that stored independently, or
-// was read from the folder.
+// Whether it gives the picture back. A new one also keeps its opacity, and is no larger than the
+// picture stored independently. Any other was read from the folder.
 spec fn Published.suits(
   self,
   entry: Entry,
@@ -75,9 +75,10 @@ spec fn Published.suits(
   addition.decode(entry.packed.file, @shared) returns decoded
     and is_faithful(original, decoded, tolerance)
     and if entry.is_new {
-      if addition.encode_independent(original, tolerance) returns alone {
-        entry.packed.file.size <= alone.size
-      }
+      keeps_opacity(original, decoded)
+        and if addition.encode_independent(original, tolerance) returns alone {
+          entry.packed.file.size <= alone.size
+        }
     } else {
       io.read(place(@folder, name)) returned entry.packed.file
     }

@@ -15,7 +15,7 @@ import ./png/png
 import ./portrait
 import ./sample { Sneaker }
 import ./swatches { Rectangle }
-import ./tolerance { Tolerance, is_faithful }
+import ./tolerance { Tolerance, is_faithful, keeps_opacity }
 
 part adding
 

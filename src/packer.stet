@@ -11,7 +11,7 @@ import ./learn/artwork { Artwork }
 import ./learn/learn
 import ./learn/likeness
 import ./picture { Picture }
-import ./tolerance { Tolerance, is_faithful }
+import ./tolerance { Tolerance, is_faithful, keeps_opacity }
 
 pub type Storage = shared | independent
 
@@ -68,6 +68,13 @@ pub fn pack(pictures: [Picture], tolerance: Tolerance) -> Pack {
     )
   }
 
+  claim every at in 0..pictures.size {
+    keeps_opacity(
+      pictures[at],
+      addition.decode(result.additions[at].file, common.decode_if_any(result.common)),
+    )
+  }
+
   // One that's reported as independent comes back with no common part.
   claim every at in 0..pictures.size {
     if result.additions[at].storage is :independent {
@@ -110,6 +117,7 @@ pub fn pack(pictures: [Picture], tolerance: Tolerance) -> Pack {
 // Returns the addition of one more picture, for a common part that's already published.
 pub fn add(original: Picture, shared: Common?, tolerance: Tolerance) -> Packed {
   claim is_faithful(original, addition.decode(result.file, shared), tolerance)
+  claim keeps_opacity(original, addition.decode(result.file, shared))
   claim if result.storage is :independent {
     is_faithful(original, addition.decode(result.file, none), tolerance)
   }

@@ -34,6 +34,7 @@ fn check_addition(
     }
 
     if tolerance.swatches[at] { expect decoded.pixels[at] == pixel }
+    if pixel[3] is 0 | 255 { expect decoded.pixels[at][3] == pixel[3] }
   }
 
   expect worst <= tolerance.limit and worst == added.worst_error
@@ -97,6 +98,26 @@ test "any mix of pictures keeps every promise" (
   for later in [sneaker.colorway(9), noise(pictures[0].width, pictures[0].height, seed)] {
     _ = add_and_check(later, packed, tolerance)
   }
+}
+
+test "opaque and clear pixels stay so, whatever alphas are beside them or in other variants" (
+  limit: u8,
+  seed: u8,
+) {
+  set_time_limit(120s)
+  var rng = random.new(seed), pictures = sneakers(5, 24)
+  alphas: [u8; 6] = [0, 1, limit, 255 - limit, 254, 255]
+  usual = List.filled_by(24 * 16 / 6, _ => alphas[rng.below(6)])
+  logo = noise(24, 3, seed)
+  for edit image in pictures {
+    image.pixels[..24 * 3].copy_from(logo.pixels)
+    for at, edit pixel in image.pixels {
+      pixel[3] = if rng.below(30) == 0 { alphas[rng.below(6)] } else { usual[at / 6] }
+    }
+  }
+
+  tolerance = Tolerance.without_swatches(limit, 24 * 16)
+  _ = add_and_check(pictures[4], pack_and_check(pictures[..4], tolerance), tolerance)
 }
 
 test "each variant keeps its own color chunks, and they count in its cost" (

@@ -32,6 +32,14 @@ pub spec fn is_faithful(original: Picture, decoded: Picture, tolerance: Toleranc
     }
 }
 
+// What a new addition promises besides: fully opaque pixels stay so, and so do fully clear ones.
+// One that's already published may not keep this, and is still faithful.
+pub spec fn keeps_opacity(original: Picture, decoded: Picture) -> Bool {
+  decoded.pixels.size == original.pixels.size and every at, pixel in original.pixels {
+    if pixel[3] == 0 or pixel[3] == 255 { decoded.pixels[at][3] == pixel[3] }
+  }
+}
+
 // Returns the largest error in the decoded picture, or none if it breaks the promise.
 pub fn Tolerance.check(self, original: Picture, decoded: Picture) -> u8? {
   require @swatches.size == original.pixels.size
