@@ -15,8 +15,9 @@ None.
 9. A picture that I unpack has its own original's color chunks, and no others.
 10. What all my variants have in common is downloaded once. Where a common part wouldn't save its own size, rule 4 comes first, and `add` shares only what the common part already holds.
 11. Adding a colorway changes no byte that I've already published.
-12. If `add` succeeds, every picture that I gave it comes back from the folder within the pack's own limit, as rule 1 measures it, with its swatches exact.
+12. If `add` succeeds, every picture that I gave it comes back from the folder within the pack's own limit, as rule 1 measures it, with its swatches exact. One that's already there needn't meet rule 14.
 13. An added colorway is never larger than it would be stored independently.
+14. In a new addition, from `pack` or `add`, fully opaque pixels stay fully opaque, and fully clear ones stay fully clear, at any limit.
 
 ## Other rules
 - The pictures and the mask have to be of one size, with no side over 16,384 pixels. Anything else is refused.
@@ -25,6 +26,7 @@ None.
 - A grayscale picture with an iCCP chunk is refused, unless that chunk is one that's ignored.
 - Other metadata, including orientation, is dropped, and of an animated PNG file only the still picture is kept.
 - The swatches apply to every variant.
+- An alpha from 1 to 254 only has to meet the limit, so it may come back as 0 or 255.
 - Without `--drop-hidden`, the color of a fully transparent pixel meets the limit too.
 - With it, the report, the common part and the additions are those of pictures that were blanked by hand, apart from swatches. "Stored independently" in rules 4 and 13 then means with the option too.
 - `--drop-hidden` is one of a pack's settings, even if no picture had a clear pixel, and is off in settings from before there was that option. `add` follows it, also in deciding what's already there.

@@ -16,7 +16,8 @@ Build it with `stet release -o out/colorway`, and put `out` on your PATH. Then:
     colorway show pack/common.cwc -o found     # draws the materials, shading and logos that it found
 
 - `--limit` is how far any channel of any pixel may be off, in levels of 255. It's 3 by default, and
-  0 is lossless. At 3 a soft shadow can show faint bands, which a lower limit removes.
+  0 is lossless. At 3 a soft shadow can show faint bands, which a lower limit removes. At any limit,
+  alpha 255 comes back as 255, and alpha 0 as 0.
 - `--swatch LEFT,TOP,WIDTH,HEIGHT` keeps a rectangle exact, and may be repeated. `--swatch-mask PNG`
   does so for each pixel that isn't black or fully transparent in that picture, and a mask with no
   such pixel is refused. Apart from `--swatch`, an option that takes a value is refused if it's
@@ -54,6 +55,9 @@ leave it out:
   again.
 - A picture whose addition is there, and gives that picture within the settings, is left alone and
   reported as `already there`. So you can give it the whole folder, or repeat an interrupted run.
+- A pack that's already published may have opaque pixels that come back slightly see-through. Its
+  additions still count as `already there`. If its common part has such a logo or backdrop, each new
+  addition corrects that, which took 80 bytes for a 64x64 logo, and 700 for a 600x400 photograph.
 - `pack` saves the pictures' size, the limit, the swatch pixels and `--drop-hidden` in
   `settings.cws`, and `add` uses those. Keep it with the pack. Pages and `unpack` don't need it, and
   it's in no report or total.
@@ -127,10 +131,10 @@ materials in the first row of the first table, and 11 to 14 in the others.
 ## What's proved, checked and tested
 
 **Checked on every run.** Before they save anything, `pack` and `add` decode each new addition, as a
-page would. They stop unless every pixel is within the limit, every swatch pixel is exact and the
-color chunks are the original's. New settings are read back and compared too. The rules below about
-limits, swatches, colors and saved settings hold because of these checks. That new files always pass
-them is only tested.
+page would. They stop unless every pixel is within the limit, every swatch pixel is exact, every
+alpha of 0 or 255 is kept and the color chunks are the original's. New settings are read back and
+compared too. The rules below about limits, swatches, opacity, colors and saved settings hold because
+of these checks. That new files always pass them is only tested.
 
 **Proved.** The proofs start from the options and pictures once they've been read. Reading the command
 line, reading and writing a PNG file's pixels and chunks, naming the files and printing the report
@@ -138,6 +142,8 @@ are only tested.
 - *Limit, swatches and colors.* Each addition that `pack` saves decodes, with the common part, to its
   own picture: within the limit, with its swatches exact and with just its own color chunks. An
   independent one needs no common part. `unpack` writes only the picture that it decoded.
+- *Opacity.* In each addition that `pack` or `add` makes, decoded with the pack's common part, fully
+  opaque pixels are fully opaque, and fully clear ones are fully clear.
 - *Hidden color.* In a pack with `--drop-hidden`, just the pixels whose alpha is 0 and that aren't
   swatches are blanked, and the other rules measure those from clear black. Every other pixel is
   measured from your original. In any other pack, nothing is blanked.

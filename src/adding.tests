@@ -3,6 +3,7 @@ import server/scenarios {
   CommandResult, check_concurrent, main_host, power_loss, read_file_bytes, remove_file, run_command,
   write_file,
 }
+import ./format/published { golden_file }
 
 // Red, green and blue are in a pack, with these options. pink.png and gray.png aren't yet.
 fn with_pack(options: Str, scene: fn()) {
@@ -555,5 +556,39 @@ test "three small samples are packed and added, with --drop-hidden and without" 
       "add pics/sneaker-02.png -o plain --limit 3 --drop-hidden",
       "plain/settings.cws: it has limit 3, 0 swatch pixels and no --drop-hidden, which the options don't match",
     )
+  })
+}
+
+// This file was published with alpha 252 at most of its pixels.
+test "a published addition that's see-through is still already there" with scenarios {
+  scenarios.run(main, autostart: false, () => {
+    write_file("old.png", golden_file("original.png"))
+    write_file("pack/old.cwa", golden_file("independent.cwa"))
+    write_file("pack/common.cwc", "")
+    expect run_command("unpack pack/old.cwa -o out.png") == CommandResult {}
+    expect picture_at("old.png").pixels[0][3] == 255 and picture_at("out.png").pixels[0][3] == 252
+    expect run_command("add old.png -o pack -e 10").stdout.contains("already there")
+  })
+}
+
+test "a colorway is opaque even where a published common part's logo isn't" with scenarios {
+  scenarios.run(main, autostart: false, () => {
+    for name in ["common.cwc", "plain.cwa"] {
+      write_file("pack/{name}", golden_file("tagged/{name}"))
+    }
+
+    expect run_command("unpack pack/plain.cwa -c pack/common.cwc -o old.png") == CommandResult {}
+    var opaque = picture_at("old.png")
+    expect opaque.pixels.count(pixel => pixel[3] == 252) > 300
+    for edit pixel in opaque.pixels {
+      if pixel[3] == 252 { pixel[3] = 255 }
+    }
+
+    write_file("new.png", png.encode(opaque))
+    expect run_command("add new.png -o pack -e 4").stdout.contains(" shared, ")
+    expect run_command("unpack pack/new.cwa -c pack/common.cwc -o out.png") == CommandResult {}
+    for at, pixel in picture_at("out.png").pixels {
+      if opaque.pixels[at][3] == 255 { expect pixel[3] == 255 }
+    }
   })
 }

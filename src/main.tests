@@ -420,10 +420,11 @@ test "show draws the materials and the shading" with scenarios {
   })
 }
 
-test "a lone picture with no color chunks packs to the first version's bytes" with scenarios {
+test "a lone picture with no color chunks packs to the same bytes on any machine" with scenarios {
   (options, size, worst_error, fingerprint) = each(
-    (" --limit 255", "   22", 255, "cea0240acbc2a3bc"),
-    ("", "1,018", 3, "59f1aa26aad47d44"),
+    (" --limit 255", "   24", 246, "4941c2d1ca5bad58"),
+    (" --limit 20", "  497", 20, "41c73cfda39a0005"),
+    ("", "1,018", 3, "3025120f8b37b613"),
     (" --swatch-mask pics/sneaker-02.png", "1,647", 0, "ab4508ca084591f5"),
   )
 
@@ -440,16 +441,16 @@ test "a lone picture with no color chunks packs to the first version's bytes" wi
   })
 }
 
-test "a picture that was unpacked wholly clear marks nothing" with scenarios {
+test "a picture that was unpacked wholly black marks nothing" with scenarios {
   swatch = each("", " --swatch 20,20,4,4")
   scenarios.run(main, autostart: false, () => {
     expect run_command("sample -o pics --count 2 --width 60") == CommandResult {}
     expect run_command("pack pics/sneaker-01.png -o flat --limit 255").exit_code == 0
-    expect run_command("unpack flat/sneaker-01.cwa -o clear.png") == CommandResult {}
+    expect run_command("unpack flat/sneaker-01.cwa -o black.png") == CommandResult {}
 
     pictures = "pics/sneaker-01.png pics/sneaker-02.png"
-    expect run_command("pack {pictures} -o pack{swatch} --swatch-mask clear.png")
-      == refusal("clear.png: it marks nothing, since black and clear pixels aren't marks")
+    expect run_command("pack {pictures} -o pack{swatch} --swatch-mask black.png")
+      == refusal("black.png: it marks nothing, since black and clear pixels aren't marks")
     expect read_file_bytes("pack/sneaker-01.cwa") is none
       and read_file_bytes("pack/common.cwc") is none
   })
@@ -554,5 +555,6 @@ test "an opaque picture comes back opaque" with scenarios {
     expect run_command("pack pics/sneaker-01.png -o solo{each("", " --limit 20")}").exit_code == 0
     expect run_command("unpack solo/sneaker-01.cwa -o back.png") == CommandResult {}
     expect Set.of(picture_at("back.png").pixels.map(pixel => pixel[3])).keys() == [255]
+    expect run_command("add pics/sneaker-01.png -o solo").stdout.contains("already there")
   })
 }

@@ -11,7 +11,7 @@ import ./learn/artwork { Artwork }
 import ./learn/learn
 import ./learn/likeness
 import ./picture { Picture }
-import ./tolerance { Tolerance, is_faithful, keeps_opacity }
+import ./tolerance { Tolerance, is_faithful, is_opacity_kept, keeps_opacity }
 
 pub type Storage = shared | independent
 
@@ -293,6 +293,7 @@ fn refused_new_common(refusal: Refusal) -> never {
 fn checked(draft: Draft, shared: Common?, original: Picture, tolerance: Tolerance) -> Packed {
   claim result.file == draft.file and result.storage == draft.storage
   claim is_faithful(original, addition.decode(result.file, shared), tolerance)
+  claim keeps_opacity(original, addition.decode(result.file, shared))
   claim if result.storage is :independent {
     is_faithful(original, addition.decode(result.file, none), tolerance)
   }
@@ -305,5 +306,6 @@ fn checked(draft: Draft, shared: Common?, original: Picture, tolerance: Toleranc
   }
 
   worst_error = tolerance.check(original, decoded) else panic("a new addition broke the limit")
+  if not is_opacity_kept(original, decoded) { panic("a new addition lost its opacity") }
   Packed { file: draft.file, storage: draft.storage, worst_error }
 }

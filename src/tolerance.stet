@@ -40,6 +40,26 @@ pub spec fn keeps_opacity(original: Picture, decoded: Picture) -> Bool {
   }
 }
 
+pub fn is_opacity_kept(original: Picture, decoded: Picture) -> Bool {
+  require decoded.pixels.size == original.pixels.size
+  claim result == keeps_opacity(original, decoded)
+
+  for at, pixel in original.pixels {
+    if loses_opacity(decoded.pixels[at], pixel) { return false }
+  }
+
+  true
+}
+
+pub inline fn loses_opacity(found: Pixel, wanted: Pixel) -> Bool {
+  wanted[3] is 0 | 255 and found[3] != wanted[3]
+}
+
+// Whether a new file has to correct this pixel.
+pub inline fn is_miss(found: Pixel, wanted: Pixel, limit: Int) -> Bool {
+  error_between(found, wanted) > limit or loses_opacity(found, wanted)
+}
+
 // Returns the largest error in the decoded picture, or none if it breaks the promise.
 pub fn Tolerance.check(self, original: Picture, decoded: Picture) -> u8? {
   require @swatches.size == original.pixels.size
@@ -73,6 +93,21 @@ pub inline fn correction(guess: u8, wanted: u8, limit: u8) -> Int {
   if gap <= limit { return 0 }
   steps = Int((gap + u32(limit)) / (2 * u32(limit) + 1))
   if wanted > guess { steps } else { -steps }
+}
+
+// An alpha of 0 or 255 has to be met exactly. It's reached by stepping past it, since a corrected
+// level stops there.
+pub inline fn alpha_correction(guess: u8, wanted: u8, limit: u8) -> Int {
+  claim (Int(corrected(guess, result, limit)) - Int(wanted)).abs() <= limit
+  claim if wanted == 0 or wanted == 255 { corrected(guess, result, limit) == wanted }
+  claim -255 <= result <= 255
+
+  step = 2 * Int(limit) + 1
+  match wanted {
+    0 => -Int(guess).ceil_div(step)
+    255 => (255 - Int(guess)).ceil_div(step)
+    else => correction(guess, wanted, limit)
+  }
 }
 
 // The last step may pass black or white, and stopping there only brings it closer to the target.

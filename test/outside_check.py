@@ -59,3 +59,4 @@ for limit in (0, 4):
             is_swatch = is_covered or mask[at] in shown[:2]
             error = max(abs(a - b) for a, b in zip(before, after))
             assert error <= (0 if is_swatch else limit), (limit, number, at, before, after)
+            assert before[3] not in (0, 255) or after[3] == before[3], (limit, number, at, before, after)

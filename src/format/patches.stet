@@ -4,7 +4,7 @@
 // Each row of tiles has its tiles' modes, and then the pixels of those that aren't kept, a whole
 // line at a time. A pixel has a guess, which depends on the mode, and a correction to that guess.
 import ../picture { Picture, Pixel, error_between }
-import ../tolerance { Tolerance, corrected, correction }
+import ../tolerance { Tolerance, alpha_correction, corrected, correction, is_miss, loses_opacity }
 import ./coder { Coder, NumberOdds, Odds, Reader, Writer, code_number, code_symbol }
 
 part tile_choice
@@ -266,9 +266,7 @@ inline fn code_pixel<C: Coder>(
   limit: u8,
   is_linked: Bool,
 ) -> (Pixel, u8) {
-  if not coder.bit(edit odds.is_corrected, error_between(guess, wanted) > limit) {
-    return (guess, 0)
-  }
+  if not coder.bit(edit odds.is_corrected, is_miss(guess, wanted, limit)) { return (guess, 0) }
 
   var pixel = guess, effort = 0, previous = 0
   for done, channel in [1, 0, 2, 3] {
@@ -279,7 +277,14 @@ inline fn code_pixel<C: Coder>(
     }
 
     history = if effort == 0 { 5 } else { previous.clamp(-2, 2) + 2 }
-    needed = if C.is_writer { correction(pixel[channel], wanted[channel], limit) } else { 0 }
+    needed = if not C.is_writer {
+      0
+    } else if channel == 3 {
+      alpha_correction(pixel[channel], wanted[channel], limit)
+    } else {
+      correction(pixel[channel], wanted[channel], limit)
+    }
+
     previous = code_number(edit coder, edit odds.corrections[channel][history], needed)
     pixel[channel] = corrected(pixel[channel], previous, limit)
     effort += previous.abs()

@@ -24,7 +24,7 @@ inline fn count_misses(base: [Pixel], target: Target, start: Int, end: Int) -> I
   var misses = 0
   for at in start..end {
     limit = if target.swatches[at] { 0 } else { target.limit }
-    misses += Int(error_between(base[at], target.pixels[at]) > limit)
+    misses += Int(is_miss(base[at], target.pixels[at], limit))
   }
 
   misses
@@ -59,6 +59,7 @@ fn cheapest_mode(
 
       (painted, _) = guess_from_neighbors(target.pixels, width, x, y)
       nudge += rough_cost(error_between(base.pixels[at], wanted), step)
+      nudge += Int(loses_opacity(base.pixels[at], wanted))
       follow += rough_cost(Int(error_between(followed, wanted)) + step / 4, step)
       repaint += rough_cost(Int(error_between(painted, wanted)) + step / 4, step)
     }

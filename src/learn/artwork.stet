@@ -3,8 +3,8 @@ import parallel
 import ../format/common { Layout }
 import ../format/patches { tile_side }
 import ../format/ramp { Ramp }
-import ../picture { Picture, error_between }
-import ../tolerance { Tolerance }
+import ../picture { Picture }
+import ../tolerance { Tolerance, is_miss }
 
 const band_size = 16_384
 
@@ -57,7 +57,7 @@ pub fn Artwork.mark_misses(
       (cell, wanted) = (layout.cells[at], @first.pixels[at])
       limit = Int(tolerance.limit_at(at)) + if @may_be_chance(at) { most_grain } else { 0 }
       for lane, palette in palettes {
-        if error_between(layout.pixel_of(cell, palette), wanted) > limit
+        if is_miss(layout.pixel_of(cell, palette), wanted, limit)
             and pictures[variants[lane]].pixels[at] == wanted {
           is_missed = true
           break
