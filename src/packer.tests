@@ -461,3 +461,25 @@ test "an added colorway doesn't pay for the soft edge of a plain color that the 
 
   expect extra_cost_of_adding(pictures, 3) <= 10
 }
+
+fn size_of(packed: Pack) -> Int {
+  packed.common.size + packed.additions.sum(added => added.file.size)
+}
+
+// Two materials side by side, each with diagonal stripes of two shades.
+fn flat_shaded(variant: Int) -> Picture {
+  pixels: List<Pixel> = List.filled_by(600 * 400, at => {
+    (x, y) = (at % 600, at / 600)
+    (color, shade) = (2 * variant + x / 300, 5 - (x + y) / 20 % 2)
+    levels = [17, 43, 61].map(factor => u8(factor * color % 256 * shade / 5))
+    [levels[0], levels[1], levels[2], 255]
+  })
+
+  Picture { width: 600, height: 400, pixels }
+}
+
+test "thirty colorways with flat shading take under 5,000 bytes" {
+  set_time_limit(120s)
+  packed = pack(List.filled_by(30, flat_shaded), Tolerance.without_swatches(3, 600 * 400))
+  expect size_of(packed) < 5000
+}
