@@ -99,6 +99,13 @@ pub fn pack(pictures: [Picture], tolerance: Tolerance) -> Pack {
     }
   }
 
+  // Nor is one over twice what `add` would make of its picture, with the same common part.
+  claim every at in 0..pictures.size {
+    if add(pictures[at], common.decode_if_any(result.common), tolerance) returns added {
+      result.additions[at].file.size <= 2 * added.file.size
+    }
+  }
+
   plan = if pictures.size > 1 and worthwhile_sharing(pictures, tolerance) is some(sharing) {
     sharing
   } else {

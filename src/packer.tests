@@ -483,3 +483,49 @@ test "thirty colorways with flat shading take under 5,000 bytes" {
   packed = pack(List.filled_by(30, flat_shaded), Tolerance.without_swatches(3, 600 * 400))
   expect size_of(packed) < 5000
 }
+
+// 48x40 colorways of up to three materials side by side, each with stripes of up to three shades.
+fn striped(count: Int, seed: Int) -> List<Picture> {
+  var rng = random.new(seed)
+  materials = rng.between(1, 3)
+  percents = [100] + List.filled_by(rng.below(3), _ => rng.between(60, 95))
+  List.filled_by(count, _ => {
+    colors = List.filled_by(materials, _ => Design.random_colors.pixel_at(0, 0, edit rng))
+    pixels = List.filled_by(48 * 40, at => {
+      var pixel = colors[at % 48 * materials / 48]
+      percent = percents[(at % 48 + at / 48) / 7 % percents.size]
+      for edit level in pixel[..3] { level = u8(level * percent / 100) }
+      pixel
+    })
+
+    Picture { width: 48, height: 40, pixels }
+  })
+}
+
+test "no addition is over twice what add makes, at any limit and number of variants" (
+  count: u8,
+  limit: u8,
+  seed: u8,
+) {
+  set_time_limit(240s)
+  pictures = striped([2, 4, 6, 12, 30, 34][count % 6], seed)
+  tolerance = Tolerance.without_swatches(limit, 48 * 40)
+  packed = pack(pictures, tolerance)
+  shared = common.decode_if_any(packed.common)
+  for at, original in pictures {
+    expect packed.additions[at].file.size <= 2 * add(original, shared, tolerance).file.size
+  }
+}
+
+test "plain colors need no patches in the variants past a signature's lanes, even at limit 0" {
+  set_time_limit(120s)
+  var rng = random.new(1)
+  pictures = List.filled_by(64, _ => {
+    colors = List.filled_by(4, _ => Design.random_colors.pixel_at(0, 0, edit rng))
+    pixels = List.filled_by(150 * 100, at => colors[(at % 150 + at / 150) / 20 % 4])
+    Picture { width: 150, height: 100, pixels }
+  })
+
+  packed = pack(pictures, Tolerance.without_swatches(0, 150 * 100))
+  expect (packed.additions.map(added => added.file.size).max() else 0) < 150
+}
