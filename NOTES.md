@@ -18,6 +18,7 @@ None.
 12. If `add` succeeds, every picture that I gave it comes back from the folder within the pack's own limit, as rule 1 measures it, with its swatches exact. One that's already there needn't meet rule 14.
 13. An added colorway is never larger than it would be stored independently.
 14. In a new addition, from `pack` or `add`, fully opaque pixels stay fully opaque, and fully clear ones stay fully clear, at any limit.
+15. At any limit and number of variants, no addition from `pack` is over twice what `add` would make of that picture for the same pack.
 
 ## Other rules
 - The pictures and the mask have to be of one size, with no side over 16,384 pixels. Anything else is refused.

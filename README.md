@@ -121,7 +121,8 @@ materials in the first row of the first table, and 11 to 14 in the others.
   material's points lie along a curve. Curves are grown from seeds, and each pixel gets a place on
   one, or at a smooth edge, a mix of two. Pixels that are the same in every variant, and that no ramp
   paints well enough, go in an overlay that's laid over the ramps. An added colorway's ramps are
-  fitted to the finished common part, and then tuned to leave the fewest pixels to patch.
+  fitted to the finished common part, and then tuned to leave the fewest pixels to patch. `pack` tries
+  that for each of its own too, and keeps the smaller addition.
 - `src/format` has the three kinds of file. One description of each serves for writing and reading.
   A file is of the second version only if it has color chunks or an overlay, or is settings with
   `--drop-hidden`. A program from before those refuses it.

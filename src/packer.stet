@@ -2,7 +2,7 @@
 // it.
 import crc
 import parallel
-import ./color_chunks
+import ./color_chunks { ColorChunks }
 import ./format/addition
 import ./format/common { Common }
 import ./format/envelope { Refusal }
@@ -23,8 +23,9 @@ pub data Pack { common: List<u8>, material_count: Int, additions: List<Packed> }
 // What a common part holds besides color chunks, in the order that they're tried.
 type Scope = materials | artwork_only
 
-// A pack that hasn't been checked yet.
-data Plan { common: List<u8>, additions: List<Draft> }
+// A pack that hasn't been checked yet. A bare one's common part holds nothing from the pictures.
+// Noise can still cost a little less with it, but that's no reason to depend on a second file.
+data Plan { common: List<u8>, additions: List<Draft>, is_bare: Bool = false }
 
 // A stray is a variant that sharing doesn't even halve, such as a picture of something else. Both
 // of these marks go by the pixels alone, since any picture can share a profile.
@@ -135,13 +136,7 @@ pub fn add(original: Picture, shared: Common?, tolerance: Tolerance) -> Packed {
   }
 
   draft = if shared is some(given) {
-    sharing = addition.encode_shared(
-      original,
-      tolerance,
-      given,
-      learn.ramps_for(original, given, tolerance),
-    )
-    smaller_of(sharing, original, tolerance)
+    smaller_of(fitted_addition(original, given, tolerance), original, tolerance)
   } else {
     independent(original, tolerance)
   }
@@ -160,6 +155,11 @@ pub fn recognize(file: [u8], original: Picture, shared: Common?, tolerance: Tole
   worst_error = try tolerance.check(original, addition.decode(file, shared))
   storage: Storage = if addition.is_shared(file) { :shared } else { :independent }
   Packed { file, storage, worst_error }
+}
+
+// Returns a shared addition whose ramps are fitted to the finished common part.
+fn fitted_addition(original: Picture, shared: Common, tolerance: Tolerance) -> List<u8> {
+  addition.encode_shared(original, tolerance, shared, learn.ramps_for(original, shared, tolerance))
 }
 
 fn independent(original: Picture, tolerance: Tolerance) -> Draft {
@@ -181,7 +181,7 @@ fn worthwhile_sharing(pictures: [Picture], tolerance: Tolerance) -> Plan? {
   alike = likeness.alike(pictures)
   for scope in Scope.all {
     plan = best_plan(pictures, alike, tolerance, scope)
-    if pays_for_common(plan, pictures, tolerance) { return plan }
+    if not plan.is_bare and pays_for_common(plan, pictures, tolerance) { return plan }
   }
 
   none
@@ -234,12 +234,16 @@ fn plan_sharing(pictures: [Picture], teachers: [Int], tolerance: Tolerance, scop
   file = common.encode(learned.layout, chunks, overlay_bytes)
   shared = common.decode(file) catch e { refused_new_common(e) }
   additions = parallel.filled_by(pictures.size, at => {
-    sharing = addition.encode_shared(pictures[at], tolerance, shared, learned.ramps[at])
+    // The ramps that were learned with the layout are sometimes better, and sometimes far worse.
+    taught = addition.encode_shared(pictures[at], tolerance, shared, learned.ramps[at])
+    fitted = fitted_addition(pictures[at], shared, tolerance)
+    sharing = if fitted.size < taught.size { fitted } else { taught }
     chunk_savings = addition.chunk_savings(pictures[at].color_chunks, shared)
     smaller_of(sharing, pictures[at], tolerance, chunk_savings)
   })
 
-  Plan { common: file, additions }
+  is_bare = scope is :artwork_only and overlay_bytes.is_empty() and chunks == ColorChunks {}
+  Plan { common: file, additions, is_bare }
 }
 
 // A tie goes to the independent file, which needs no other download.

@@ -21,10 +21,14 @@ simd fn Search.finish(self, material: Int, limit: u8) -> Material {
     if sample.material == material { won.push(@match_of(@curves[material], index)) }
   }
 
-  // A pixel at a border has to be closer to count, since it may hold a little of its neighbor.
+  // A pixel at a border has to be closer to count, since it may hold a little of its neighbor. An
+  // inner one that needs no patch always counts, since no other material was sought for it.
   reach = 2 * distance_at_rank(won, won.size / 2) + @panel.variants.size
-  trusted =
-    won.filter(found => found.distance <= reach * (1 + Int(@samples[found.sample].is_inner)))
+  trusted = won.filter(found => {
+    if not @samples[found.sample].is_inner { return found.distance <= reach }
+    found.distance <= 2 * reach or found.cost <= negligible_cost
+  })
+
   members = spread(trusted, members_in_last_fit, found => found.shade)
 
   options = Fineness.all.map(fineness => {

@@ -17,9 +17,8 @@ import ./unmixing
 const members_in_a_fit = 4000
 
 // With thousands of members at one shade, as a plain color has, a fit's sums lose too much to
-// rounding, and its ramp can miss them all. Only `add` has this limit, since it would change the
-// bytes that `pack` gives.
-const most_of_a_shade_to_add = 64
+// rounding, and its ramp can miss them all.
+const most_of_a_shade = 64
 
 // `ramps` has a list for each variant, with a ramp for each material. `covered` marks the pixels
 // that the overlay has to hold, which are the same in all the teachers.
@@ -86,7 +85,7 @@ pub fn ramps_for(original: Picture, shared: Common, tolerance: Tolerance) -> Lis
   panel = Panel { width: original.width, height: original.height, variants: [original.pixels[..]] }
   covered = shared.covered()
 
-  var ramps = fit_to_layout(panel, shared.layout, covered, most_of_a_shade_to_add)
+  var ramps = fit_to_layout(panel, shared.layout, covered)
     .map(stops => Ramp { stops: stops.map(stop => stop.color(0)) })
   unmixing.fit_hidden(
     edit ramps,
@@ -94,7 +93,7 @@ pub fn ramps_for(original: Picture, shared: Common, tolerance: Tolerance) -> Lis
     shared.layout,
     covered,
     members_in_a_fit,
-    most_of_a_shade_to_add,
+    most_of_a_shade,
   )
   tuning.tune(edit ramps, original, shared.layout, covered, tolerance)
   ramps
@@ -119,12 +118,7 @@ fn deal(stops: [Signature], variants: [Int], edit ramps: [List<Ramp>]) {
 }
 
 // Returns the stops of each material. `missed` marks artwork that no material paints.
-fn fit_to_layout(
-  panel: Panel,
-  layout: Layout,
-  missed: [Bool],
-  most_of_a_shade: Int? = none,
-) -> List<List<Signature>> {
+fn fit_to_layout(panel: Panel, layout: Layout, missed: [Bool]) -> List<List<Signature>> {
   var pixels = List.filled(layout.materials.size, List<Int>())
   for at, cell in layout.cells {
     if cell.share == 0 and not missed[at] { pixels[cell.tone.material].push(at) }
