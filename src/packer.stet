@@ -8,7 +8,7 @@ import ./format/common { Common }
 import ./format/envelope { Refusal }
 import ./format/overlay
 import ./learn/artwork { Artwork }
-import ./learn/learn
+import ./learn/learn { Fitter }
 import ./learn/likeness
 import ./picture { Picture }
 import ./tolerance { Tolerance, is_faithful, is_opacity_kept, keeps_opacity }
@@ -136,7 +136,7 @@ pub fn add(original: Picture, shared: Common?, tolerance: Tolerance) -> Packed {
   }
 
   draft = if shared is some(given) {
-    smaller_of(fitted_addition(original, given, tolerance), original, tolerance)
+    smaller_of(fitted_addition(original, Fitter.of(given), tolerance), original, tolerance)
   } else {
     independent(original, tolerance)
   }
@@ -158,8 +158,8 @@ pub fn recognize(file: [u8], original: Picture, shared: Common?, tolerance: Tole
 }
 
 // Returns a shared addition whose ramps are fitted to the finished common part.
-fn fitted_addition(original: Picture, shared: Common, tolerance: Tolerance) -> List<u8> {
-  addition.encode_shared(original, tolerance, shared, learn.ramps_for(original, shared, tolerance))
+fn fitted_addition(original: Picture, fitter: Fitter, tolerance: Tolerance) -> List<u8> {
+  addition.encode_shared(original, tolerance, fitter.shared, fitter.ramps_for(original, tolerance))
 }
 
 fn independent(original: Picture, tolerance: Tolerance) -> Draft {
@@ -233,10 +233,11 @@ fn plan_sharing(pictures: [Picture], teachers: [Int], tolerance: Tolerance, scop
   overlay_bytes = overlay.encode(pictures[teachers[0]], tolerance, learned.covered)
   file = common.encode(learned.layout, chunks, overlay_bytes)
   shared = common.decode(file) catch e { refused_new_common(e) }
+  fitter = Fitter.of(shared)
   additions = parallel.filled_by(pictures.size, at => {
     // The ramps that were learned with the layout are sometimes better, and sometimes far worse.
     taught = addition.encode_shared(pictures[at], tolerance, shared, learned.ramps[at])
-    fitted = fitted_addition(pictures[at], shared, tolerance)
+    fitted = fitted_addition(pictures[at], fitter, tolerance)
     sharing = if fitted.size < taught.size { fitted } else { taught }
     chunk_savings = addition.chunk_savings(pictures[at].color_chunks, shared)
     smaller_of(sharing, pictures[at], tolerance, chunk_savings)

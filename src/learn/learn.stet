@@ -50,7 +50,7 @@ pub fn learn(pictures: [Picture], teachers: [Int], tolerance: Tolerance) -> Lear
 
   others = List.filled_by(pictures.size, at => at).filter(variant => not chosen.has(variant))
   for batch in others.chunks(lanes) {
-    for stops in fit_to_layout(panel_of(pictures, batch), layout, missed) {
+    for stops in fit_to_layout(panel_of(pictures, batch), layout, members_of(layout, missed)) {
       deal(stops, batch, edit ramps)
     }
   }
@@ -80,22 +80,25 @@ pub fn artwork_only(pictures: [Picture], teachers: [Int], tolerance: Tolerance) 
   Learned { layout, ramps, covered: artwork.cover(missed) }
 }
 
-// Returns the ramps of a picture that's added to a finished common part.
-pub fn ramps_for(original: Picture, shared: Common, tolerance: Tolerance) -> List<Ramp> {
-  panel = Panel { width: original.width, height: original.height, variants: [original.pixels[..]] }
-  covered = shared.covered()
+// Fits ramps to a finished common part. It holds what's the same for every picture.
+pub type Fitter { pub readonly shared: read Common, covered: List<Bool>, members: List<List<Int>> }
 
-  var ramps = fit_to_layout(panel, shared.layout, covered)
+pub fn Fitter.of(shared: Common) -> Fitter {
+  covered = shared.covered()
+  Fitter { shared, members: members_of(shared.layout, covered), covered }
+}
+
+pub fn Fitter.ramps_for(self, original: Picture, tolerance: Tolerance) -> List<Ramp> {
+  panel = Panel { width: original.width, height: original.height, variants: [original.pixels[..]] }
+  layout = @shared.layout
+
+  var ramps = fit_to_layout(panel, layout, @members)
     .map(stops => Ramp { stops: stops.map(stop => stop.color(0)) })
-  unmixing.fit_hidden(
-    edit ramps,
-    original,
-    shared.layout,
-    covered,
-    members_in_a_fit,
-    most_of_a_shade,
-  )
-  tuning.tune(edit ramps, original, shared.layout, covered, tolerance)
+  if @members.any(pixels => pixels.is_empty()) {
+    unmixing.fit_hidden(edit ramps, original, layout, @covered, members_in_a_fit, most_of_a_shade)
+  }
+
+  tuning.tune(edit ramps, original, layout, @covered, tolerance)
   ramps
 }
 
@@ -117,24 +120,30 @@ fn deal(stops: [Signature], variants: [Int], edit ramps: [List<Ramp>]) {
   }
 }
 
-// Returns the stops of each material. `missed` marks artwork that no material paints.
-fn fit_to_layout(panel: Panel, layout: Layout, missed: [Bool]) -> List<List<Signature>> {
+// Returns the positions of the pixels that each material is fitted to. `missed` marks artwork that
+// no material paints.
+fn members_of(layout: Layout, missed: [Bool]) -> List<List<Int>> {
   var pixels = List.filled(layout.materials.size, List<Int>())
   for at, cell in layout.cells {
     if cell.share == 0 and not missed[at] { pixels[cell.tone.material].push(at) }
   }
 
+  parallel.map(pixels, own => {
+    spread(own, members_in_a_fit, at => layout.cells[at].tone.shade, most_of_a_shade)
+  })
+}
+
+// Returns the stops of each material.
+fn fit_to_layout(panel: Panel, layout: Layout, pixels: [List<Int>]) -> List<List<Signature>> {
   parallel.filled_by(pixels.size, material => {
     shades = layout.materials[material]
 
     // With no pixel to itself, a material stays black, and any mix that has it is patched.
     if pixels[material].is_empty() { return List.filled(ramp.stop_count(shades), Signature {}) }
-    members = spread(
-      pixels[material],
-      members_in_a_fit,
-      at => layout.cells[at].tone.shade,
-      most_of_a_shade,
-    ).map(at => Member { shade: layout.cells[at].tone.shade, signature: panel.signature(at) })
+    members = pixels[material].map(at => {
+      Member { shade: layout.cells[at].tone.shade, signature: panel.signature(at) }
+    })
+
     fit_stops(members, shades).map(rounded)
   })
 }

@@ -59,7 +59,11 @@ test "whatever a layout can paint is fitted back, however few pixels a material 
   pictures = [layout.paint(colors.map(color => Ramp { stops: [color] }))]
 
   var ramps = [List<Ramp>()]
-  for stops in fit_to_layout(panel_of(pictures, [0]), layout, layout.cells.map(_ => false)) {
+  for stops in fit_to_layout(
+    panel_of(pictures, [0]),
+    layout,
+    members_of(layout, layout.cells.map(_ => false)),
+  ) {
     deal(stops, [0], edit ramps)
   }
 

@@ -30,37 +30,66 @@ pub fn tune(
   covered: [Bool],
   tolerance: Tolerance,
 ) {
+  census = Census.of(original, layout, covered, tolerance)
   for _ in 0..rounds {
-    hits = count_hits(layout.palette(ramps), original, layout, covered, tolerance)
+    hits = count_hits(layout.palette(ramps), census, original, layout, tolerance)
     for material, shades in layout.materials {
       ramps[material] = tuned(ramps[material], shades, hits.chunk(material, max_shades))
     }
   }
 }
 
+// For one tone, by channel and level, how many of its unmixed pixels have that level.
+type Tally = [[u32; 256]; 3]
+
+// What every round needs of a picture. The tallies are by material and shade, and `mixed` has the
+// positions of the pixels that are left.
+data Census { loose: List<List<Tally>>, exact: List<List<Tally>>, mixed: List<Int> }
+
+fn Census.of(original: Picture, layout: Layout, covered: [Bool], tolerance: Tolerance) -> Census {
+  var loose = layout.materials.map(shades => List.filled(shades, [[u32(0); 256]; 3]))
+  var exact = copy loose, mixed = List<Int>()
+  for at, cell in layout.cells {
+    if covered[at] { continue }
+    if cell.share > 0 {
+      mixed.push(at)
+      continue
+    }
+
+    edit tallies = if tolerance.swatches[at] { exact } else { loose }
+    edit tally = tallies[cell.tone.material][cell.tone.shade]
+    for c in 0..3 { tally[c][original.pixels[at][c]] += 1 }
+  }
+
+  Census { loose, exact, mixed }
+}
+
 // Returns the hits of each tone, by its index.
 fn count_hits(
   palette: [picture.Pixel],
+  census: Census,
   original: Picture,
   layout: Layout,
-  covered: [Bool],
   tolerance: Tolerance,
 ) -> List<Hits> {
   var hits = List.filled(palette.size, [[0; moves]; 3])
-  for at, cell in layout.cells {
-    if covered[at] { continue }
-    (wanted, limit) = (original.pixels[at], tolerance.limit_at(at))
+  for material, shades in layout.materials {
+    for shade in 0..shades {
+      tone = material * max_shades + shade
+      for c in 0..3 {
+        for move, edit count in hits[tone][c] {
+          level = palette[tone][c] + move - reach
+          count = count_near(census.loose[material][shade][c], level, tolerance.limit)
+            + count_near(census.exact[material][shade][c], level, 0)
+        }
+      }
+    }
+  }
+
+  for at in census.mixed {
+    (cell, wanted, limit) = (layout.cells[at], original.pixels[at], tolerance.limit_at(at))
     (main, second) = (cell.tone.index(), cell.second.index())
     for c in 0..3 {
-      if cell.share == 0 {
-        exact = Int(wanted[c]) - palette[main][c] + reach
-        for move in max(exact - limit, 0)..min(exact + limit + 1, moves) {
-          hits[main][c][move] += 1
-        }
-
-        continue
-      }
-
       (a, b) = (palette[main][c], palette[second][c])
       for move in 0..moves {
         with_main = layout.mixing.mix(moved(a, move), b, cell.share)
@@ -72,6 +101,11 @@ fn count_hits(
   }
 
   hits
+}
+
+// `level` may be past black or white.
+inline fn count_near(counts: [u32], level: Int, limit: u8) -> Int {
+  counts[(level - limit).clamp(0, 256)..(level + limit + 1).clamp(0, 256)].sum()
 }
 
 // A level stops at black and white.
