@@ -160,6 +160,8 @@ are only tested.
 - *Sharing never costs bytes.* No addition is larger than its variant stored independently, and
   `pack`'s total is never larger than all of them stored independently. That it shares whenever
   that's smaller, and that additions are small, is only tested.
+- *`pack` does as well as `add`.* No addition from `pack` is over twice the size of the one that `add`
+  would make of that picture, with the same common part and settings.
 - *Another pack.* A shared addition, or a pack's settings, is refused unless the common part has the
   CRC-64 of the one that it was made with. An independent addition isn't tied to a pack.
 - *Damage.* A common part, an addition or the settings are only decoded if the file's CRC-32 is right,

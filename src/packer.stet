@@ -46,6 +46,17 @@ spec fn Plan.names_its_common(self) -> Bool {
   }
 }
 
+// Whether no addition is larger than the one that `add` would make for this common part.
+spec fn Plan.matches_adding(self, pictures: [Picture], tolerance: Tolerance) -> Bool {
+  @additions.size == pictures.size and every at in 0..pictures.size {
+    if common.decode_if_any(@common) returns shared
+        and add(pictures[at], shared, tolerance) returns added
+        and addition.encode_independent(pictures[at], tolerance) returns _ {
+      @additions[at].file.size <= added.file.size
+    }
+  }
+}
+
 fn Plan.size(self) -> Int { @common.size + @additions.sum(draft => draft.file.size) }
 
 // Whether these are the sizes of the variants' files when each is stored independently.
@@ -102,7 +113,8 @@ pub fn pack(pictures: [Picture], tolerance: Tolerance) -> Pack {
 
   // Nor is one over twice what `add` would make of its picture, with the same common part.
   claim every at in 0..pictures.size {
-    if add(pictures[at], common.decode_if_any(result.common), tolerance) returns added {
+    if add(pictures[at], common.decode_if_any(result.common), tolerance) returns added
+        and addition.encode_independent(pictures[at], tolerance) returns _ {
       result.additions[at].file.size <= 2 * added.file.size
     }
   }
@@ -169,6 +181,7 @@ fn independent(original: Picture, tolerance: Tolerance) -> Draft {
 // Returns none if storing every variant independently would be as small.
 fn worthwhile_sharing(pictures: [Picture], tolerance: Tolerance) -> Plan? {
   claim if result is some(plan) { plan.names_its_common() }
+  claim if result is some(plan) { plan.matches_adding(pictures, tolerance) }
   claim if result is some(plan) {
     every alone: List<Int> {
       if are_sizes_alone(alone, pictures, tolerance) {
@@ -194,6 +207,7 @@ fn best_plan(
   scope: Scope,
 ) -> Plan {
   claim result.names_its_common()
+  claim result.matches_adding(pictures, tolerance)
   claim every alone: List<Int> {
     if are_sizes_alone(alone, pictures, tolerance) { result.is_within(alone) }
   }
@@ -220,6 +234,7 @@ fn best_plan(
 
 fn plan_sharing(pictures: [Picture], teachers: [Int], tolerance: Tolerance, scope: Scope) -> Plan {
   claim result.names_its_common()
+  claim result.matches_adding(pictures, tolerance)
   claim every alone: List<Int> {
     if are_sizes_alone(alone, pictures, tolerance) { result.is_within(alone) }
   }
