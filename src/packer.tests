@@ -529,3 +529,32 @@ test "plain colors need no patches in the variants past a signature's lanes, eve
   packed = pack(pictures, Tolerance.without_swatches(0, 150 * 100))
   expect (packed.additions.map(added => added.file.size).max() else 0) < 150
 }
+
+// 48x40 colorways of two materials side by side, with a weave that they all have.
+fn woven(count: Int, edit rng: random.Rng) -> List<Picture> {
+  percents = List.filled_by(48 * 40, at => 40 + at / 48 + rng.below(12))
+  List.filled_by(count, _ => {
+    colors = List.filled_by(2, _ => Design.random_colors.pixel_at(0, 0, edit rng))
+    pixels = List.filled_by(48 * 40, at => {
+      var pixel = colors[at % 48 / 24]
+      for edit level in pixel[..3] { level = u8(level * percents[at] / 100) }
+      pixel
+    })
+
+    Picture { width: 48, height: 40, pixels }
+  })
+}
+
+test "whatever part is kept exact, a higher limit doesn't swell the pack" (limit: u8, seed: u8) {
+  set_time_limit(240s)
+  var rng = random.new(seed)
+  pictures = woven(rng.between(4, 12), edit rng)
+  (x, y, radius) = (rng.below(48), rng.below(40), rng.between(2, 40))
+  swatches =
+    List.filled_by(48 * 40, at => (at % 48 - x).pow(2) + (at / 48 - y).pow(2) < radius.pow(2))
+
+  lower = min(limit, [u8(0), 1, 3, 10][rng.below(4)])
+  sizes =
+    [lower, limit].map(chosen => size_of(pack(pictures, Tolerance { limit: chosen, swatches })))
+  expect 100 * sizes[1] <= 110 * sizes[0]
+}
