@@ -84,6 +84,20 @@ first takes 51 KB if it's stored independently at limit 3.
 | 1200x800, with 3 levels of noise | 3 | 175 KB | 16 KB | 1.0 s |
 | 3000x2000 | 3 | 216 KB | 0.5 KB | 2.2 s, in 0.9 GB of memory |
 
+**A higher limit usually saves bytes, but that's no promise,** since the materials are found afresh for
+each limit. Flat shading that packs to 3 KB at limit 3 takes 6 KB at limit 5. Swatch pixels are exact
+at any limit, so a higher one saves only on the rest. If swatches cost much, `pack` also tries the
+finer shading of limits 30, 10, 3, 1 and 0, where those are below yours, and keeps the smallest pack.
+That can take ten times as long. With rectangles or a mask of solid regions, expect a pack to be at
+most a tenth larger than at any of those lower limits. A speckled mask costs more to describe, and one
+made the pack 15% larger than a lossless one. These are the default samples:
+
+| Swatch | Limit 0 | Limit 1 | Limit 3 | Limit 10 | Limit 20 |
+|-|-|-|-|-|-|
+| None | 1,777 KB | 196 KB | 88 KB | 54 KB | 43 KB |
+| 128x128 pixels of the shoe | 1,777 KB | 286 KB | 217 KB | 209 KB | 207 KB |
+| The whole shoe | 1,777 KB | 1,778 KB | 1,778 KB | 1,737 KB | 1,737 KB |
+
 Noise that differs between variants can't be shared, so choose a limit above it. It hasn't been tried
 on real product photographs.
 
@@ -183,6 +197,7 @@ are only tested.
   makes the check. An independent addition from another pack counts as one of this pack's.
 - A logo, a backdrop or a profile that all the variants have is stored once, and an added colorway
   doesn't pay for it again.
+- A higher limit doesn't make a pack with swatches much larger.
 - `--drop-hidden` gives the bytes of pictures that were blanked by hand.
 - An added colorway's bytes don't depend on what else is added, and a refused `add` saves nothing.
 - After a kill, a power cut or a failing disk, none of a pack's files is half written, and a second

@@ -23,6 +23,12 @@ pub data Pack { common: List<u8>, material_count: Int, additions: List<Packed> }
 // What a common part holds besides color chunks, in the order that they're tried.
 type Scope = materials | artwork_only
 
+// How a common part is learned. `limit` is the one that its shades are spaced for.
+data Recipe { scope: Scope, limit: u8 }
+
+// The limits that a common part is also learned for, if swatches may make that pay.
+const finer_limits: List<u8> = [30, 10, 3, 1, 0]
+
 // A pack that hasn't been checked yet. A bare one's common part holds nothing from the pictures.
 // Noise can still cost a little less with it, but that's no reason to depend on a second file.
 data Plan { common: List<u8>, additions: List<Draft>, is_bare: Bool = false }
@@ -58,6 +64,12 @@ spec fn Plan.matches_adding(self, pictures: [Picture], tolerance: Tolerance) -> 
 }
 
 fn Plan.size(self) -> Int { @common.size + @additions.sum(draft => draft.file.size) }
+
+// About the least that a plan with finer shades could take. Its common part would be a quarter
+// larger, and each addition might save a byte for each swatch pixel.
+fn Plan.least_if_finer(self, swatch_count: Int) -> Int {
+  @common.size * 5 / 4 + @additions.sum(draft => max(draft.file.size - swatch_count, 0))
+}
 
 // Whether these are the sizes of the variants' files when each is stored independently.
 pub spec fn are_sizes_alone(sizes: [Int], pictures: [Picture], tolerance: Tolerance) -> Bool {
@@ -193,7 +205,7 @@ fn worthwhile_sharing(pictures: [Picture], tolerance: Tolerance) -> Plan? {
 
   alike = likeness.alike(pictures)
   for scope in Scope.all {
-    plan = best_plan(pictures, alike, tolerance, scope)
+    plan = best_plan(pictures, alike, tolerance, Recipe { scope, limit: tolerance.limit })
     if not plan.is_bare and pays_for_common(plan, pictures, tolerance) { return plan }
   }
 
@@ -204,7 +216,7 @@ fn best_plan(
   pictures: [Picture],
   take teachers: List<Int>,
   tolerance: Tolerance,
-  scope: Scope,
+  first: Recipe,
 ) -> Plan {
   claim result.names_its_common()
   claim result.matches_adding(pictures, tolerance)
@@ -212,12 +224,22 @@ fn best_plan(
     if are_sizes_alone(alone, pictures, tolerance) { result.is_within(alone) }
   }
 
-  var plan = plan_sharing(pictures, teachers, tolerance, scope)
+  var recipe = first, plan = plan_sharing(pictures, teachers, tolerance, recipe)
+
+  // Shades that suit the limit are too coarse for a swatch, and every addition patches it.
+  swatch_count = tolerance.swatches.count(is_swatch => is_swatch)
+  var least = plan.least_if_finer(swatch_count)
+  for limit in finer_limits.filter(finer => finer < tolerance.limit) {
+    if recipe.scope is :artwork_only or least >= plan.size() { break }
+    finer = plan_sharing(pictures, teachers, tolerance, Recipe { ..recipe, limit })
+    least = finer.least_if_finer(swatch_count)
+    if finer.size() < plan.size() { (plan, recipe.limit) = (finer, limit) }
+  }
 
   // A stray that passed for a colorway may have bloated the common part, so try it without them.
   kin = teachers.filter(at => not plan.additions[at].is_stray)
   if 1 < kin.size < teachers.size {
-    second = plan_sharing(pictures, kin, tolerance, scope)
+    second = plan_sharing(pictures, kin, tolerance, recipe)
     if second.size() < plan.size() { (plan, teachers) = (second, kin) }
   }
 
@@ -226,21 +248,26 @@ fn best_plan(
     sharers = teachers.filter(at => plan.additions[at].gains_by_sharing)
     if not (1 < sharers.size < teachers.size) { break }
     if Artwork.of(pictures, sharers).is_same == Artwork.of(pictures, teachers).is_same { break }
-    (plan, teachers) = (plan_sharing(pictures, sharers, tolerance, scope), sharers)
+    (plan, teachers) = (plan_sharing(pictures, sharers, tolerance, recipe), sharers)
   }
 
   plan
 }
 
-fn plan_sharing(pictures: [Picture], teachers: [Int], tolerance: Tolerance, scope: Scope) -> Plan {
+fn plan_sharing(
+  pictures: [Picture],
+  teachers: [Int],
+  tolerance: Tolerance,
+  recipe: Recipe,
+) -> Plan {
   claim result.names_its_common()
   claim result.matches_adding(pictures, tolerance)
   claim every alone: List<Int> {
     if are_sizes_alone(alone, pictures, tolerance) { result.is_within(alone) }
   }
 
-  learned = match scope {
-    :materials => learn.learn(pictures, teachers, tolerance)
+  learned = match recipe.scope {
+    :materials => learn.learn(pictures, teachers, tolerance, recipe.limit)
     :artwork_only => learn.artwork_only(pictures, teachers, tolerance)
   }
 
@@ -258,7 +285,7 @@ fn plan_sharing(pictures: [Picture], teachers: [Int], tolerance: Tolerance, scop
     smaller_of(sharing, pictures[at], tolerance, chunk_savings)
   })
 
-  is_bare = scope is :artwork_only and overlay_bytes.is_empty() and chunks == ColorChunks {}
+  is_bare = recipe.scope is :artwork_only and overlay_bytes.is_empty() and chunks == ColorChunks {}
   Plan { common: file, additions, is_bare }
 }
 

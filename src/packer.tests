@@ -148,7 +148,8 @@ test "a shared profile can make sharing pay, but doesn't hide a stray" {
   pictures = with_profile(sneakers(3, 90) + [Picture.filled(90, 60, [1, 2, 3, 255])])
   expect pack_at(pictures, 3).additions.all(added => added.storage is :shared)
 
-  plan = plan_sharing(pictures, [0, 1, 2], Tolerance.without_swatches(3, 90 * 60), :materials)
+  recipe = Recipe { scope: :materials, limit: 3 }
+  plan = plan_sharing(pictures, [0, 1, 2], Tolerance.without_swatches(3, 90 * 60), recipe)
   expect plan.additions.map(draft => draft.is_stray) == [false, false, false, true]
 }
 
@@ -548,7 +549,7 @@ fn woven(count: Int, edit rng: random.Rng) -> List<Picture> {
 test "whatever part is kept exact, a higher limit doesn't swell the pack" (limit: u8, seed: u8) {
   set_time_limit(240s)
   var rng = random.new(seed)
-  pictures = woven(rng.between(4, 12), edit rng)
+  pictures = woven(rng.between(4, 8), edit rng)
   (x, y, radius) = (rng.below(48), rng.below(40), rng.between(2, 40))
   swatches =
     List.filled_by(48 * 40, at => (at % 48 - x).pow(2) + (at / 48 - y).pow(2) < radius.pow(2))

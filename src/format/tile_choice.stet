@@ -20,11 +20,14 @@ fn choose_tile(base: Picture, target: Target, left: Int, top: Int) -> Tile {
   Tile { mode: cheapest_mode(base, target, left, top, right, bottom), has_swatches }
 }
 
+inline fn Target.limit_at(self, at: Int) -> u8 {
+  if @swatches[at] { 0 } else { @limit }
+}
+
 inline fn count_misses(base: [Pixel], target: Target, start: Int, end: Int) -> Int {
   var misses = 0
   for at in start..end {
-    limit = if target.swatches[at] { 0 } else { target.limit }
-    misses += Int(is_miss(base[at], target.pixels[at], limit))
+    misses += Int(is_miss(base[at], target.pixels[at], target.limit_at(at)))
   }
 
   misses
@@ -41,7 +44,6 @@ fn cheapest_mode(
   bottom: Int,
 ) -> Mode {
   width = base.width
-  step = 2 * Int(target.limit) + 1
 
   var nudge = 0, follow = 0, repaint = 0
 
@@ -50,6 +52,7 @@ fn cheapest_mode(
     for x in max(left, 1)..right {
       at = y * width + x
       wanted = target.pixels[at]
+      step = 2 * Int(target.limit_at(at)) + 1
       (followed, _) = guess_from_changes(
         base.pixels[at],
         change_between(base.pixels[at - 1], target.pixels[at - 1]),

@@ -26,8 +26,8 @@ pub data Learned { layout: Layout, ramps: List<List<Ramp>>, covered: List<Bool> 
 
 // The layout suits the variants whose indexes are in `teachers`. If there are more than a signature
 // holds, it's learned from an even spread of them, and the rest get ramps that are fitted to it.
-pub fn learn(pictures: [Picture], teachers: [Int], tolerance: Tolerance) -> Learned {
-  limit = tolerance.limit
+// Its shades and mixes are as fine as `limit` needs, which may be below the tolerance's.
+pub fn learn(pictures: [Picture], teachers: [Int], tolerance: Tolerance, limit: u8) -> Learned {
   artwork = Artwork.of(pictures, teachers)
   var rng = random.new(1)
   chosen = scattered(teachers.size, lanes, edit rng).map(at => teachers[at])

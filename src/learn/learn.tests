@@ -7,7 +7,7 @@ import ../sample { Sneaker }
 fn everyone(pictures: [Picture]) -> List<Int> { List.filled_by(pictures.size, at => at) }
 
 fn learn_at(pictures: [Picture], teachers: [Int], limit: u8) -> Learned {
-  learn(pictures, teachers, Tolerance.without_swatches(limit, pictures[0].pixels.size))
+  learn(pictures, teachers, Tolerance.without_swatches(limit, pictures[0].pixels.size), limit)
 }
 
 test "the ramps alone explain the inside of each part, even past a signature's lanes" {
@@ -166,7 +166,7 @@ test "whatever all the teachers have is painted or covered, in each variant that
 
   tolerance = Tolerance { limit, swatches: List.filled_by(24 * 16, _ => rng.below(9) == 0) }
   teachers = pictures[1..]
-  learned = learn(pictures, everyone(pictures)[1..], tolerance)
+  learned = learn(pictures, everyone(pictures)[1..], tolerance, limit)
   for variant, original in pictures {
     painted = learned.layout.paint(learned.ramps[variant])
     for at, pixel in original.pixels {
