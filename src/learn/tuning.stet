@@ -120,26 +120,31 @@ fn tuned(fitted: Ramp, shades: ShadeCount, hits: [Hits]) -> Ramp {
 
   var stops = copy fitted.stops
   for c in 0..3 {
-    var steps = List<List<Step>>()
+    // A shade whose hits are the same for every move has no say.
+    heard = places.filter(((shade, _)) => hits[shade][c] != [hits[shade][c][reach]; moves])
+
+    var steps = List<[Step; moves]>()
     for stop, color in fitted.stops {
-      // These shades are past the stop before, and not past this one.
-      stretch = places.filter(((_, place)) => place.stop + Int(place.fraction > 0) == stop)
-      steps.push(List.filled_by(moves, move => {
-        options = List.filled_by(moves, previous => {
-          var gain = if stop > 0 { steps[stop - 1][previous].gain } else { 0 }
-          for (shade, place) in stretch {
-            (low, high) = (fitted.stops[place.stop][c], color[c])
-            start = moved(low, if place.stop == stop { move } else { previous })
-            change = Int(between(start, moved(high, move), place.fraction))
-              - between(low, high, place.fraction)
-            gain += miss_cost * hits[shade][c][change + reach]
-          }
+      // By this stop's move, and the move before.
+      var gains = [[0; moves]; moves]
+      for (shade, place) in heard {
+        // Only the shades that are past the stop before, and not past this one, count here.
+        if place.stop + Int(place.fraction > 0) != stop { continue }
+        add_gains(edit gains, fitted.stops[place.stop][c], color[c], place.fraction, hits[shade][c])
+      }
 
-          Step { gain: gain - cost_of(move), previous }
-        })
+      var best = [Step { gain: 0 }; moves]
+      before = steps.last() else best
+      for move in 0..moves {
+        var options = copy before
+        for previous, edit option in options {
+          option = Step { gain: option.gain + gains[move][previous] - cost_of(move), previous }
+        }
 
-        options[best_of(options)]
-      }))
+        best[move] = options[best_of(options)]
+      }
+
+      steps.push(best)
     }
 
     var move = best_of(steps[stops.size - 1])
@@ -150,6 +155,24 @@ fn tuned(fitted: Ramp, shades: ShadeCount, hits: [Hits]) -> Ramp {
   }
 
   Ramp { stops }
+}
+
+// Counts a shade that's `fraction` of the way from one stop to the next. At 0, both are one stop.
+fn add_gains(
+  edit gains: [[Int; moves]; moves],
+  low: u8,
+  high: u8,
+  fraction: u8,
+  hits: [Int; moves],
+) {
+  level = between(low, high, fraction)
+  for move in 0..moves {
+    for previous in 0..moves {
+      start = moved(low, if fraction == 0 { move } else { previous })
+      change = Int(between(start, moved(high, move), fraction)) - level
+      gains[move][previous] += miss_cost * hits[change + reach]
+    }
+  }
 }
 
 fn cost_of(move: Int) -> Int {
