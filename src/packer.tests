@@ -224,19 +224,33 @@ test "colorways of flat or repeated blocks keep every promise" (
   _ = pack_at(pictures, limit)
 }
 
+fn paste(logo: Picture, edit image: Picture) {
+  for y in 0..64 {
+    image.pixels.chunk(200 + y, 600)[260..324].copy_from(logo.row(y))
+  }
+}
+
+fn sneakers_with_logo(count: Int) -> List<Picture> {
+  var pictures = sneakers(count, 600), logo = noise(64, 64, 1)
+  for edit pixel in logo.pixels { pixel[3] = 255 }
+  for edit image in pictures { paste(logo, edit image) }
+  pictures
+}
+
 test "a logo of random colors that every colorway has is stored once" {
   set_time_limit(120s)
-  var pictures = sneakers(12, 600), logo = noise(64, 64, 1)
-  for edit pixel in logo.pixels { pixel[3] = 255 }
-  for edit image in pictures {
-    for y in 0..64 {
-      image.pixels.chunk(200 + y, 600)[260..324].copy_from(logo.row(y))
-    }
-  }
-
-  packed = pack(pictures, Tolerance.without_swatches(3, 600 * 400))
+  packed = pack(sneakers_with_logo(12), Tolerance.without_swatches(3, 600 * 400))
   expect packed.additions.map(added => added.file.size).sorted()[6] < 600
   expect packed.material_count <= 14
+}
+
+test "one colorway with a plain red logo doesn't make the others pay for theirs" {
+  set_time_limit(120s)
+  var pictures = sneakers_with_logo(30)
+  paste(Picture.filled(64, 64, [255, 0, 0, 255]), edit pictures[each(0, 14, 29)])
+  packed = pack(pictures, Tolerance.without_swatches(3, 600 * 400))
+  expect size_of(packed) < 60_000
+  expect packed.additions.map(added => added.file.size).sorted()[15] < 500
 }
 
 type Design = random_colors | random_alphas | random_grays | gradient | blocks | faint_texture
