@@ -324,6 +324,36 @@ test "no addition pays for artwork that all have, at any limit or under a swatch
   }
 }
 
+type Oddity = plain | redrawn | off_by_one | chipped
+
+test "among six or more, one that differs in any way at the artwork pays for that alone" (
+  design: Design,
+  is_backdrop: Bool,
+  oddity: Oddity,
+  limit: u8,
+  seed: u8,
+) {
+  set_time_limit(240s)
+  var rng = random.new(seed)
+  var pictures = with_artwork([6, 6, 7, 12, 34][rng.below(5)], design, is_backdrop, seed)
+  is_artwork = Artwork.of(pictures, List.filled_by(pictures.size, at => at)).is_same
+  odd = [0, 1, 2, rng.below(pictures.size)][rng.below(4)]
+  for at, edit pixel in pictures[odd].pixels {
+    if not is_artwork[at] { continue }
+    match oddity {
+      :plain => pixel = [255, 0, 0, 255]
+      :redrawn => pixel = Design.random_colors.pixel_at(0, 0, edit rng)
+      :off_by_one => pixel[0] ^= 1
+      :chipped => if at % 48 < 30 { pixel = [0; 4] }
+    }
+  }
+
+  most = most_for_two_halves + if limit > highest_low_limit { most_for_a_patched_half } else { 0 }
+  for at, added in pack_at(pictures, limit).additions {
+    if at != odd { expect added.file.size <= most }
+  }
+}
+
 test "a picture that's stored independently doesn't keep the others from sharing their logo" {
   set_time_limit(120s)
   var pictures = with_artwork(each(2, 5), :random_colors, false, 1)
