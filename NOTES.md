@@ -19,6 +19,7 @@ None.
 13. An added colorway is never larger than it would be stored independently.
 14. In a new addition, from `pack` or `add`, fully opaque pixels stay fully opaque, and fully clear ones stay fully clear, at any limit.
 15. At any limit and number of variants, no addition from `pack` is over twice what `add` would make of that picture for the same pack.
+16. Among six or more variants, a single one that differs at a logo or backdrop pays for that alone.
 
 ## Other rules
 - The pictures and the mask have to be of one size, with no side over 16,384 pixels. Anything else is refused.
@@ -46,5 +47,5 @@ None.
 - `show` draws the overlay in its own colors, in both of its pictures.
 - If nothing is shared, as with one picture, `common.cwc` is empty.
 - At most 32 materials are found, from at most 32 of the variants. Those are spread over the list, at no fixed step. The other variants get ramps for the same materials, and patches for any that only they have.
-- Among six or more variants, a region that differs in just one is a print, and goes in that variant's patches.
+- Among six or more variants, a region that differs in just one is a print, and goes in that variant's patches. If the others all agree there, it may be a material instead, as README.md says.
 - There's no decoder for browsers.

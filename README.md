@@ -103,10 +103,17 @@ on real product photographs.
 
 A logo or backdrop that's identical in all the variants that share is stored once, in the common
 part, at any limit and under a swatch too. A 64x64 logo of random colors in twelve 600x400 samples
-adds 8 KB to the common part, and leaves the median addition under 0.4 KB. **What's only nearly
-identical, or only in some variants, may still be patched in each.** That includes the pixels where
-a many-colored logo or backdrop fades into the product. A plain backdrop, or a plain color with such
-a soft edge, is still a material, so that the edge is shared. Each addition has a short ramp for it.
+adds 8 KB to the common part, and leaves the median addition under 0.4 KB. A plain backdrop, or a
+plain color with a soft edge, is still a material, so that the edge is shared. Each addition has a
+short ramp for it.
+
+Among six or more variants, a single one that differs at the logo or backdrop pays for that alone,
+wherever it's listed. So do several that differ at different pixels. If it only recolors the region,
+that may become a material instead, where the pack and its additions are both smaller that way.
+**Where two or more differ at the same pixels, or one among five or fewer, every variant may patch
+them.** With two plain logos among ten, the median addition is 7 KB. To avoid that, pack the usual
+colorways, and `add` the odd ones. What's only nearly identical may be patched in each too. That
+includes the pixels where a many-colored logo or backdrop fades into the product.
 
 Each picture keeps its own color chunks (iCCP, sRGB, gAMA, cHRM and cICP), and its levels are never
 converted. A chunk that more than half of the colorways have is stored once, in the common part. If
@@ -133,8 +140,9 @@ materials in the first row of the first table, and 11 to 14 in the others.
 
 - `src/learn` finds the materials. A pixel's colors in all the variants make one point, and a
   material's points lie along a curve. Curves are grown from seeds, and each pixel gets a place on
-  one, or at a smooth edge, a mix of two. Pixels that are the same in every variant, and that no ramp
-  paints well enough, go in an overlay that's laid over the ramps. An added colorway's ramps are
+  one, or at a smooth edge, a mix of two. Pixels that are the same in every variant, or in all but
+  one of six or more, and that no ramp paints well enough, go in an overlay that's laid over the
+  ramps. An added colorway's ramps are
   fitted to the finished common part, and then tuned to leave the fewest pixels to patch. `pack` tries
   that for each of its own too, and keeps the smaller addition.
 - `src/format` has the three kinds of file. One description of each serves for writing and reading.
@@ -196,7 +204,7 @@ are only tested.
   Just the comparison is proved, and not finding the additions, reading their limits or that `add`
   makes the check. An independent addition from another pack counts as one of this pack's.
 - A logo, a backdrop or a profile that all the variants have is stored once, and an added colorway
-  doesn't pay for it again.
+  doesn't pay for it again. Among six or more, one that differs there pays for that alone.
 - A higher limit doesn't make a pack with swatches much larger.
 - `--drop-hidden` gives the bytes of pictures that were blanked by hand.
 - An added colorway's bytes don't depend on what else is added, and a refused `add` saves nothing.

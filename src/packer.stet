@@ -10,6 +10,7 @@ import ./format/overlay
 import ./learn/artwork { Artwork }
 import ./learn/learn { Fitter }
 import ./learn/likeness
+import ./learn/odd { StandIn }
 import ./picture { Picture }
 import ./tolerance { Tolerance, is_faithful, is_opacity_kept, keeps_opacity }
 
@@ -24,7 +25,17 @@ pub data Pack { common: List<u8>, material_count: Int, additions: List<Packed> }
 type Scope = materials | artwork_only
 
 // How a common part is learned. `limit` is the one that its shades are spaced for.
-data Recipe { scope: Scope, limit: u8 }
+data Recipe { scope: Scope, limit: u8, stand_ins: [StandIn] = [] }
+
+// Returns the picture to learn from for each variant.
+fn Recipe.lessons(self, pictures: [Picture]) -> List<read Picture> {
+  from self, pictures
+
+  var lessons = List<read Picture>()
+  for image in pictures { lessons.push(image) }
+  for stand_in in @stand_ins { lessons[stand_in.variant] = stand_in.picture }
+  lessons
+}
 
 // The limits that a common part is also learned for, if swatches may make that pay.
 const finer_limits: List<u8> = [30, 10, 3, 1, 0]
@@ -63,7 +74,14 @@ spec fn Plan.matches_adding(self, pictures: [Picture], tolerance: Tolerance) -> 
   }
 }
 
-fn Plan.size(self) -> Int { @common.size + @additions.sum(draft => draft.file.size) }
+fn Plan.size(self) -> Int { @common.size + @additions_size() }
+
+fn Plan.additions_size(self) -> Int { @additions.sum(draft => draft.file.size) }
+
+// Whether the odd pixels may take over 2% of the pack, at about a byte each.
+fn Plan.is_costly_for(self, stand_ins: [StandIn]) -> Bool {
+  50 * stand_ins.sum(own => min(own.changed, @additions[own.variant].file.size)) > @size()
+}
 
 // About the least that a plan with finer shades could take. Its common part would be a quarter
 // larger, and each addition might save a byte for each swatch pixel.
@@ -204,8 +222,20 @@ fn worthwhile_sharing(pictures: [Picture], tolerance: Tolerance) -> Plan? {
   }
 
   alike = likeness.alike(pictures)
+  stand_ins = odd.stand_ins(pictures, alike)
   for scope in Scope.all {
-    plan = best_plan(pictures, alike, tolerance, Recipe { scope, limit: tolerance.limit })
+    recipe = Recipe { scope, limit: tolerance.limit, stand_ins }
+    var plan = best_plan(pictures, alike, tolerance, recipe)
+
+    // What's odd may be a part of the product that just one colorway changes. That's better off as
+    // a material, if it saves that one more than it costs the others.
+    if scope is :materials and plan.is_costly_for(stand_ins) {
+      second = best_plan(pictures, alike, tolerance, Recipe { ..recipe, stand_ins: [] })
+      if second.size() < plan.size() and second.additions_size() < plan.additions_size() {
+        plan = second
+      }
+    }
+
     if not plan.is_bare and pays_for_common(plan, pictures, tolerance) { return plan }
   }
 
@@ -244,10 +274,11 @@ fn best_plan(
   }
 
   // A teacher that gains nothing may lack artwork that the others have, and are each paying for.
+  lessons = first.lessons(pictures)
   loop {
     sharers = teachers.filter(at => plan.additions[at].gains_by_sharing)
     if not (1 < sharers.size < teachers.size) { break }
-    if Artwork.of(pictures, sharers).is_same == Artwork.of(pictures, teachers).is_same { break }
+    if Artwork.of(lessons, sharers).is_same == Artwork.of(lessons, teachers).is_same { break }
     (plan, teachers) = (plan_sharing(pictures, sharers, tolerance, recipe), sharers)
   }
 
@@ -266,13 +297,14 @@ fn plan_sharing(
     if are_sizes_alone(alone, pictures, tolerance) { result.is_within(alone) }
   }
 
+  lessons = recipe.lessons(pictures)
   learned = match recipe.scope {
-    :materials => learn.learn(pictures, teachers, tolerance, recipe.limit)
-    :artwork_only => learn.artwork_only(pictures, teachers, tolerance)
+    :materials => learn.learn(lessons, teachers, tolerance, recipe.limit)
+    :artwork_only => learn.artwork_only(lessons, teachers, tolerance)
   }
 
   chunks = color_chunks.usual(teachers.map(at => pictures[at].color_chunks))
-  overlay_bytes = overlay.encode(pictures[teachers[0]], tolerance, learned.covered)
+  overlay_bytes = overlay.encode(lessons[teachers[0]], tolerance, learned.covered)
   file = common.encode(learned.layout, chunks, overlay_bytes)
   shared = common.decode(file) catch e { refused_new_common(e) }
   fitter = Fitter.of(shared)

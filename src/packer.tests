@@ -336,7 +336,8 @@ test "among six or more, one that differs in any way at the artwork pays for tha
   set_time_limit(240s)
   var rng = random.new(seed)
   var pictures = with_artwork([6, 6, 7, 12, 34][rng.below(5)], design, is_backdrop, seed)
-  is_artwork = Artwork.of(pictures, List.filled_by(pictures.size, at => at)).is_same
+  is_artwork =
+    Artwork.of(pictures.map(image => image), List.filled_by(pictures.size, at => at)).is_same
   odd = [0, 1, 2, rng.below(pictures.size)][rng.below(4)]
   for at, edit pixel in pictures[odd].pixels {
     if not is_artwork[at] { continue }
@@ -407,7 +408,7 @@ test "a backdrop is shared even if its cells would cost more than two copies of 
 test "a strip of backdrop that's one pixel wide is stored once, among just a few variants" {
   (count, seed, limit) = each((3, 22, 28), (3, 140, 3), (2, 130, 6))
   pictures = with_artwork(count, :faint_texture, true, seed)
-  swatches = Artwork.of(pictures, [0, 1]).is_same
+  swatches = Artwork.of(pictures.map(image => image), [0, 1]).is_same
   packed = pack_and_check(pictures, Tolerance { limit: u8(limit), swatches })
   expect packed.additions.all(added => added.file.size <= 80)
 }
@@ -602,4 +603,17 @@ test "whatever part is kept exact, a higher limit doesn't swell the pack" (limit
   sizes =
     [lower, limit].map(chosen => size_of(pack(pictures, Tolerance { limit: chosen, swatches })))
   expect 100 * sizes[1] <= 110 * sizes[0]
+}
+
+test "a woven part that just one colorway changes is still a material" {
+  var rng = random.new(1), pictures = woven(6, edit rng)
+  for variant in 1..5 {
+    for y in 0..40 {
+      usual = copy pictures[0].row(y)[..24]
+      pictures[variant].pixels.chunk(y, 48)[..24].copy_from(usual)
+    }
+  }
+
+  for edit image in pictures { image.pixels[..48 * 20].fill([250, 250, 250, 255]) }
+  expect pack_at(pictures, 3).additions.all(added => added.file.size <= most_for_two_halves)
 }

@@ -19,7 +19,7 @@ const sure_run = 8
 // `is_same` marks each pixel at which all the teachers have exactly what `first` has.
 pub data Artwork { first: read Picture, is_same: List<Bool>, teacher_count: Int }
 
-pub fn Artwork.of(pictures: [Picture], teachers: [Int]) -> Artwork {
+pub fn Artwork.of(pictures: [read Picture], teachers: [Int]) -> Artwork {
   from pictures
 
   first = pictures[teachers[0]]
@@ -43,7 +43,7 @@ simd fn unmark_differences(a: [picture.Pixel], b: [picture.Pixel], edit marks: [
 pub fn Artwork.mark_misses(
   self,
   layout: Layout,
-  pictures: [Picture],
+  pictures: [read Picture],
   ramps: [List<Ramp>],
   variants: [Int],
   tolerance: Tolerance,

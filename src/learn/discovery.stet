@@ -21,7 +21,7 @@ const seeds_in_a_round = 4
 const max_fruitless_rounds = 4
 const growth_steps = 8
 const members_in_a_fit = 600
-const least_variants_for_prints = 6
+pub const least_variants_for_prints = 6
 const growing = Spacing { step: 1, margin: 48 }
 
 // How far apart two neighbors of one material can be, in levels for each variant.

@@ -11,7 +11,7 @@ fn materials_of(pictures: [Picture]) -> (Panel, List<Curve>) {
     variants: pictures.map(image => image.pixels[..]),
   }
 
-  artwork = Artwork.of(pictures, List.filled_by(pictures.size, at => at))
+  artwork = Artwork.of(pictures.map(image => image), List.filled_by(pictures.size, at => at))
   (panel, discover(panel, artwork.is_same, 3).materials.map(material => material.curve))
 }
 

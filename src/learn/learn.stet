@@ -27,7 +27,12 @@ pub data Learned { layout: Layout, ramps: List<List<Ramp>>, covered: List<Bool> 
 // The layout suits the variants whose indexes are in `teachers`. If there are more than a signature
 // holds, it's learned from an even spread of them, and the rest get ramps that are fitted to it.
 // Its shades and mixes are as fine as `limit` needs, which may be below the tolerance's.
-pub fn learn(pictures: [Picture], teachers: [Int], tolerance: Tolerance, limit: u8) -> Learned {
+pub fn learn(
+  pictures: [read Picture],
+  teachers: [Int],
+  tolerance: Tolerance,
+  limit: u8,
+) -> Learned {
   artwork = Artwork.of(pictures, teachers)
   var rng = random.new(1)
   chosen = scattered(teachers.size, lanes, edit rng).map(at => teachers[at])
@@ -68,7 +73,7 @@ pub fn learn(pictures: [Picture], teachers: [Int], tolerance: Tolerance, limit: 
 
 // For pictures whose materials aren't worth sharing. The layout is black, so all that they share is
 // the overlay.
-pub fn artwork_only(pictures: [Picture], teachers: [Int], tolerance: Tolerance) -> Learned {
+pub fn artwork_only(pictures: [read Picture], teachers: [Int], tolerance: Tolerance) -> Learned {
   first = pictures[0]
   cells = List.filled(first.pixels.size, Cell {})
   layout = Layout { width: first.width, height: first.height, materials: [1], cells }
@@ -102,7 +107,7 @@ pub fn Fitter.ramps_for(self, original: Picture, tolerance: Tolerance) -> List<R
   ramps
 }
 
-fn panel_of(pictures: [Picture], variants: [Int]) -> Panel {
+fn panel_of(pictures: [read Picture], variants: [Int]) -> Panel {
   from pictures
 
   first = pictures[0]
