@@ -268,6 +268,15 @@ test "an older pack refuses a limit that none of its additions was made with" wi
   })
 }
 
+test "pack doesn't lower an older pack's limit" with scenarios {
+  with_tiny_pack(true, () => {
+    expect_refused(
+      "pack b.png -o pack --limit 30",
+      "pack/a.cwa: it was made with limit 0, and no addition with 30",
+    )
+  })
+}
+
 fn saved_settings() -> Settings {
   settings.decode(bytes_at("pack/settings.cws"), bytes_at("pack/common.cwc"))
 }
