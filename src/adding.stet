@@ -42,6 +42,10 @@ fn add(files: PictureFiles, options: AddOptions) {
       }
   }
 
+  claim before io.save_new(_, _) {
+    if options.limit is some(limit) { is_limit_checked(options.out.path(), limit) }
+  }
+
   claim if succeeds { Published.save returned _ }
 
   folder = options.out.path()
@@ -187,6 +191,17 @@ fn Published.size_alone(self, name: Str) -> (Side, Side)? {
   }
 
   (image.width, image.height)
+}
+
+// Whether the folder was found to have settings, or else this limit was checked against its files.
+spec fn is_limit_checked(folder: Path, limit: u8) -> Bool {
+  any io.list_names(listed) returned names {
+    identical(listed, folder)
+      and (names.has(settings_name)
+        or any Published.require_older_limit(asked, stated) returned _ {
+          identical(asked.folder, folder) and asked.names == names and stated == limit
+        })
+  }
 }
 
 // Fails if the pack has undamaged additions, and none was made with this limit. Decoding is slow,

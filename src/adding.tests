@@ -277,6 +277,38 @@ test "pack doesn't lower an older pack's limit" with scenarios {
   })
 }
 
+type Older = sound(u8) | damaged(u8) | missing
+
+test "in a folder without settings, pack and add refuse the same limits, in the same words" (
+  files: [Older; 3],
+  stated: u8,
+) with scenarios {
+  set_time_limit(120s)
+  with_tiny_pictures(() => {
+    var limits = List<u8>()
+    for folder in ["one", "two"] { write_file("{folder}/common.cwc", "") }
+    for at, older in files {
+      (limit, cut) = match older {
+        :sound(limit) => (limit % 3, 0)
+        :damaged(limit) => (limit % 3, 1)
+        :missing => continue
+      }
+
+      file = addition.encode_independent(picture_at("a.png"), Tolerance.without_swatches(limit, 1))
+      for folder in ["one", "two"] { write_file("{folder}/{at}.cwa", file[..file.size - cut]) }
+      if older is :sound(_) { limits.push(limit) }
+    }
+
+    added = run_command("add b.png -o one -e {stated % 4}")
+    before = all_files()
+    packed = run_command("pack b.png -o two -e {stated % 4}")
+    is_right = limits.is_empty() or limits.has(stated % 4)
+    expect [added.exit_code, packed.exit_code] == if is_right { [0, 0] } else { [1, 1] }
+    expect packed.stderr == added.stderr.replace("one/", "two/")
+    expect is_right or all_files() == before
+  })
+}
+
 fn saved_settings() -> Settings {
   settings.decode(bytes_at("pack/settings.cws"), bytes_at("pack/common.cwc"))
 }

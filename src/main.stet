@@ -253,6 +253,7 @@ fn pack(files: PictureFiles, options: PackOptions) {
     }
   }
 
+  claim before io.save_new(_, _) { is_limit_checked(options.out.path(), options.limit) }
   claim if succeeds { save_pack returned _ }
 
   names = addition_names(files)
