@@ -37,7 +37,7 @@ None.
 - `pack` refuses a folder in which one of its files exists with other contents, before it saves any. Repeating an interrupted run finishes it. `unpack`, `show` and `sample` refuse to write a file that exists.
 - `settings.cws` is one of those files, so `pack` refuses a folder that has other settings, and repeating an older pack's run gives it its settings. It's saved first and `common.cwc` last, so `add` refuses a pack that was interrupted.
 - An older pack's size is its common part's. If that's empty, it's the size of any sound addition in the folder, or with none, the first picture's. If one of those additions shares, the empty common part is refused as damaged.
-- `add` refuses a `--limit` for an older pack that has undamaged additions, unless one of them was made with it. It names the first by name, and that one's limit. An addition counts if it decodes with the folder's common part, so one from another pack doesn't. With none, the limit is believed. The swatches and `--drop-hidden` aren't recorded in an addition, so they're believed unless a given picture's addition breaks them.
+- `pack` and `add` refuse a limit for a folder without settings that has undamaged additions, unless one of them was made with it. They name the first by name, and that one's limit. An addition counts if it decodes with the folder's common part, so a shared one from another pack doesn't, but an independent one does. With none, the limit is believed. The swatches and `--drop-hidden` aren't recorded in an addition, so they're believed unless a given picture's addition breaks them.
 - Otherwise `add` reads only the additions of the pictures that it's given, so it doesn't notice damage to the rest.
 - The swatch pixels are saved and compared even at limit 0, where they change nothing without `--drop-hidden`.
 - A variant costs its own file's bytes. If that's the same either way, it's stored independently. The common part is charged to the pack as a whole, and is dropped if it doesn't save more than its own size.

@@ -66,7 +66,7 @@ leave it out:
   For any other pack, they have to match the saved ones in full if they're given.
 - **An older pack's limit is checked.** If it has undamaged additions, and none was made with that
   `--limit`, `add` refuses, and names one with its limit. With no undamaged addition, the limit is
-  believed.
+  believed. `pack` makes the same check in any folder that has no `settings.cws`.
 - It refuses, and saves nothing, if a picture's addition is there but doesn't give that picture, if
   two names differ only in case, if a picture is of another size, or if the common part or the
   settings are damaged or don't belong together.
@@ -200,9 +200,9 @@ are only tested.
 - Published packs keep decoding to exactly the same pixels. `src/format/published.tests` pins opaque,
   cut-out and lossless packs, one with an overlay and color chunks, both kinds of mixing, and
   generated cells, ramps, patches and settings.
-- `add` refuses a limit that none of an older pack's additions was made with, and accepts a right one.
-  Just the comparison is proved, and not finding the additions, reading their limits or that `add`
-  makes the check. An independent addition from another pack counts as one of this pack's.
+- `pack` and `add` refuse a limit that none of an older pack's additions was made with, and accept a
+  right one. It's proved that they make the comparison before they save anything, but not that they
+  find the additions or read their limits correctly. An independent addition from another pack counts as one of this pack's.
 - A logo, a backdrop or a profile that all the variants have is stored once, and an added colorway
   doesn't pay for it again. Among six or more, one that differs there pays for that alone.
 - A higher limit doesn't make a pack with swatches much larger.

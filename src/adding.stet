@@ -1,7 +1,7 @@
 // The `add` command, which saves more colorways in a pack that may be published already.
 part of main
 
-// What `add` has found in a pack's folder. `names` lists all of its files.
+// What has been found in a pack's folder. `names` lists all of its files.
 data Published { folder: Path, names: List<Text>, common_file: List<u8>, shared: Common? }
 
 // A picture's addition, which is either in the folder already or has yet to be saved.

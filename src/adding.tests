@@ -277,6 +277,38 @@ test "pack doesn't lower an older pack's limit" with scenarios {
   })
 }
 
+test "pack checks the limit of an older pack that shares, or that has no common part"
+    with scenarios {
+  with_pictures(() => {
+    (pictures, gone) =
+      each(("red.png green.png", "settings.cws"), ("green.png", "settings.cws common.cwc"))
+    expect run_command("pack {pictures} -o pack -e 2").exit_code == 0
+    for name in gone.words() { remove_file("pack/{name}") }
+    expect_refused(
+      "pack blue.png -o pack -e 9",
+      "pack/green.cwa: it was made with limit 2, and no addition with 9",
+    )
+
+    expect run_command("pack {pictures} -o pack -e 2").exit_code == 0
+  })
+}
+
+test "a junk addition doesn't stop pack, which then keeps to its limit" with scenarios {
+  scenarios.run(main, autostart: false, () => {
+    expect run_command("sample -o pics --count 3 --width 60") == CommandResult {}
+    write_file("old/common.cwc", "")
+    write_file("old/junk.cwa", "junk")
+    expect run_command("pack pics/sneaker-02.png -o old --limit 0").stdout.lines()[0]
+      == "sneaker-02.cwa       1,237 bytes  independent, worst error 0"
+    expect_refused(
+      "pack pics/sneaker-03.png -o old --limit 30",
+      "old/settings.cws: it exists, and isn't from this pack",
+    )
+    expect run_command("pack pics/sneaker-03.png -o old --limit 0").stdout.lines()[0]
+      == "sneaker-03.cwa       1,462 bytes  independent, worst error 0"
+  })
+}
+
 type Older = sound(u8) | damaged(u8) | missing
 
 test "in a folder without settings, pack and add refuse the same limits, in the same words" (
@@ -317,10 +349,11 @@ test "an older pack of several limits takes any one of them" with scenarios {
   with_tiny_pictures(() => {
     for (name, limit) in [("x", 5), ("y", 0), ("z", 9)] {
       write_file("{name}.png", bytes_at("a.png"))
-      expect run_command("pack {name}.png -o pack -e {limit}").exit_code == 0
-      remove_file("pack/settings.cws")
+      expect run_command("pack {name}.png -o {name} -e {limit}").exit_code == 0
+      write_file("pack/{name}.cwa", bytes_at("{name}/{name}.cwa"))
     }
 
+    write_file("pack/common.cwc", "")
     expect_refused(
       "add b.png -o pack -e 3",
       "pack/x.cwa: it was made with limit 5, and no addition with 3",

@@ -242,12 +242,12 @@ fn pack(files: PictureFiles, options: PackOptions) {
     }
   }
 
-  claim before save_pack(_, names, saved, _) {
+  claim before save_pack(_, names, saved, _, _) {
     packer.pack returned saved and names == files.map(name_of)
   }
 
   // The settings that are saved are the ones that it was packed to.
-  claim before save_pack(_, _, saved, settings_file) {
+  claim before save_pack(_, _, saved, settings_file, _) {
     any read_options(_, _) returned chosen {
       settings.decode(settings_file, saved.common) == chosen
     }
@@ -264,13 +264,13 @@ fn pack(files: PictureFiles, options: PackOptions) {
 
   packed = packer.pack(pictures, chosen.tolerance)
   settings_file = settings.encode(chosen, packed.common)
-  save_pack(options.out.path(), names, packed, settings_file)
+  save_pack(options.out.path(), names, packed, settings_file, options.limit)
   print_report(names, packed)
 }
 
 // The same input always gives the same files. So a run that was interrupted can be repeated, and
 // finishes the pack, while a file that pages may be using is never changed.
-fn save_pack(folder: Path, names: [Text], packed: Pack, settings_file: [u8]) {
+fn save_pack(folder: Path, names: [Text], packed: Pack, settings_file: [u8], limit: u8) {
   require names.size == packed.additions.size
 
   // Each name gets its own variant's addition.
@@ -305,6 +305,7 @@ fn save_pack(folder: Path, names: [Text], packed: Pack, settings_file: [u8]) {
 
   io.make_folders(folder)
   _lock = io.lock("{folder}/")
+  require_folder_limit(folder, limit)
   missing = files.map(((name, bytes)) => is_missing(place(folder, name), bytes))
 
   // The settings go first, so that `add` can't take an interrupted pack for one that has none.
@@ -322,6 +323,17 @@ fn save_pack(folder: Path, names: [Text], packed: Pack, settings_file: [u8]) {
 
   // An interrupted run may have left a file whose name hasn't reached the disk yet.
   io.sync(folder)
+}
+
+// A folder without settings may hold an older pack, whose limit is then checked as `add` checks it.
+fn require_folder_limit(folder: Path, limit: u8) {
+  names = io.list_names(folder)
+  if names.has(settings_name) { return }
+  common_file = if names.has(common_name) { io.read(place(folder, common_name)) } else { [] }
+
+  // A damaged common part is refused later, since it isn't this pack's.
+  shared = common.decode_if_any(common_file) catch _ { none }
+  Published { folder, names, common_file, shared }.require_older_limit(limit)
 }
 
 // Whether these bytes were saved at this path, or found there.
