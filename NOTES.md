@@ -32,16 +32,16 @@ None.
 - Without `--drop-hidden`, the color of a fully transparent pixel meets the limit too.
 - With it, the report, the common part and the additions are those of pictures that were blanked by hand, apart from swatches. "Stored independently" in rules 4 and 13 then means with the option too.
 - `--drop-hidden` is one of a pack's settings, even if no picture had a clear pixel, and is off in settings from before there was that option. `add` follows it, also in deciding what's already there.
-- An addition is named after its picture's file. Two names that differ only in ASCII case are refused.
-- The same pictures, in the same order and with the same options, give the same bytes.
+- An addition is named after its picture's file. Two names that differ only in ASCII case are refused within one run. `add` also refuses one that differs that way from a file in the folder, but `pack` doesn't.
+- The same pictures, in the same order and with the same options, give the same bytes from one version of the program. Another version may give others, and then refuses to repeat the run.
 - `pack` refuses a folder in which one of its files exists with other contents, before it saves any. Repeating an interrupted run finishes it. `unpack`, `show` and `sample` refuse to write a file that exists.
-- `settings.cws` is one of those files, so `pack` refuses a folder that has other settings, and repeating an older pack's run gives it its settings. It's saved first and `common.cwc` last, so `add` refuses a pack that was interrupted.
+- `settings.cws` is one of those files, so `pack` refuses a folder that has other settings, and repeating the run of a pack that has none gives it its settings, if the bytes are the same. It's saved first and `common.cwc` last, so `add` refuses a pack that was interrupted.
 - An older pack's size is its common part's. If that's empty, it's the size of any sound addition in the folder, or with none, the first picture's. If one of those additions shares, the empty common part is refused as damaged.
 - `pack` and `add` refuse a limit for a folder without settings that has undamaged additions, unless one of them was made with it. They name the first by name, and that one's limit. An addition counts if it decodes with the folder's common part, so a shared one from another pack doesn't, but an independent one does. With none, the limit is believed. The swatches and `--drop-hidden` aren't recorded in an addition, so they're believed unless a given picture's addition breaks them.
 - Otherwise `add` reads only the additions of the pictures that it's given, so it doesn't notice damage to the rest.
 - The swatch pixels are saved and compared even at limit 0, where they change nothing without `--drop-hidden`.
 - A variant costs its own file's bytes. If that's the same either way, it's stored independently. The common part is charged to the pack as a whole, and is dropped if it doesn't save more than its own size.
-- If the materials aren't worth sharing, the common part may hold just a logo, a backdrop or color chunks. It then has one black material.
+- If the materials aren't worth sharing, the common part may hold just a logo, a backdrop or color chunks. It then has one black material. With none of those, nothing is shared.
 - A plain backdrop is still a material, and so is a plain color of a logo if its soft edge would cost more to patch. Each costs every addition a ramp, which is some tens of bytes.
 - Among two or three variants, pixels that agree are taken for chance, and patched, if they aren't in a straight run of 8 and a ramp comes within 8 levels of meeting the limit there.
 - `show` draws the overlay in its own colors, in both of its pictures.

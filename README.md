@@ -20,10 +20,13 @@ Build it with `stet release -o out/colorway`, and put `out` on your PATH. Then:
   alpha 255 comes back as 255, and alpha 0 as 0.
 - `--swatch LEFT,TOP,WIDTH,HEIGHT` keeps a rectangle exact, and may be repeated. `--swatch-mask PNG`
   does so for each pixel that isn't black or fully transparent in that picture, and a mask with no
-  such pixel is refused. Apart from `--swatch`, an option that takes a value is refused if it's
-  given twice, so several masks have to be merged into one.
+  such pixel is refused. So paint the swatches in white on black. A black square on white marks
+  everything but the square, and the report doesn't show that. Apart from `--swatch`, an option that
+  takes a value is refused if it's given twice, so several masks have to be merged into one.
 - `pack` prints each file's size, whether it's shared or independent, and its worst error. An
   independent variant needs no `--common`.
+- `pack` refuses two pictures whose names differ only in case, but doesn't compare them with the
+  folder's files. A second run can save `red.cwa` beside `Red.cwa`, and `add` then refuses both names.
 - It exits with 1 if it can't use a file or a swatch, and with 2 for a wrong command line.
 
 ## Dropping hidden color
@@ -66,7 +69,12 @@ leave it out:
   For any other pack, they have to match the saved ones in full if they're given.
 - **An older pack's limit is checked.** If it has undamaged additions, and none was made with that
   `--limit`, `add` refuses, and names one with its limit. With no undamaged addition, the limit is
-  believed. `pack` makes the same check in any folder that has no `settings.cws`.
+  believed. `pack` makes the same check in any folder that has no `settings.cws`. An independent
+  addition that was copied in from another pack counts too, so its limit would be accepted.
+- **Its swatches and `--drop-hidden` are believed,** unless a given picture's addition breaks them. If
+  you forget one, it's missing from the saved settings too, until you remove `settings.cws`.
+- `add` refuses a `common.cwc` that's a link out of the pack's folder. In a folder without settings,
+  an addition that's such a link, or a dangling one, can stop `add` and `pack`.
 - It refuses, and saves nothing, if a picture's addition is there but doesn't give that picture, if
   two names differ only in case, if a picture is of another size, or if the common part or the
   settings are damaged or don't belong together.
@@ -78,11 +86,11 @@ first takes 51 KB if it's stored independently at limit 3.
 
 | Pictures | Limit | Common part | Typical addition | Time to pack |
 |-|-|-|-|-|
-| 1200x800 | 3 | 67 KB | 0.3 KB, and up to 3.1 KB with a print | 0.5 s |
-| 1200x800 | 1 | 119 KB | 2.4 KB | 0.9 s |
-| 1200x800 | 0 | 162 KB | 49 KB | 1.9 s |
-| 1200x800, with 3 levels of noise | 3 | 175 KB | 16 KB | 1.0 s |
-| 3000x2000 | 3 | 216 KB | 0.5 KB | 2.2 s, in 0.9 GB of memory |
+| 1200x800 | 3 | 67 KB | 0.3 KB, and up to 3.1 KB with a print | 0.6 s |
+| 1200x800 | 1 | 119 KB | 1.9 KB | 1.0 s |
+| 1200x800 | 0 | 163 KB | 51 KB | 1.7 s |
+| 1200x800, with 3 levels of noise | 3 | 175 KB | 13 KB | 1.4 s |
+| 3000x2000 | 3 | 216 KB | 0.4 KB | 2.9 s, in 0.9 GB of memory |
 
 **A higher limit usually saves bytes, but that's no promise,** since the materials are found afresh for
 each limit. Flat shading that packs to 3 KB at limit 3 takes 6 KB at limit 5. Swatch pixels are exact
@@ -116,9 +124,10 @@ colorways, and `add` the odd ones. What's only nearly identical may be patched i
 includes the pixels where a many-colored logo or backdrop fades into the product.
 
 Each picture keeps its own color chunks (iCCP, sRGB, gAMA, cHRM and cICP), and its levels are never
-converted. A chunk that more than half of the colorways have is stored once, in the common part. If
-they all have the same ones, a shared addition doesn't grow at all. Any other chunk is in its
-variant's addition, as all of an independent variant's are.
+converted. A chunk is stored once, in the common part, if more than half of the colorways that this
+part is learned from have it. Those can leave out grainy or unlike ones, so a chunk that seven of
+twelve have may still be paid for by each. If they all have the same ones, a shared addition doesn't
+grow at all. Any other chunk is in its variant's addition, as all of an independent variant's are.
 
 It finds the real materials only where each has one shade at each pixel, as a matte surface does, or
 the sample, whose shine follows its shading. A highlight that moves apart from the shading splits one
@@ -142,9 +151,8 @@ materials in the first row of the first table, and 11 to 14 in the others.
   material's points lie along a curve. Curves are grown from seeds, and each pixel gets a place on
   one, or at a smooth edge, a mix of two. Pixels that are the same in every variant, or in all but
   one of six or more, and that no ramp paints well enough, go in an overlay that's laid over the
-  ramps. An added colorway's ramps are
-  fitted to the finished common part, and then tuned to leave the fewest pixels to patch. `pack` tries
-  that for each of its own too, and keeps the smaller addition.
+  ramps. An added colorway's ramps are fitted to the finished common part, and then tuned to leave
+  the fewest pixels to patch. `pack` tries that for each variant too, and keeps the smaller addition.
 - `src/format` has the three kinds of file. One description of each serves for writing and reading.
   A file is of the second version only if it has color chunks or an overlay, or is settings with
   `--drop-hidden`. A program from before those refuses it.

@@ -112,3 +112,9 @@ Mending either changes the bytes that `pack` writes, which rule 14 in NOTES.md f
 - **Should `pack` report how many pixels a mask marked?** A black square painted on white marks
   everything but the square, as README.md says. `pack` succeeded, and 216 of the 400 painted pixels
   came back changed. Nothing in the report shows that the mask was the wrong way round.
+
+## 2027-01-09, what has been mended since
+
+The first review's bug 1 and both of the second's are mended. So are three of the owner's questions:
+opaque pictures come back opaque, `pack` checks an older pack's limit, and one odd colorway pays for
+its logo alone. The owner has accepted the rest, and README.md gives each as a limit.
