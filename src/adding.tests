@@ -15,17 +15,6 @@ fn with_pack(options: Str, scene: fn()) {
   })
 }
 
-fn bytes_at(path: Str) -> List<u8> { read_file_bytes(path) else panic("no {path}") }
-
-fn all_files() -> Map<Text, List<u8>> { main_host().edit_disk(disk => copy disk.files) }
-
-fn expect_refused(command: Str, message: Str) {
-  before = all_files()
-  expect run_command(command) == refusal(message)
-  is_unchanged = all_files() == before
-  expect is_unchanged
-}
-
 test "an added colorway meets the pack's settings, with the originals and the mask gone"
     with scenarios {
   with_pictures(() => {

@@ -3,8 +3,8 @@ import codec
 import crc
 import random
 import server/scenarios {
-  CommandResult, check_all_or_nothing, check_concurrent, power_loss, read_file_bytes, run_command,
-  write_file,
+  CommandResult, check_all_or_nothing, check_concurrent, main_host, power_loss, read_file_bytes,
+  run_command, write_file,
 }
 import sha256
 import ./picture { Pixel }
@@ -43,6 +43,19 @@ fn with_pictures(scene: fn()) {
 
 fn refusal(message: Str) -> CommandResult {
   CommandResult { exit_code: 1, stderr: "colorway: {message}\n" }
+}
+
+fn printed(lines: [Str]) -> CommandResult { CommandResult { stdout: "{lines.join("\n")}\n" } }
+
+fn bytes_at(path: Str) -> List<u8> { read_file_bytes(path) else panic("no {path}") }
+
+fn all_files() -> Map<Text, List<u8>> { main_host().edit_disk(disk => copy disk.files) }
+
+fn expect_refused(command: Str, message: Str) {
+  before = all_files()
+  expect run_command(command) == refusal(message)
+  is_unchanged = all_files() == before
+  expect is_unchanged
 }
 
 test "a variant comes back within the limit" with scenarios {
@@ -556,5 +569,66 @@ test "an opaque picture comes back opaque" with scenarios {
     expect run_command("unpack solo/sneaker-01.cwa -o back.png") == CommandResult {}
     expect Set.of(picture_at("back.png").pixels.map(pixel => pixel[3])).keys() == [255]
     expect run_command("add pics/sneaker-01.png -o solo").stdout.contains("already there")
+  })
+}
+
+test "a shop packs six colorways, adds two, and unpacks one with just its own common part"
+    with scenarios {
+  set_time_limit(120s)
+  scenarios.run(main, autostart: false, () => {
+    expect run_command("sample -o pics --count 8 --width 120") == CommandResult {}
+    names = List.filled_by(8, at => "pics/sneaker-0{at + 1}.png")
+    options = "--limit 20 --swatch 10,20,100,48"
+    expect run_command("pack {names[..6].join(" ")} -o shop {options}") == printed([
+      "sneaker-01.cwa       1,700 bytes  shared, worst error 20",
+      "sneaker-02.cwa       1,361 bytes  shared, worst error 20",
+      "sneaker-03.cwa       2,064 bytes  shared, worst error 20",
+      "sneaker-04.cwa       1,437 bytes  shared, worst error 20",
+      "sneaker-05.cwa       2,421 bytes  shared, worst error 20",
+      "sneaker-06.cwa       1,963 bytes  shared, worst error 20",
+      "common.cwc           2,669 bytes  11 materials",
+      "total               13,615 bytes  6 variants",
+    ])
+
+    expect run_command("add {names[7]} {names[1]} {names[6]} -o shop") == printed([
+      "sneaker-08.cwa       2,529 bytes  shared, worst error 20",
+      "sneaker-02.cwa       1,361 bytes  shared, worst error 20, already there",
+      "sneaker-07.cwa       1,598 bytes  shared, worst error 20",
+      "total                4,127 bytes  2 variants added",
+    ])
+
+    expect run_command("show shop/common.cwc -o found") == CommandResult {}
+    for image in ["materials", "shading"].map(name => picture_at("found/{name}.png")) {
+      expect (image.width, image.height) == (120, 80)
+    }
+
+    expect_refused(
+      "unpack shop/sneaker-07.cwa -o back.png",
+      "shop/sneaker-07.cwa: it needs its pack's common part, which --common names",
+    )
+
+    expect run_command("pack {names.join(" ")} -o other") == printed([
+      "sneaker-01.cwa         265 bytes  shared, worst error 3",
+      "sneaker-02.cwa         234 bytes  shared, worst error 3",
+      "sneaker-03.cwa         558 bytes  shared, worst error 3",
+      "sneaker-04.cwa         457 bytes  shared, worst error 3",
+      "sneaker-05.cwa         415 bytes  shared, worst error 3",
+      "sneaker-06.cwa         325 bytes  shared, worst error 3",
+      "sneaker-07.cwa         238 bytes  shared, worst error 3",
+      "sneaker-08.cwa         588 bytes  shared, worst error 3",
+      "common.cwc           2,478 bytes  10 materials",
+      "total                5,558 bytes  8 variants",
+    ])
+
+    expect_refused(
+      "unpack shop/sneaker-07.cwa --common other/common.cwc -o back.png",
+      "shop/sneaker-07.cwa: it belongs with another common part",
+    )
+
+    expect run_command("unpack shop/sneaker-07.cwa --common shop/common.cwc -o back.png")
+      == CommandResult {}
+    swatches = List.filled_by(120 * 80, at => 10 <= at % 120 < 110 and 20 <= at / 120 < 68)
+    expect Tolerance { limit: 20, swatches }.check(picture_at(names[6]), picture_at("back.png"))
+      == 20
   })
 }
