@@ -148,9 +148,9 @@ test "a shared profile can make sharing pay, but doesn't hide a stray" {
   pictures = with_profile(sneakers(3, 90) + [Picture.filled(90, 60, [1, 2, 3, 255])])
   expect pack_at(pictures, 3).additions.all(added => added.storage is :shared)
 
-  recipe = Recipe { scope: :materials, limit: 3 }
-  plan = plan_sharing(pictures, [0, 1, 2], Tolerance.without_swatches(3, 90 * 60), recipe)
-  expect plan.additions.map(draft => draft.is_stray) == [false, false, false, true]
+  recipe = Recipe { scope: :materials, teachers: [0, 1, 2], stand_ins: [], layout_limit: 3 }
+  trial = trial_of(recipe, pictures, Tolerance.without_swatches(3, 90 * 60))
+  expect trial.gains.map(gain => gain is :over_half) == [true, true, true, false]
 }
 
 test "colorways share, at any limit, and their swatches are exact" {

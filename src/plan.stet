@@ -1,17 +1,17 @@
 // A pack's files before they're checked, and the choice between sharing and storing independently.
 part of packer
 
-// A pack that hasn't been checked yet. A bare one's common part holds nothing from the pictures.
-// Noise can still cost a little less with it, but that's no reason to depend on a second file.
-data Plan { common: List<u8>, additions: List<Draft>, is_bare: Bool = false }
+// A pack that hasn't been checked yet.
+data Plan { common: List<u8>, additions: List<Draft> }
 
-// A stray is a variant that sharing doesn't even halve, such as a picture of something else. Both
-// of these marks go by the pixels alone, since any picture can share a profile.
-data Draft {
-  file: List<u8>,
-  storage: Storage,
-  is_stray: Bool = true,
-  gains_by_sharing: Bool = false,
+// An addition that hasn't been checked yet.
+data Draft { file: List<u8>, storage: Storage }
+
+// What the search keeps true of every plan that it makes, however good or bad its common part is.
+spec fn Plan.is_sound(self, pictures: [Picture], tolerance: Tolerance) -> Bool {
+  @names_its_common() and @matches_adding(pictures, tolerance) and every alone: List<Int> {
+    if are_sizes_alone(alone, pictures, tolerance) { @is_within(alone) }
+  }
 }
 
 spec fn Plan.is_within(self, alone: [Int]) -> Bool {
@@ -48,29 +48,33 @@ fn independent(original: Picture, tolerance: Tolerance) -> Draft {
   Draft { file: addition.encode_independent(original, tolerance), storage: :independent }
 }
 
-// A tie goes to the independent file, which needs no other download.
-fn smaller_of(
-  take sharing: List<u8>,
-  original: Picture,
-  tolerance: Tolerance,
-  chunk_savings: Size = 0,
-) -> Draft {
-  claim result.file.size <= (old sharing).size
-  claim if result.storage is :shared { result.file == old sharing }
-  claim if addition.encode_independent(original, tolerance) returns alone {
-    if (old sharing).size < alone.size {
-      result.storage is :shared and result.file == old sharing
-    } else {
-      result.storage is :independent and result.file == alone
+// Whether it's the shared file if that's smaller than the independent one, and otherwise that one.
+spec fn Draft.is_smaller_of(self, sharing: [u8], original: Picture, tolerance: Tolerance) -> Bool {
+  @file.size <= sharing.size
+    and (@storage is :independent or @file == sharing)
+    and if addition.encode_independent(original, tolerance) returns alone {
+      if sharing.size < alone.size {
+        @storage is :shared and @file == sharing
+      } else {
+        @storage is :independent and @file == alone
+      }
     }
+}
+
+fn smaller_of(take sharing: List<u8>, original: Picture, tolerance: Tolerance) -> Draft {
+  claim result.is_smaller_of(old sharing, original, tolerance)
+
+  alone = addition.encode_within(original, tolerance, budget: sharing.size)
+  Draft.choose(sharing, alone)
+}
+
+// `alone` is none if it's known to be the larger. A tie goes to the independent file, which needs
+// no other download.
+fn Draft.choose(take sharing: List<u8>, take alone: List<u8>?) -> Draft {
+  match take alone {
+    some(file) if file.size <= sharing.size => Draft { file, storage: :independent }
+    else => Draft { file: sharing, storage: :shared }
   }
-
-  alone = addition.encode_within(original, tolerance, budget: 2 * sharing.size + chunk_savings)
-    else return Draft { file: sharing, storage: :shared, is_stray: false, gains_by_sharing: true }
-
-  if alone.size <= sharing.size { return Draft { file: alone, storage: :independent } }
-  gains_by_sharing = sharing.size < alone.size - chunk_savings
-  Draft { file: sharing, storage: :shared, gains_by_sharing }
 }
 
 // Whether the variants that share save more than the common part's size. One or two usually do.
