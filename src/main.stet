@@ -1,4 +1,5 @@
-// The command line. Only this module touches files.
+// The command line, and the commands that need no pack's folder. `pack` is in packing.stet, `add`
+// is in adding.stet, and what both know is in folder.stet. Only this module touches files.
 import cli
 import cores
 import io
@@ -17,7 +18,7 @@ import ./sample { Sneaker }
 import ./swatches { Rectangle }
 import ./tolerance { Tolerance, is_faithful, keeps_opacity }
 
-part adding
+part adding, folder, packing
 
 // Files are only ever read or newly made, so none is replaced or removed.
 claim never uses files except [
@@ -29,9 +30,6 @@ claim never uses files except [
   io.lock,
   io.sync,
 ]
-
-const common_name = "common.cwc"
-const settings_name = "settings.cws"
 
 // Stores a product's color variants as one common part and a small addition for each.
 type Command =
@@ -124,243 +122,6 @@ fn require_size(file: cli.File, image: Picture, first: Picture) {
   if image.width == first.width and image.height == first.height { return }
   sizes = "{image.width}x{image.height}, but the first picture is {first.width}x{first.height}"
   fail bad_input(file, "it's {sizes}")
-}
-
-spec fn is_covered(rectangles: [Rectangle], at: Int, width: Side) -> Bool {
-  any rectangle in rectangles { rectangle.covers(at, width) }
-}
-
-fn read_tolerance(options: PackOptions, first: Picture) -> Tolerance {
-  claim if succeeds {
-    result.limit == options.limit and result.swatches.size == first.pixels.size
-  }
-
-  // The swatches are the pixels that a rectangle or the mask marks, and no others.
-  claim if succeeds and options.swatch_mask is none {
-    every at, is_swatch in result.swatches {
-      is_swatch == is_covered(options.swatch, at, first.width)
-    }
-  }
-
-  // A mask is only accepted if it marks something.
-  claim if succeeds and options.swatch_mask is some(file) {
-    any read_mask(given) returned mask {
-      identical(given, file)
-        and mask.width == first.width
-        and mask.height == first.height
-        and (any pixel in mask.pixels { swatches.is_mark(pixel) })
-        and every at, is_swatch in result.swatches {
-          is_swatch
-            == (is_covered(options.swatch, at, first.width) or swatches.is_mark(mask.pixels[at]))
-        }
-    }
-  }
-
-  var tolerance = Tolerance.without_swatches(options.limit, first.pixels.size)
-  if options.swatch_mask is some(file) {
-    mask = read_mask(file)
-    require_size(file, mask, first)
-    tolerance.swatches = swatches.marked_by(mask)
-    if not tolerance.swatches.has(true) {
-      fail bad_input(file, "it marks nothing, since black and clear pixels aren't marks")
-    }
-  }
-
-  spec masked = tolerance.swatches
-  for done, rectangle in options.swatch {
-    invariant every at in 0..masked.size {
-      tolerance.swatches[at] == (masked[at] or is_covered(options.swatch[..done], at, first.width))
-    }
-
-    if not rectangle.fits(first.width, first.height) {
-      fail BadInput { name: "--swatch {rectangle}", reason: "it isn't inside the pictures" }
-    }
-
-    rectangle.mark(edit tolerance.swatches, first.width)
-  }
-
-  tolerance
-}
-
-fn read_options(options: PackOptions, first: Picture) -> Settings {
-  claim if succeeds {
-    (result.width, result.height) == (first.width, first.height)
-      and result.drops_hidden == options.drop_hidden
-      and any read_tolerance(given, image) returned asked {
-        identical(given, options) and image == first and asked == result.tolerance
-      }
-  }
-
-  tolerance = read_tolerance(options, first)
-  Settings {
-    width: first.width,
-    height: first.height,
-    tolerance,
-    drops_hidden: options.drop_hidden,
-  }
-}
-
-// Returns a file's name without its folder or its extension.
-fn stem_of(path: Str) -> Str {
-  name = path.cut_last('/').1 else path
-  name.cut_last('.').0
-}
-
-fn name_of(file: cli.File) -> Text { "{stem_of(file.text())}.cwa" }
-
-// Names that differ only in case are refused too, since many disks can't tell them apart.
-fn addition_names(files: [cli.File]) -> List<Text> {
-  claim if succeeds { result == files.map(name_of) }
-
-  var seen = Set<Text>()
-  files.map(file => {
-    name = name_of(file)
-    if not seen.add(name.lower_ascii()) { fail bad_input(file, "two pictures would be {name}") }
-    name
-  })
-}
-
-fn pack(files: PictureFiles, options: PackOptions) {
-  // What's saved was packed from these files, to the settings on the command line.
-  claim before packer.pack(pictures, tolerance) {
-    any read_options(given, _) returned chosen {
-      identical(given, options)
-        and tolerance == chosen.tolerance
-        and hidden.drop_if_chosen(_, chosen) returned pictures
-    }
-  }
-
-  claim before hidden.drop_if_chosen(pictures, _) {
-    pictures.size == files.size and every at in 0..files.size {
-      any read_picture(file) returned image { identical(file, files[at]) and image == pictures[at] }
-    }
-  }
-
-  claim before packer.pack(pictures, _) {
-    every image in pictures {
-      image.width == pictures[0].width and image.height == pictures[0].height
-    }
-  }
-
-  claim before save_pack(_, names, saved, _, _) {
-    packer.pack returned saved and names == files.map(name_of)
-  }
-
-  // The settings that are saved are the ones that it was packed to.
-  claim before save_pack(_, _, saved, settings_file, _) {
-    any read_options(_, _) returned chosen {
-      settings.decode(settings_file, saved.common) == chosen
-    }
-  }
-
-  claim before io.save_new(_, _) { is_limit_checked(options.out.path(), options.limit) }
-  claim if succeeds { save_pack returned _ }
-
-  names = addition_names(files)
-  originals = cores.map(files, file => read_picture(file))
-  for at, image in originals { require_size(files[at], image, originals[0]) }
-  chosen = read_options(options, originals[0])
-  pictures = hidden.drop_if_chosen(originals, chosen)
-
-  packed = packer.pack(pictures, chosen.tolerance)
-  settings_file = settings.encode(chosen, packed.common)
-  save_pack(options.out.path(), names, packed, settings_file, options.limit)
-  print_report(names, packed)
-}
-
-// The same input always gives the same files. So a run that was interrupted can be repeated, and
-// finishes the pack, while a file that pages may be using is never changed.
-fn save_pack(folder: Path, names: [Text], packed: Pack, settings_file: [u8], limit: u8) {
-  require names.size == packed.additions.size
-
-  // Each name gets its own variant's addition.
-  claim before io.save_new(path, bytes) {
-    (identical(path, place(folder, common_name)) and bytes == packed.common)
-      or (identical(path, place(folder, settings_name)) and bytes == settings_file)
-      or any at in 0..names.size {
-        identical(path, place(folder, names[at])) and bytes == packed.additions[at].file
-      }
-  }
-
-  // It succeeds only if the folder has the whole pack.
-  claim if succeeds {
-    is_in_place(place(folder, common_name), packed.common) and every at in 0..names.size {
-      is_in_place(place(folder, names[at]), packed.additions[at].file)
-    }
-  }
-
-  claim if succeeds { is_in_place(place(folder, settings_name), settings_file) }
-
-  var files = List<(Str, [u8])>()
-  for at, name in names {
-    invariant files.size == at
-    invariant every k in 0..at {
-      files[k].0 == names[k] and files[k].1 == packed.additions[k].file
-    }
-
-    files.push((name, packed.additions[at].file))
-  }
-
-  files.push((common_name, packed.common))
-
-  io.make_folders(folder)
-  _lock = io.lock("{folder}/")
-  require_folder_limit(folder, limit)
-  missing = files.map(((name, bytes)) => is_missing(place(folder, name), bytes))
-
-  // The settings go first, so that `add` can't take an interrupted pack for one that has none.
-  if is_missing(place(folder, settings_name), settings_file) {
-    io.save_new(place(folder, settings_name), settings_file)
-  }
-
-  for at, (name, bytes) in files {
-    invariant every k in 0..files.size {
-      (k >= at and missing[k]) or is_in_place(place(folder, files[k].0), files[k].1)
-    }
-
-    if missing[at] { io.save_new(place(folder, name), bytes) }
-  }
-
-  // An interrupted run may have left a file whose name hasn't reached the disk yet.
-  io.sync(folder)
-}
-
-// A folder without settings may hold an older pack, whose limit is then checked as `add` checks it.
-fn require_folder_limit(folder: Path, limit: u8) {
-  names = io.list_names(folder)
-  if names.has(settings_name) { return }
-  common_file = if names.has(common_name) { io.read(place(folder, common_name)) } else { [] }
-
-  // A damaged common part is refused later, since it isn't this pack's.
-  shared = common.decode_if_any(common_file) catch _ { none }
-  Published { folder, names, common_file, shared }.require_older_limit(limit)
-}
-
-// Whether these bytes were saved at this path, or found there.
-spec fn is_in_place(path: Path, bytes: [u8]) -> Bool {
-  io.save_new(path, bytes) returned _ or io.read(path) returned bytes
-}
-
-fn place(folder: Path, name: Str) -> Path { "{folder}/{name}" }
-
-// Fails if the file is there with other contents.
-fn is_missing(path: Path, bytes: [u8]) -> Bool {
-  claim if succeeds and not result { io.read(path) returned bytes }
-
-  found = io.read(path) catch io.Error { reason: :missing, .. } { return true }
-  if found != bytes { fail bad_file(path, "it exists, and isn't from this pack") }
-  false
-}
-
-fn print_report(names: [Text], packed: Pack) {
-  width = names.map(name => name.char_count()).max() else 0
-  for at, added in packed.additions {
-    print_line(names[at], width, added.file.size, note_on(added))
-  }
-
-  print_line(common_name, width, packed.common.size, packed.material_count.with_noun("material"))
-  total = packed.common.size + packed.additions.sum(added => added.file.size)
-  print_line("total", width, total, names.size.with_noun("variant"))
 }
 
 fn note_on(added: Packed) -> Text { "{added.storage.name}, worst error {added.worst_error}" }
