@@ -1,8 +1,10 @@
 // The `add` command, which saves more colorways in a pack that may be published already.
 part of main
 
-// What has been found in a pack's folder. `names` lists all of its files.
-data Published { folder: Path, names: List<Text>, common_file: List<u8>, shared: Common? }
+// The pack that's being added to. `shared` is what `common_file` decodes to.
+data Published { folder: Folder, common_file: List<u8>, shared: Common? }
+
+fn Published.place(self, name: Str) -> Path { place(@folder.path, name) }
 
 // A picture's addition, which is either in the folder already or has yet to be saved.
 data Entry { packed: Packed, is_new: Bool }
@@ -10,8 +12,8 @@ data Entry { packed: Packed, is_new: Bool }
 fn add(files: PictureFiles, options: AddOptions) {
   // It goes by the common part that's in the folder, and the settings on the command line.
   claim before Published.settings_for(published, _, _, stated) {
-    identical(published.folder, options.out.path())
-      and io.read(place(published.folder, common_name)) returned published.common_file
+    identical(published.folder.path, options.out.path())
+      and io.read(place(published.folder.path, common_name)) returned published.common_file
       and identical(published.shared, common.decode_if_any(published.common_file))
       and identical(stated, options.stated())
   }
@@ -58,7 +60,7 @@ fn add(files: PictureFiles, options: AddOptions) {
   originals = cores.map(files, file => read_picture(file))
 
   _lock = io.lock("{folder}/")
-  published = Published { folder, names: io.list_names(folder), common_file, shared }
+  published = Published { folder: Folder.list(folder), common_file, shared }
   published.refuse_lookalikes(files, names)
   chosen = published.settings_for(files, originals, options.stated())
   pictures = hidden.drop_if_chosen(originals, chosen)
@@ -84,7 +86,7 @@ spec fn Published.suits(
           entry.packed.file.size <= alone.size
         }
     } else {
-      io.read(place(@folder, name)) returned entry.packed.file
+      io.read(@place(name)) returned entry.packed.file
     }
 }
 
@@ -107,7 +109,7 @@ fn AddOptions.stated(self) -> PackOptions? {
 // Many disks can't tell apart names that differ only in case.
 fn Published.refuse_lookalikes(self, files: [cli.File], names: [Text]) {
   for at, name in names {
-    if @names.first_where(other => other != name and other.equals_no_case_ascii(name))
+    if @folder.names.first_where(other => other != name and other.equals_no_case_ascii(name))
         is some(other) {
       fail bad_input(files[at], "it would be {name}, but the pack has {other}")
     }
@@ -121,7 +123,7 @@ fn Published.settings_for(
   pictures: [Picture],
   stated: PackOptions?,
 ) -> Settings {
-  claim if succeeds and @has_settings() {
+  claim if succeeds and @folder.has_settings() {
     any Published.read_settings(asked) returned saved { identical(asked, self) and saved == result }
   }
 
@@ -131,7 +133,7 @@ fn Published.settings_for(
         identical(given, options) and first == pictures[0] and asked == result
       }
     } else {
-      @has_settings()
+      @folder.has_settings()
     }
   }
 
@@ -141,12 +143,12 @@ fn Published.settings_for(
     }
   }
 
-  (path, first) = (place(@folder, settings_name), pictures[0])
-  if not @has_settings() {
+  (path, first) = (@place(settings_name), pictures[0])
+  if not @folder.has_settings() {
     options =
       stated else fail bad_file(path, "it's missing, so give the pack's --limit and any swatches")
     require_pack_size(files, pictures, @older_size(first))
-    @require_older_limit(options.limit)
+    @folder.require_older_limit(options.limit, @shared)
     return read_options(options, first)
   }
 
@@ -172,14 +174,14 @@ fn describe(saved: Settings, stated: PackOptions) -> Text {
 fn Published.older_size(self, first: Picture) -> (Side, Side) {
   if @shared is some(given) { return (given.layout.width, given.layout.height) }
 
-  sizes = cores.map(@additions(), name => @size_alone(name)).filter_map(size => size)
+  sizes = cores.map(@folder.additions(), name => @size_alone(name)).filter_map(size => size)
   own = (first.width, first.height)
   if sizes.is_empty() or sizes.has(own) { own } else { sizes[0] }
 }
 
 // Returns none for a damaged addition, which is only refused if its picture is given.
 fn Published.size_alone(self, name: Str) -> (Side, Side)? {
-  path = place(@folder, name)
+  path = @place(name)
   image = addition.decode(io.read(path), none) catch envelope.Refusal(refusal) {
     if refusal is :needs_common { fail bad_file(path, @explain(refusal)) }
     return none
@@ -191,12 +193,11 @@ fn Published.size_alone(self, name: Str) -> (Side, Side)? {
 fn Published.read_settings(self) -> Settings {
   claim if succeeds {
     any io.read(path) returned file {
-      identical(path, place(@folder, settings_name))
-        and settings.decode(file, @common_file) == result
+      identical(path, @place(settings_name)) and settings.decode(file, @common_file) == result
     }
   }
 
-  path = place(@folder, settings_name)
+  path = @place(settings_name)
   saved = settings.decode(io.read(path), @common_file) catch envelope.Refusal(refusal) {
     fail bad_file(path, @explain(refusal))
   }
@@ -248,7 +249,7 @@ fn Published.entries_for(
 fn Published.entry_for(self, name: Str, original: Picture, tolerance: Tolerance) -> Entry {
   claim if succeeds { @suits(result, name, original, tolerance) }
 
-  path = place(@folder, name)
+  path = @place(name)
   if not io.exists(path) {
     return Entry { packed: packer.add(original, @shared, tolerance), is_new: true }
   }
@@ -268,36 +269,35 @@ fn Published.save(self, names: [Text], entries: [Entry], chosen: Settings) {
 
   // It saves nothing but the new additions, each under its own name, and an older pack's settings.
   claim before io.save_new(path, bytes) {
-    (identical(path, place(@folder, settings_name))
-        and bytes == settings.encode(chosen, @common_file))
+    (identical(path, @place(settings_name)) and bytes == settings.encode(chosen, @common_file))
       or any at in 0..names.size {
-        identical(path, place(@folder, names[at])) and bytes == entries[at].packed.file
+        identical(path, @place(names[at])) and bytes == entries[at].packed.file
       }
   }
 
   claim if succeeds {
     every at in 0..names.size {
       if entries[at].is_new {
-        io.save_new(place(@folder, names[at]), entries[at].packed.file) returned _
+        io.save_new(@place(names[at]), entries[at].packed.file) returned _
       }
     }
   }
 
-  claim if succeeds and not @has_settings() {
-    io.save_new(place(@folder, settings_name), settings.encode(chosen, @common_file)) returned _
+  claim if succeeds and not @folder.has_settings() {
+    io.save_new(@place(settings_name), settings.encode(chosen, @common_file)) returned _
   }
 
   // The settings go first, so that an interrupted run can't be finished with others.
-  if not @has_settings() {
-    io.save_new(place(@folder, settings_name), settings.encode(chosen, @common_file))
+  if not @folder.has_settings() {
+    io.save_new(@place(settings_name), settings.encode(chosen, @common_file))
   }
 
   for at, entry in entries {
-    if entry.is_new { io.save_new(place(@folder, names[at]), entry.packed.file) }
+    if entry.is_new { io.save_new(@place(names[at]), entry.packed.file) }
   }
 
   // An interrupted run may have left a file whose name hasn't reached the disk yet.
-  io.sync(@folder)
+  io.sync(@folder.path)
 }
 
 fn print_added(names: [Text], entries: [Entry]) {

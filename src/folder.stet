@@ -7,6 +7,54 @@ const settings_name = "settings.cws"
 
 fn place(folder: Path, name: Str) -> Path { "{folder}/{name}" }
 
+// A pack's folder, and the names of all its files. It's listed under the folder's lock.
+data Folder { path: Path, names: List<Text> }
+
+fn Folder.list(path: Path) -> Folder { Folder { path, names: io.list_names(path) } }
+
+// An older pack has none.
+fn Folder.has_settings(self) -> Bool { @names.has(settings_name) }
+
+fn Folder.additions(self) -> List<Text> { @names.filter(name => name.ends_with(".cwa")) }
+
+// Whether the folder was found to have settings, or else this limit was checked against its files.
+spec fn is_limit_checked(folder: Path, limit: u8) -> Bool {
+  any io.list_names(listed) returned names {
+    identical(listed, folder)
+      and (names.has(settings_name)
+        or any Folder.require_older_limit(asked, stated, _) returned _ {
+          identical(asked.path, folder) and asked.names == names and stated == limit
+        })
+  }
+}
+
+// Fails if the pack has undamaged additions, and none was made with this limit. Decoding is slow,
+// so it's skipped for a file that couldn't change the answer. `shared` is the folder's common part.
+fn Folder.require_older_limit(self, limit: u8, shared: Common?) {
+  // Once it has seen a sound addition, it only accepts a limit that a sound one was made with.
+  claim if succeeds and (any io.read(_) returned file { addition.decode(file, shared) succeeds }) {
+    any io.read(_) returned file {
+      addition.limit_of(file) == limit and addition.decode(file, shared) succeeds
+    }
+  }
+
+  var objection: BadInput? = none
+  for name in @additions() {
+    invariant objection is not none
+      or not any io.read(_) returned seen { addition.decode(seen, shared) succeeds }
+
+    path = place(@path, name)
+    file = io.read(path) catch io.Error { reason: :is_folder, .. } { continue }
+    made_with = addition.limit_of(file) else continue
+    if made_with != limit and objection is not none { continue }
+    _ = addition.decode(file, shared) catch _ { continue }
+    if made_with == limit { return }
+    objection = bad_file(path, "it was made with limit {made_with}, and no addition with {limit}")
+  }
+
+  if objection is some(reason) { fail reason }
+}
+
 // Returns a file's name without its folder or its extension.
 fn stem_of(path: Str) -> Str {
   name = path.cut_last('/').1 else path
@@ -99,47 +147,4 @@ fn read_options(options: PackOptions, first: Picture) -> Settings {
     tolerance,
     drops_hidden: options.drop_hidden,
   }
-}
-
-// An older pack has none.
-fn Published.has_settings(self) -> Bool { @names.has(settings_name) }
-
-fn Published.additions(self) -> List<Text> { @names.filter(name => name.ends_with(".cwa")) }
-
-// Whether the folder was found to have settings, or else this limit was checked against its files.
-spec fn is_limit_checked(folder: Path, limit: u8) -> Bool {
-  any io.list_names(listed) returned names {
-    identical(listed, folder)
-      and (names.has(settings_name)
-        or any Published.require_older_limit(asked, stated) returned _ {
-          identical(asked.folder, folder) and asked.names == names and stated == limit
-        })
-  }
-}
-
-// Fails if the pack has undamaged additions, and none was made with this limit. Decoding is slow,
-// so it's skipped for a file that couldn't change the answer.
-fn Published.require_older_limit(self, limit: u8) {
-  // Once it has seen a sound addition, it only accepts a limit that a sound one was made with.
-  claim if succeeds and (any io.read(_) returned file { addition.decode(file, @shared) succeeds }) {
-    any io.read(_) returned file {
-      addition.limit_of(file) == limit and addition.decode(file, @shared) succeeds
-    }
-  }
-
-  var objection: BadInput? = none
-  for name in @additions() {
-    invariant objection is not none
-      or not any io.read(_) returned seen { addition.decode(seen, @shared) succeeds }
-
-    path = place(@folder, name)
-    file = io.read(path) catch io.Error { reason: :is_folder, .. } { continue }
-    made_with = addition.limit_of(file) else continue
-    if made_with != limit and objection is not none { continue }
-    _ = addition.decode(file, @shared) catch _ { continue }
-    if made_with == limit { return }
-    objection = bad_file(path, "it was made with limit {made_with}, and no addition with {limit}")
-  }
-
-  if objection is some(reason) { fail reason }
 }

@@ -23,16 +23,12 @@ fn pack(files: PictureFiles, options: PackOptions) {
     }
   }
 
-  claim before save_pack(_, names, saved, _, _) {
+  claim before save_pack(_, names, saved, _) {
     packer.pack returned saved and names == files.map(name_of)
   }
 
   // The settings that are saved are the ones that it was packed to.
-  claim before save_pack(_, _, saved, settings_file, _) {
-    any read_options(_, _) returned chosen {
-      settings.decode(settings_file, saved.common) == chosen
-    }
-  }
+  claim before save_pack(_, _, _, chosen) { read_options(_, _) returned chosen }
 
   claim before io.save_new(_, _) { is_limit_checked(options.out.path(), options.limit) }
   claim if succeeds { save_pack returned _ }
@@ -44,20 +40,20 @@ fn pack(files: PictureFiles, options: PackOptions) {
   pictures = hidden.drop_if_chosen(originals, chosen)
 
   packed = packer.pack(pictures, chosen.tolerance)
-  settings_file = settings.encode(chosen, packed.common)
-  save_pack(options.out.path(), names, packed, settings_file, options.limit)
+  save_pack(options.out.path(), names, packed, chosen)
   print_report(names, packed)
 }
 
 // The same input always gives the same files. So a run that was interrupted can be repeated, and
 // finishes the pack, while a file that pages may be using is never changed.
-fn save_pack(folder: Path, names: [Text], packed: Pack, settings_file: [u8], limit: u8) {
+fn save_pack(folder: Path, names: [Text], packed: Pack, chosen: Settings) {
   require names.size == packed.additions.size
 
   // Each name gets its own variant's addition.
   claim before io.save_new(path, bytes) {
     (identical(path, place(folder, common_name)) and bytes == packed.common)
-      or (identical(path, place(folder, settings_name)) and bytes == settings_file)
+      or (identical(path, place(folder, settings_name))
+        and bytes == settings.encode(chosen, packed.common))
       or any at in 0..names.size {
         identical(path, place(folder, names[at])) and bytes == packed.additions[at].file
       }
@@ -70,7 +66,9 @@ fn save_pack(folder: Path, names: [Text], packed: Pack, settings_file: [u8], lim
     }
   }
 
-  claim if succeeds { is_in_place(place(folder, settings_name), settings_file) }
+  claim if succeeds {
+    is_in_place(place(folder, settings_name), settings.encode(chosen, packed.common))
+  }
 
   var files = List<(Str, [u8])>()
   for at, name in names {
@@ -83,10 +81,17 @@ fn save_pack(folder: Path, names: [Text], packed: Pack, settings_file: [u8], lim
   }
 
   files.push((common_name, packed.common))
+  settings_file = settings.encode(chosen, packed.common)
 
   io.make_folders(folder)
   _lock = io.lock("{folder}/")
-  require_folder_limit(folder, limit)
+
+  // A folder without settings may hold an older pack, whose limit these settings mustn't replace.
+  listed = Folder.list(folder)
+  if not listed.has_settings() {
+    listed.require_older_limit(chosen.tolerance.limit, listed.sound_common())
+  }
+
   missing = files.map(((name, bytes)) => is_missing(place(folder, name), bytes))
 
   // The settings go first, so that `add` can't take an interrupted pack for one that has none.
@@ -106,15 +111,11 @@ fn save_pack(folder: Path, names: [Text], packed: Pack, settings_file: [u8], lim
   io.sync(folder)
 }
 
-// A folder without settings may hold an older pack, whose limit is then checked as `add` checks it.
-fn require_folder_limit(folder: Path, limit: u8) {
-  names = io.list_names(folder)
-  if names.has(settings_name) { return }
-  common_file = if names.has(common_name) { io.read(place(folder, common_name)) } else { [] }
-
-  // A damaged common part is refused later, since it isn't this pack's.
-  shared = common.decode_if_any(common_file) catch _ { none }
-  Published { folder, names, common_file, shared }.require_older_limit(limit)
+// A damaged common part counts as none here. It's refused later, since it isn't this pack's.
+fn Folder.sound_common(self) -> Common? {
+  if not @names.has(common_name) { return none }
+  file = io.read(place(@path, common_name))
+  common.decode_if_any(file) catch _ { none }
 }
 
 // Whether these bytes were saved at this path, or found there.
