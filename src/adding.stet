@@ -90,22 +90,6 @@ spec fn Published.suits(
     }
 }
 
-fn AddOptions.has_swatches(self) -> Bool { not @swatch.is_empty() or @swatch_mask is not none }
-
-// Returns the settings that the command line states, if any, as `pack` would have been given them.
-fn AddOptions.stated(self) -> PackOptions? {
-  claim result?.limit == @limit
-  claim if result is some(options) { options.drop_hidden == @drop_hidden }
-
-  PackOptions {
-    out: @out,
-    limit: try @limit,
-    swatch: @swatch,
-    swatch_mask: @swatch_mask,
-    drop_hidden: @drop_hidden,
-  }
-}
-
 // Many disks can't tell apart names that differ only in case.
 fn Published.refuse_lookalikes(self, files: [cli.File], names: [Text]) {
   for at, name in names {
@@ -121,7 +105,7 @@ fn Published.settings_for(
   self,
   files: [cli.File],
   pictures: [Picture],
-  stated: PackOptions?,
+  stated: StatedSettings?,
 ) -> Settings {
   claim if succeeds and @folder.has_settings() {
     any Published.read_settings(asked) returned saved { identical(asked, self) and saved == result }
@@ -147,13 +131,13 @@ fn Published.settings_for(
   if not @folder.has_settings() {
     options =
       stated else fail bad_file(path, "it's missing, so give the pack's --limit and any swatches")
-    require_pack_size(files, pictures, @older_size(first))
+    require_sizes(files, pictures, @older_size(first), "the pack")
     @folder.require_older_limit(options.limit, @shared)
     return read_options(options, first)
   }
 
   saved = @read_settings()
-  require_pack_size(files, pictures, (saved.width, saved.height))
+  require_sizes(files, pictures, (saved.width, saved.height), "the pack")
   if stated is some(options) and read_options(options, first) != saved {
     fail bad_file(path, "it has {describe(saved, options)}, which the options don't match")
   }
@@ -162,7 +146,7 @@ fn Published.settings_for(
 }
 
 // Leaves out --drop-hidden if neither side has it.
-fn describe(saved: Settings, stated: PackOptions) -> Text {
+fn describe(saved: Settings, stated: StatedSettings) -> Text {
   limit = "limit {saved.tolerance.limit}"
   pixels = saved.tolerance.swatches.count(is_swatch => is_swatch).with_noun("swatch pixel")
   if saved.drops_hidden { return "{limit}, {pixels} and --drop-hidden" }
@@ -218,14 +202,6 @@ fn Published.explain(self, refusal: envelope.Refusal) -> Text {
   }
 
   refusal.message
-}
-
-fn require_pack_size(files: [cli.File], pictures: [Picture], size: (Side, Side)) {
-  for at, image in pictures {
-    if (image.width, image.height) == size { continue }
-    sizes = "{image.width}x{image.height}, but the pack is {size.0}x{size.1}"
-    fail bad_input(files[at], "it's {sizes}")
-  }
 }
 
 fn Published.entries_for(

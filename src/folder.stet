@@ -75,11 +75,55 @@ fn addition_names(files: [cli.File]) -> List<Text> {
   })
 }
 
+// A pack's settings as a command line gives them, before the mask has been read.
+data StatedSettings {
+  limit: u8,
+  swatch: List<Rectangle>,
+  swatch_mask: cli.File?,
+  drop_hidden: Bool,
+}
+
+fn PackOptions.stated(self) -> StatedSettings {
+  claim result.limit == @limit and result.drop_hidden == @drop_hidden
+  claim result.swatch == @swatch and identical(result.swatch_mask, @swatch_mask)
+
+  StatedSettings {
+    limit: @limit,
+    swatch: @swatch,
+    swatch_mask: @swatch_mask,
+    drop_hidden: @drop_hidden,
+  }
+}
+
+// Without a limit, `add` states no settings, and goes by the saved ones.
+fn AddOptions.stated(self) -> StatedSettings? {
+  claim result?.limit == @limit
+  claim if result is some(options) { options.drop_hidden == @drop_hidden }
+
+  StatedSettings {
+    limit: try @limit,
+    swatch: @swatch,
+    swatch_mask: @swatch_mask,
+    drop_hidden: @drop_hidden,
+  }
+}
+
+// Without a limit, the other settings would be ignored. This isn't a `where` on AddOptions, since
+// `stet check` then can't tell that `add` only edits --out.
+fn AddOptions.require_limit_with_settings(self) {
+  if @limit is not none { return }
+  if not @swatch.is_empty() or @swatch_mask is not none {
+    fail cli.invalid("colorway", "--swatch and --swatch-mask need --limit")
+  }
+
+  if @drop_hidden { fail cli.invalid("colorway", "--drop-hidden needs --limit") }
+}
+
 spec fn is_covered(rectangles: [Rectangle], at: Int, width: Side) -> Bool {
   any rectangle in rectangles { rectangle.covers(at, width) }
 }
 
-fn read_tolerance(options: PackOptions, first: Picture) -> Tolerance {
+fn read_tolerance(options: StatedSettings, first: Picture) -> Tolerance {
   claim if succeeds {
     result.limit == options.limit and result.swatches.size == first.pixels.size
   }
@@ -108,7 +152,7 @@ fn read_tolerance(options: PackOptions, first: Picture) -> Tolerance {
   var tolerance = Tolerance.without_swatches(options.limit, first.pixels.size)
   if options.swatch_mask is some(file) {
     mask = read_mask(file)
-    require_size(file, mask, first)
+    require_size(file, mask, (first.width, first.height), "the first picture")
     tolerance.swatches = swatches.marked_by(mask)
     if not tolerance.swatches.has(true) {
       fail bad_input(file, "it marks nothing, since black and clear pixels aren't marks")
@@ -131,7 +175,7 @@ fn read_tolerance(options: PackOptions, first: Picture) -> Tolerance {
   tolerance
 }
 
-fn read_options(options: PackOptions, first: Picture) -> Settings {
+fn read_options(options: StatedSettings, first: Picture) -> Settings {
   claim if succeeds {
     (result.width, result.height) == (first.width, first.height)
       and result.drops_hidden == options.drop_hidden

@@ -118,10 +118,14 @@ fn read_mask(file: cli.File) -> Picture {
   }
 }
 
-fn require_size(file: cli.File, image: Picture, first: Picture) {
-  if image.width == first.width and image.height == first.height { return }
-  sizes = "{image.width}x{image.height}, but the first picture is {first.width}x{first.height}"
-  fail bad_input(file, "it's {sizes}")
+// `source` says where the size is from, as in "the pack".
+fn require_size(file: cli.File, image: Picture, size: (Side, Side), source: Str) {
+  if (image.width, image.height) == size { return }
+  fail bad_input(file, "it's {image.width}x{image.height}, but {source} is {size.0}x{size.1}")
+}
+
+fn require_sizes(files: [cli.File], pictures: [Picture], size: (Side, Side), source: Str) {
+  for at, image in pictures { require_size(files[at], image, size, source) }
 }
 
 fn note_on(added: Packed) -> Text { "{added.storage.name}, worst error {added.worst_error}" }
@@ -194,18 +198,14 @@ fn run(command: Command) {
   }
 }
 
+fn read_command() -> Command {
+  command = cli.read<Command>("colorway", reject_repeats: true)
+  if command is :add(_, options) { options.require_limit_with_settings() }
+  command
+}
+
 fn main() -> u8 {
-  command = cli.read<Command>("colorway", reject_repeats: true) catch e { return cli.report(e) }
-  if command is :add(_, options) and options.limit is none {
-    if options.has_swatches() {
-      return cli.report(cli.invalid("colorway", "--swatch and --swatch-mask need --limit"))
-    }
-
-    if options.drop_hidden {
-      return cli.report(cli.invalid("colorway", "--drop-hidden needs --limit"))
-    }
-  }
-
+  command = read_command() catch e { return cli.report(e) }
   run(command) catch e {
     return io.report(1, "colorway: {system.unquoted_line("{e}")}")
   }

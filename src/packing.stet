@@ -5,7 +5,7 @@ fn pack(files: PictureFiles, options: PackOptions) {
   // What's saved was packed from these files, to the settings on the command line.
   claim before packer.pack(pictures, tolerance) {
     any read_options(given, _) returned chosen {
-      identical(given, options)
+      identical(given, options.stated())
         and tolerance == chosen.tolerance
         and hidden.drop_if_chosen(_, chosen) returned pictures
     }
@@ -35,8 +35,8 @@ fn pack(files: PictureFiles, options: PackOptions) {
 
   names = addition_names(files)
   originals = cores.map(files, file => read_picture(file))
-  for at, image in originals { require_size(files[at], image, originals[0]) }
-  chosen = read_options(options, originals[0])
+  require_sizes(files, originals, (originals[0].width, originals[0].height), "the first picture")
+  chosen = read_options(options.stated(), originals[0])
   pictures = hidden.drop_if_chosen(originals, chosen)
 
   packed = packer.pack(pictures, chosen.tolerance)
