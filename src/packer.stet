@@ -9,7 +9,8 @@ import ./format/common { Common }
 import ./format/envelope { Refusal }
 import ./format/overlay
 import ./learn/artwork { Artwork }
-import ./learn/learn { Fitter }
+import ./learn/fitter { Fitter }
+import ./learn/learn
 import ./learn/likeness
 import ./learn/odd { StandIn }
 import ./picture { Picture }

@@ -20,7 +20,7 @@ const max_samples = 60_000
 const seeds_in_a_round = 4
 const max_fruitless_rounds = 4
 const growth_steps = 8
-const members_in_a_fit = 600
+const members_in_a_curve_fit = 600
 pub const least_variants_for_prints = 6
 const growing = Spacing { step: 1, margin: 48 }
 
@@ -244,7 +244,7 @@ fn distance_at_rank(matches: [Match], rank: Int) -> Int {
 }
 
 fn Search.fitted_to(self, matches: [Match], spacing: Spacing) -> Curve {
-  Curve.fitted(@members_of(spread(matches, members_in_a_fit, found => found.shade)), spacing)
+  Curve.fitted(@members_of(spread(matches, members_in_a_curve_fit, found => found.shade)), spacing)
 }
 
 fn Search.members_of(self, matches: [Match]) -> List<Member> {

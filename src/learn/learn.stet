@@ -1,7 +1,6 @@
 // Works out the common part's layout, and every variant's ramps, from the pictures alone.
-import parallel
 import random
-import ../format/common { Cell, Common, Layout }
+import ../format/common { Cell, Layout }
 import ../format/ramp { Ramp, ShadeCount }
 import ../picture { Picture }
 import ../tolerance { Tolerance }
@@ -9,16 +8,9 @@ import ./artwork { Artwork }
 import ./assignment
 import ./discovery { Discovery }
 import ./edges { Mixer }
-import ./fit { Member, fit_stops, rounded, scattered, spread }
+import ./fit { scattered }
+import ./fitter { fit_to_layout, members_of }
 import ./signature { Panel, Signature, lanes }
-import ./tuning
-import ./unmixing
-
-const members_in_a_fit = 4000
-
-// With thousands of members at one shade, as a plain color has, a fit's sums lose too much to
-// rounding, and its ramp can miss them all.
-const most_of_a_shade = 64
 
 // `ramps` has a list for each variant, with a ramp for each material. `covered` marks the pixels
 // that the overlay has to hold, which are the same in all the teachers.
@@ -85,28 +77,6 @@ pub fn artwork_only(pictures: [read Picture], teachers: [Int], tolerance: Tolera
   Learned { layout, ramps, covered: artwork.cover(missed) }
 }
 
-// Fits ramps to a finished common part. It holds what's the same for every picture.
-pub type Fitter { pub readonly shared: read Common, covered: List<Bool>, members: List<List<Int>> }
-
-pub fn Fitter.of(shared: Common) -> Fitter {
-  covered = shared.covered()
-  Fitter { shared, members: members_of(shared.layout, covered), covered }
-}
-
-pub fn Fitter.ramps_for(self, original: Picture, tolerance: Tolerance) -> List<Ramp> {
-  panel = Panel { width: original.width, height: original.height, variants: [original.pixels[..]] }
-  layout = @shared.layout
-
-  var ramps = fit_to_layout(panel, layout, @members)
-    .map(stops => Ramp { stops: stops.map(stop => stop.color(0)) })
-  if @members.any(pixels => pixels.is_empty()) {
-    unmixing.fit_hidden(edit ramps, original, layout, @covered, members_in_a_fit, most_of_a_shade)
-  }
-
-  tuning.tune(edit ramps, original, layout, @covered, tolerance)
-  ramps
-}
-
 fn panel_of(pictures: [read Picture], variants: [Int]) -> Panel {
   from pictures
 
@@ -123,32 +93,4 @@ fn deal(stops: [Signature], variants: [Int], edit ramps: [List<Ramp>]) {
   for lane, variant in variants {
     ramps[variant].push(Ramp { stops: stops.map(stop => stop.color(lane)) })
   }
-}
-
-// Returns the positions of the pixels that each material is fitted to. `missed` marks artwork that
-// no material paints.
-fn members_of(layout: Layout, missed: [Bool]) -> List<List<Int>> {
-  var pixels = List.filled(layout.materials.size, List<Int>())
-  for at, cell in layout.cells {
-    if cell.share == 0 and not missed[at] { pixels[cell.tone.material].push(at) }
-  }
-
-  parallel.map(pixels, own => {
-    spread(own, members_in_a_fit, at => layout.cells[at].tone.shade, most_of_a_shade)
-  })
-}
-
-// Returns the stops of each material.
-fn fit_to_layout(panel: Panel, layout: Layout, pixels: [List<Int>]) -> List<List<Signature>> {
-  parallel.filled_by(pixels.size, material => {
-    shades = layout.materials[material]
-
-    // With no pixel to itself, a material stays black, and any mix that has it is patched.
-    if pixels[material].is_empty() { return List.filled(ramp.stop_count(shades), Signature {}) }
-    members = pixels[material].map(at => {
-      Member { shade: layout.cells[at].tone.shade, signature: panel.signature(at) }
-    })
-
-    fit_stops(members, shades).map(rounded)
-  })
 }
