@@ -489,7 +489,7 @@ test "an added colorway doesn't pay for a grainy backdrop that a ramp only just 
   expect extra_cost_of_adding(pictures, 3) <= 10
 }
 
-test "an added colorway doesn't pay for the soft edge of a plain color that the overlay hides" {
+test "an added colorway doesn't pay for the soft edge of a plain color that the overlay covers" {
   set_time_limit(120s)
   logo = noise(150, 100, 1)
 

@@ -125,7 +125,7 @@ pub fn Common.overlaid(self, take canvas: Picture) -> Picture {
   canvas
 }
 
-// Marks the pixels that the overlay hides.
+// Marks the pixels that the overlay covers.
 pub fn Common.covered(self) -> List<Bool> {
   if @overlay is some(overlay) { overlay.covered } else { List.filled(@layout.cells.size, false) }
 }

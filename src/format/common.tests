@@ -46,7 +46,7 @@ test "a cell at an edge mixes two ramps" {
     == [[20, 90, 7, 255]]
 }
 
-test "the overlay hides the cells under it, and color chunks are read back" (chunks: ColorChunks) {
+test "the overlay covers the cells under it, and color chunks are read back" (chunks: ColorChunks) {
   logo = Picture.filled(2, 1, [7, 8, 9, 10])
   overlay_bytes = overlay.encode(logo, Tolerance.without_swatches(0, 2), [false, true])
   layout = Layout { width: 2, height: 1, materials: [1], cells: [Cell {}, Cell {}] }

@@ -13,7 +13,7 @@ pub const tile_side = 8
 
 type Mode =
   | keep     // The base is good enough.
-  | nudge    // The guess is the base. It suits noise and stray pixels.
+  | nudge    // The guess is the base. It suits noise and scattered pixels.
   | follow   // The guess is the base, changed as its neighbors were. It suits a shaded print.
   | repaint  // The guess comes from the neighbors alone.
 

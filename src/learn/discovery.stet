@@ -2,8 +2,9 @@
 //
 // A pixel that no known material explains becomes a seed. A curve is grown from it, by taking in
 // the samples that lie close and fitting it to them again. It's kept if it saves more in patches
-// than its ramps would cost. Each pixel's worst variant is ignored, so a print that one variant has
-// is left to that variant's patches, and doesn't become a material that everyone downloads.
+// than its ramps would cost. Among six or more variants, each pixel's worst one is ignored. So a
+// print that one has is left to that variant's patches, and doesn't become a material that everyone
+// downloads. Among fewer, none is ignored.
 import parallel
 import random
 import ../format/common { max_materials }
@@ -14,7 +15,7 @@ import ./edges { Mixer, Nearby, mix_cost }
 import ./fit { Member, fit_stops, rounded, scattered, spread }
 import ./signature { Lanes, Panel, Signature, errors, errors_apart_from_shading }
 
-part borders, finish, plain, simplify
+part borders, finish, plain_artwork, simplify
 
 const max_samples = 60_000
 const seeds_in_a_round = 4
@@ -65,13 +66,13 @@ pub data Discovery { materials: List<Material>, mixing: Mixing }
 
 // `is_same` marks the pixels that no variant changes. The same pictures always give the same
 // answer.
-pub fn discover(panel: Panel, is_same: [Bool], limit: u8) -> Discovery {
+pub fn discover(panel: Panel, is_same: [Bool], layout_limit: u8) -> Discovery {
   var rng = random.new(1)
   drawn = draw_samples(panel, edit rng)
   artwork = drawn.filter(sample => is_same[sample.at])
   samples = drawn.filter(sample => not is_same[sample.at])
 
-  var search = Search { panel, limit: max(limit, least_limit), drawn: drawn.size }
+  var search = Search { panel, limit: max(layout_limit, least_limit), drawn: drawn.size }
   search.find_backdrop(artwork, edit rng)
   search.explore(samples.filter(sample => sample.is_inner), edit rng)
   search.find_edge_colors(is_same, artwork, edit rng)
@@ -87,7 +88,7 @@ pub fn discover(panel: Panel, is_same: [Bool], limit: u8) -> Discovery {
 
   // A merged curve can take every sample from a material that had been judged to be needed.
   used = Set.of(search.samples.map(sample => sample.material)).keys()
-  materials = parallel.map(used, material => search.finish(material, limit))
+  materials = parallel.map(used, material => search.finish(material, layout_limit))
   Discovery { materials, mixing }
 }
 

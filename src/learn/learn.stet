@@ -1,4 +1,21 @@
 // Works out the common part's layout, and every variant's ramps, from the pictures alone.
+//
+// This folder and ../search.stet use these words for the variants:
+// - A teacher is a variant that the common part is learned from. The others only get ramps for it.
+// - A stray is a picture of something else, which shouldn't be a teacher. likeness.stet leaves out
+//   the obvious ones. Afterward, the search takes any teacher that sharing doesn't halve for one.
+// - The kin are the teachers that are left without those strays.
+// - A voter is a variant that odd.stet compares, to find pixels at which just one of them differs.
+//   The voters are the teachers, or all the variants if there are fewer than six teachers.
+// - A stand-in is a voter's picture, with what the others have wherever it was that odd one.
+// - A lesson is the picture that's learned from for a variant: its stand-in, or else its original.
+//
+// And these for the pixels:
+// - Artwork is the pixels that are the same in every teacher's lesson, such as a logo or a
+//   backdrop.
+// - A covered pixel is artwork that the overlay holds, so no ramp has to paint it.
+// - Hidden color is only ever what's under a clear pixel. ../hidden.stet deals with that
+//   beforehand.
 import random
 import ../format/common { Cell, Layout }
 import ../format/ramp { Ramp, ShadeCount }
@@ -18,44 +35,46 @@ pub data Learned { layout: Layout, ramps: List<List<Ramp>>, covered: List<Bool> 
 
 // The layout suits the variants whose indexes are in `teachers`. If there are more than a signature
 // holds, it's learned from an even spread of them, and the rest get ramps that are fitted to it.
-// Its shades and mixes are as fine as `limit` needs, which may be below the tolerance's.
+//
+// The shades and mixes are as fine as `layout_limit` needs, which may be below the tolerance's
+// limit for a swatch's sake. The tolerance only decides which artwork the ramps miss.
 pub fn learn(
-  pictures: [read Picture],
+  lessons: [read Picture],
   teachers: [Int],
   tolerance: Tolerance,
-  limit: u8,
+  layout_limit: u8,
 ) -> Learned {
-  artwork = Artwork.of(pictures, teachers)
+  artwork = Artwork.of(lessons, teachers)
   var rng = random.new(1)
   chosen = scattered(teachers.size, lanes, edit rng).map(at => teachers[at])
-  panel = panel_of(pictures, chosen)
-  Discovery { materials, mixing } = discovery.discover(panel, artwork.is_same, limit)
+  panel = panel_of(lessons, chosen)
+  Discovery { materials, mixing } = discovery.discover(panel, artwork.is_same, layout_limit)
   curves = materials.map(material => material.curve)
   var layout = Layout {
-    width: pictures[0].width,
-    height: pictures[0].height,
+    width: lessons[0].width,
+    height: lessons[0].height,
     materials: curves.map(curve => ShadeCount(curve.shades.size)),
-    cells: assignment.assign(panel, Mixer { curves, mixing, limit }),
+    cells: assignment.assign(panel, Mixer { curves, mixing, limit: layout_limit }),
     mixing,
   }
 
-  var ramps = List.filled(pictures.size, List<Ramp>())
+  var ramps = List.filled(lessons.size, List<Ramp>())
   for material in materials { deal(material.stops, chosen, edit ramps) }
 
   var missed = List.filled(layout.cells.size, false)
-  artwork.mark_misses(layout, pictures, ramps, chosen, tolerance, edit missed)
+  artwork.mark_misses(layout, lessons, ramps, chosen, tolerance, edit missed)
 
-  others = List.filled_by(pictures.size, at => at).filter(variant => not chosen.has(variant))
+  others = List.filled_by(lessons.size, at => at).filter(variant => not chosen.has(variant))
   for batch in others.chunks(lanes) {
-    for stops in fit_to_layout(panel_of(pictures, batch), layout, members_of(layout, missed)) {
+    for stops in fit_to_layout(panel_of(lessons, batch), layout, members_of(layout, missed)) {
       deal(stops, batch, edit ramps)
     }
   }
 
-  artwork.mark_misses(layout, pictures, ramps, others, tolerance, edit missed)
+  artwork.mark_misses(layout, lessons, ramps, others, tolerance, edit missed)
   covered = artwork.cover(missed)
 
-  // A hidden cell costs least if it's like those around it.
+  // A covered cell costs least if it's like those around it.
   for at, edit cell in layout.cells {
     if covered[at] { cell = Cell {} }
   }
@@ -65,15 +84,15 @@ pub fn learn(
 
 // For pictures whose materials aren't worth sharing. The layout is black, so all that they share is
 // the overlay.
-pub fn artwork_only(pictures: [read Picture], teachers: [Int], tolerance: Tolerance) -> Learned {
-  first = pictures[0]
+pub fn artwork_only(lessons: [read Picture], teachers: [Int], tolerance: Tolerance) -> Learned {
+  first = lessons[0]
   cells = List.filled(first.pixels.size, Cell {})
   layout = Layout { width: first.width, height: first.height, materials: [1], cells }
-  ramps: List<List<Ramp>> = pictures.map(_ => [Ramp { stops: [[0; 3]] }])
+  ramps: List<List<Ramp>> = lessons.map(_ => [Ramp { stops: [[0; 3]] }])
 
-  artwork = Artwork.of(pictures, teachers)
+  artwork = Artwork.of(lessons, teachers)
   var missed = List.filled(first.pixels.size, false)
-  artwork.mark_misses(layout, pictures, ramps, teachers[..1], tolerance, edit missed)
+  artwork.mark_misses(layout, lessons, ramps, teachers[..1], tolerance, edit missed)
   Learned { layout, ramps, covered: artwork.cover(missed) }
 }
 

@@ -43,14 +43,14 @@ test "a ramp that's a little off comes to meet the limit and the swatches" (
 }
 
 test "a color that's only seen in mixes is tuned too" {
-  (hidden, plain) = (Tone { material: 1 }, Tone {})
+  (mix_only, plain) = (Tone { material: 1 }, Tone {})
   is_main = each(false, true)
   cells = List.filled(200, Cell {}) + List.filled_by(100, at => {
     share = u8(255 - at)
     if is_main {
-      Cell { tone: hidden, second: plain, share }
+      Cell { tone: mix_only, second: plain, share }
     } else {
-      Cell { tone: plain, second: hidden, share }
+      Cell { tone: plain, second: mix_only, share }
     }
   })
 
