@@ -17,7 +17,7 @@ pub fn encode(original: Picture, tolerance: Tolerance, covered: [Bool]) -> List<
 
   var writer = Writer([tolerance.limit])
   _ = code_marks(edit writer, original.width, original.height, covered)
-  patches.write_covered(writer, original, tolerance, covered)
+  patches.write(writer, original, tolerance, base: none, only: covered)
 }
 
 pub fn decode(bytes: [u8], width: Side, height: Side) -> Overlay? fails Refusal {

@@ -19,47 +19,33 @@ type Mode =
 
 data Tile { mode: Mode = :keep, has_swatches: Bool = false }
 
-// What a Writer is aiming at. A Reader has only the limit. `covered` marks the pixels that matter,
-// and is empty if they all do.
-data Target {
-  limit: u8,
-  pixels: [Pixel] = [],
-  swatches: [Bool] = [],
-  has_base: Bool = true,
-  covered: [Bool] = [],
+// What a Writer is aiming at. A Reader's has no pixels or swatches, and only its limit is used.
+data Target { pixels: [Pixel], tolerance: read Tolerance, has_base: Bool, only: [Bool]? }
+
+// Whether this pixel has to meet the tolerance.
+inline fn Target.covers(self, at: Int) -> Bool {
+  marks = @only else return true
+  marks[at]
 }
 
-inline fn Target.covers(self, at: Int) -> Bool { @covered.is_empty() or @covered[at] }
-
-// Returns all of the writer's bytes.
+// Returns all of the writer's bytes. If `only` is given, a pixel that it doesn't mark is left as
+// whatever costs least.
 pub fn write(
   take writer: Writer,
   original: Picture,
   tolerance: Tolerance,
   take base: Picture?,
+  only: [Bool]? = none,
 ) -> List<u8> {
-  target = target_of(original, tolerance, has_base: base is not none)
+  target = Target { pixels: original.pixels, tolerance, has_base: base is not none, only }
   var canvas = base else blank(original.width, original.height)
   var model = Model(canvas.width)
   for row in 0..tile_rows(original) { model.code_row(edit writer, edit canvas, target, row) }
   writer.finish()
 }
 
-// Writes with no base. A pixel that isn't covered is left as whatever costs least.
-pub fn write_covered(
-  take writer: Writer,
-  original: Picture,
-  tolerance: Tolerance,
-  covered: [Bool],
-) -> List<u8> {
-  target = Target { ..target_of(original, tolerance, has_base: false), covered }
-  var canvas = blank(original.width, original.height)
-  var model = Model(canvas.width)
-  for row in 0..tile_rows(original) { model.code_row(edit writer, edit canvas, target, row) }
-  writer.finish()
-}
-
-// Writes with no base, and gives up once it has more than `budget` bytes.
+// Writes with no base, and gives up once it has more than `budget` bytes. Its claim checks it
+// against `write`, so don't merge the two.
 pub fn write_within(
   take writer: Writer,
   original: Picture,
@@ -71,7 +57,7 @@ pub fn write_within(
   }
 
   spec start = writer
-  target = target_of(original, tolerance, has_base: false)
+  target = Target { pixels: original.pixels, tolerance, has_base: false, only: none }
   var canvas = blank(original.width, original.height)
   var model = Model(canvas.width)
   for row in 0..tile_rows(original) {
@@ -100,15 +86,13 @@ pub fn write_within(
 }
 
 pub fn read(edit reader: Reader, limit: u8, edit canvas: Picture) {
+  tolerance = Tolerance { limit, swatches: [] }
+  target = Target { pixels: [], tolerance, has_base: true, only: none }
   var model = Model(canvas.width)
   for row in 0..tile_rows(canvas) {
     if reader.is_overrun() { return }
-    model.code_row(edit reader, edit canvas, Target { limit }, row)
+    model.code_row(edit reader, edit canvas, target, row)
   }
-}
-
-fn target_of(original: Picture, tolerance: Tolerance, has_base: Bool) -> Target {
-  Target { limit: tolerance.limit, pixels: original.pixels, swatches: tolerance.swatches, has_base }
 }
 
 fn tile_rows(image: Picture) -> Int { image.height.ceil_div(tile_side) }
@@ -228,10 +212,10 @@ fn Model.code_line<C: Coder>(
       is_swatch = tile.has_swatches
         and coder.bit(
           edit @is_swatch[2 * Int(left.is_swatch) + Int(up.is_swatch)],
-          C.is_writer and target.swatches[at],
+          C.is_writer and target.tolerance.swatches[at],
         )
 
-      limit = if is_swatch { 0 } else { target.limit }
+      limit = if is_swatch { 0 } else { target.tolerance.limit }
       base = canvas[at]
       (guess, slope) = match tile.mode {
         :keep | :nudge => (base, 0)
@@ -242,6 +226,7 @@ fn Model.code_line<C: Coder>(
       effort_around = 2 * (Int(left.effort) + up.effort) + @above[x].effort + @above[x + 2].effort
       context = context_of(tile.mode, is_swatch, effort_around, slope, limit)
       wanted = if C.is_writer and target.covers(at) { target.pixels[at] } else { guess }
+
       (pixel, effort) =
         code_pixel(edit coder, edit @pixels[context], guess, wanted, limit, tile.mode is not :nudge)
       canvas[at] = pixel

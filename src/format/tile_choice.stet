@@ -5,11 +5,12 @@ part of patches
 fn choose_tile(base: Picture, target: Target, left: Int, top: Int) -> Tile {
   (right, bottom) = (min(left + tile_side, base.width), min(top + tile_side, base.height))
 
-  var has_swatches = false, is_covered = target.covered.is_empty(), misses = 0
+  var has_swatches = false, is_covered = false, misses = 0
   for y in top..bottom {
     (start, end) = (y * base.width + left, y * base.width + right)
-    has_swatches = has_swatches or (target.limit > 0 and target.swatches[start..end].has(true))
-    is_covered = is_covered or target.covered[start..end].has(true)
+    has_swatches = has_swatches
+      or (target.tolerance.limit > 0 and target.tolerance.swatches[start..end].has(true))
+    is_covered = is_covered or target.covers_any(start, end)
     if target.has_base { misses += count_misses(base.pixels, target, start, end) }
   }
 
@@ -20,14 +21,18 @@ fn choose_tile(base: Picture, target: Target, left: Int, top: Int) -> Tile {
   Tile { mode: cheapest_mode(base, target, left, top, right, bottom), has_swatches }
 }
 
-inline fn Target.limit_at(self, at: Int) -> u8 {
-  if @swatches[at] { 0 } else { @limit }
+inline fn Target.covers_any(self, start: Int, end: Int) -> Bool {
+  for at in start..end {
+    if @covers(at) { return true }
+  }
+
+  false
 }
 
 inline fn count_misses(base: [Pixel], target: Target, start: Int, end: Int) -> Int {
   var misses = 0
   for at in start..end {
-    misses += Int(is_miss(base[at], target.pixels[at], target.limit_at(at)))
+    misses += Int(is_miss(base[at], target.pixels[at], target.tolerance.limit_at(at)))
   }
 
   misses
@@ -52,7 +57,7 @@ fn cheapest_mode(
     for x in max(left, 1)..right {
       at = y * width + x
       wanted = target.pixels[at]
-      step = 2 * Int(target.limit_at(at)) + 1
+      step = 2 * Int(target.tolerance.limit_at(at)) + 1
       (followed, _) = guess_from_changes(
         base.pixels[at],
         change_between(base.pixels[at - 1], target.pixels[at - 1]),
