@@ -2,16 +2,9 @@ import random
 import ./color_chunks { drawn_chunks }
 import ./picture { Pixel }
 import ./sample { Sneaker }
-
-fn noise(width: picture.Side, height: picture.Side, seed: Int) -> Picture {
-  var rng = random.new(seed)
-  pixels = List.filled_by(width * height, _ => u32.wrap(rng.next()).le_bytes())
-  Picture { width, height, pixels }
-}
-
-fn sneakers(count: Int, width: picture.Side, grain: u8 = 0) -> List<Picture> {
-  sneaker = Sneaker(width)
-  List.filled_by(count, number => sneaker.colorway(number, grain))
+import ./test_pictures {
+  Design, as_lessons, everyone, flat_shaded, noise, ovals, paste, sneakers, sneakers_with_logo,
+  striped, with_artwork, with_profile, woven,
 }
 
 // Checks the spec's promises in its own words, with none of the packer's checks. Returns the file
@@ -131,11 +124,6 @@ test "each variant keeps its own color chunks, and they count in its cost" (
   _ = pack_at(pictures, 3)
 }
 
-fn with_profile(take pictures: List<Picture>) -> List<Picture> {
-  for edit image in pictures { image.color_chunks.contents[1] = List.filled(3000, u8(7)) }
-  pictures
-}
-
 test "a profile that all the pictures have is stored once" {
   plain = pack_at(sneakers(4, 60), 3)
   tagged = pack_at(with_profile(sneakers(4, 60)), 3)
@@ -224,19 +212,6 @@ test "colorways of flat or repeated blocks keep every promise" (
   _ = pack_at(pictures, limit)
 }
 
-fn paste(logo: Picture, edit image: Picture) {
-  for y in 0..64 {
-    image.pixels.chunk(200 + y, 600)[260..324].copy_from(logo.row(y))
-  }
-}
-
-fn sneakers_with_logo(count: Int) -> List<Picture> {
-  var pictures = sneakers(count, 600), logo = noise(64, 64, 1)
-  for edit pixel in logo.pixels { pixel[3] = 255 }
-  for edit image in pictures { paste(logo, edit image) }
-  pictures
-}
-
 test "a logo of random colors that every colorway has is stored once" {
   set_time_limit(120s)
   packed = pack(sneakers_with_logo(12), Tolerance.without_swatches(3, 600 * 400))
@@ -251,37 +226,6 @@ test "one colorway with a plain red logo doesn't make the others pay for theirs"
   packed = pack(pictures, Tolerance.without_swatches(3, 600 * 400))
   expect size_of(packed) < 60_000
   expect packed.additions.map(added => added.file.size).sorted()[15] < 500
-}
-
-type Design = random_colors | random_alphas | random_grays | gradient | blocks | faint_texture
-
-fn Design.pixel_at(self, x: Int, y: Int, edit rng: random.Rng) -> Pixel {
-  [red, green, blue, alpha] = u32.wrap(rng.next()).le_bytes()
-  match self {
-    :random_colors => [red, green, blue, 255]
-    :random_alphas => [red, green, blue, alpha]
-    :random_grays => [red, red, red, 255]
-    :gradient => [u8(5 * x), u8(6 * y), u8(250 - 2 * x - 3 * y), 255]
-    :blocks => [u8(x / 6 * 35), u8(y / 6 * 40), u8((x / 6 + y / 6) % 3 * 120), 255]
-    :faint_texture => [200 + red % 12, 180 + green % 12, 150 + blue % 12, 255]
-  }
-}
-
-// 48x40 colorways of two flat halves. They have the same artwork inside a square whose corner is
-// drawn, or everywhere outside it if it's a backdrop.
-fn with_artwork(count: Int, design: Design, is_backdrop: Bool, seed: Int) -> List<Picture> {
-  var rng = random.new(seed)
-  (left, top) = (rng.below(24), rng.below(16))
-  drawn = List.filled_by(48 * 40, at => design.pixel_at(at % 48, at / 48, edit rng))
-  List.filled_by(count, _ => {
-    halves = List.filled_by(2, _ => Design.random_colors.pixel_at(0, 0, edit rng))
-    pixels = List.filled_by(48 * 40, at => {
-      is_inside = 0 <= at % 48 - left < 24 and 0 <= at / 48 - top < 24
-      if is_inside == is_backdrop { halves[at / 48 / 20] } else { drawn[at] }
-    })
-
-    Picture { width: 48, height: 40, pixels }
-  })
 }
 
 // An addition has 22 bytes of header and checks. Here it needs only the halves' colors besides, and
@@ -336,8 +280,7 @@ test "among six or more, one that differs in any way at the artwork pays for tha
   set_time_limit(240s)
   var rng = random.new(seed)
   var pictures = with_artwork([6, 6, 7, 12, 34][rng.below(5)], design, is_backdrop, seed)
-  is_artwork =
-    Artwork.of(pictures.map(image => image), List.filled_by(pictures.size, at => at)).is_same
+  is_artwork = Artwork.of(as_lessons(pictures), everyone(pictures)).is_same
   odd = [0, 1, 2, rng.below(pictures.size)][rng.below(4)]
   for at, edit pixel in pictures[odd].pixels {
     if not is_artwork[at] { continue }
@@ -408,7 +351,7 @@ test "a backdrop is shared even if its cells would cost more than two copies of 
 test "a strip of backdrop that's one pixel wide is stored once, among just a few variants" {
   (count, seed, limit) = each((3, 22, 28), (3, 140, 3), (2, 130, 6))
   pictures = with_artwork(count, :faint_texture, true, seed)
-  swatches = Artwork.of(pictures.map(image => image), [0, 1]).is_same
+  swatches = Artwork.of(as_lessons(pictures), [0, 1]).is_same
   packed = pack_and_check(pictures, Tolerance { limit: u8(limit), swatches })
   expect packed.additions.all(added => added.file.size <= 80)
 }
@@ -458,21 +401,6 @@ fn extra_cost_of_adding(pictures: [Picture], limit: u8) -> Int {
   add_and_check(pictures[0], packed, tolerance).file.size - packed.additions[0].file.size
 }
 
-// Six 150x100 colorways of a flat oval. `artwork` is given each pixel's place and color.
-fn ovals(artwork: fn(Int, Int, Pixel?) -> Pixel) -> List<Picture> {
-  var rng = random.new(1)
-  List.filled_by(6, _ => {
-    color = Design.random_colors.pixel_at(0, 0, edit rng)
-    pixels = List.filled_by(150 * 100, at => {
-      (x, y) = (at % 150, at / 150)
-      is_inside = (x - 75).pow(2) + 2 * (y - 50).pow(2) < 3600
-      artwork(x, y, if is_inside { color } else { none })
-    })
-
-    Picture { width: 150, height: 100, pixels }
-  })
-}
-
 test "large plain colors need no patches in an added colorway, even at limit 0" {
   expect extra_cost_of_adding(ovals((_, _, color) => color else [250, 250, 250, 255]), 0) <= 0
 }
@@ -512,40 +440,10 @@ fn size_of(packed: Pack) -> Int {
   packed.common.size + packed.additions.sum(added => added.file.size)
 }
 
-// Two materials side by side, each with diagonal stripes of two shades.
-fn flat_shaded(variant: Int) -> Picture {
-  pixels: List<Pixel> = List.filled_by(600 * 400, at => {
-    (x, y) = (at % 600, at / 600)
-    (color, shade) = (2 * variant + x / 300, 5 - (x + y) / 20 % 2)
-    levels = [17, 43, 61].map(factor => u8(factor * color % 256 * shade / 5))
-    [levels[0], levels[1], levels[2], 255]
-  })
-
-  Picture { width: 600, height: 400, pixels }
-}
-
 test "thirty colorways with flat shading take under 5,000 bytes" {
   set_time_limit(120s)
   packed = pack(List.filled_by(30, flat_shaded), Tolerance.without_swatches(3, 600 * 400))
   expect size_of(packed) < 5000
-}
-
-// 48x40 colorways of up to three materials side by side, each with stripes of up to three shades.
-fn striped(count: Int, seed: Int) -> List<Picture> {
-  var rng = random.new(seed)
-  materials = rng.between(1, 3)
-  percents = [100] + List.filled_by(rng.below(3), _ => rng.between(60, 95))
-  List.filled_by(count, _ => {
-    colors = List.filled_by(materials, _ => Design.random_colors.pixel_at(0, 0, edit rng))
-    pixels = List.filled_by(48 * 40, at => {
-      var pixel = colors[at % 48 * materials / 48]
-      percent = percents[(at % 48 + at / 48) / 7 % percents.size]
-      for edit level in pixel[..3] { level = u8(level * percent / 100) }
-      pixel
-    })
-
-    Picture { width: 48, height: 40, pixels }
-  })
 }
 
 test "no addition is over twice what add makes, at any limit and number of variants" (
@@ -574,21 +472,6 @@ test "plain colors need no patches in the variants past a signature's lanes, eve
 
   packed = pack(pictures, Tolerance.without_swatches(0, 150 * 100))
   expect (packed.additions.map(added => added.file.size).max() else 0) < 150
-}
-
-// 48x40 colorways of two materials side by side, with a weave that they all have.
-fn woven(count: Int, edit rng: random.Rng) -> List<Picture> {
-  percents = List.filled_by(48 * 40, at => 40 + at / 48 + rng.below(12))
-  List.filled_by(count, _ => {
-    colors = List.filled_by(2, _ => Design.random_colors.pixel_at(0, 0, edit rng))
-    pixels = List.filled_by(48 * 40, at => {
-      var pixel = colors[at % 48 / 24]
-      for edit level in pixel[..3] { level = u8(level * percents[at] / 100) }
-      pixel
-    })
-
-    Picture { width: 48, height: 40, pixels }
-  })
 }
 
 test "whatever part is kept exact, a higher limit doesn't swell the pack" (limit: u8, seed: u8) {

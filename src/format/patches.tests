@@ -1,13 +1,5 @@
 import random
-
-fn noise(width: picture.Side, height: picture.Side, seed: Int) -> Picture {
-  var rng = random.new(seed)
-  Picture {
-    width,
-    height,
-    pixels: List.filled_by(width * height, _ => u32.wrap(rng.next()).le_bytes()),
-  }
-}
+import ../test_pictures { noise }
 
 // Returns the size of the patches, after checking what they decode to.
 fn patched_size(original: Picture, tolerance: Tolerance, base: Picture?) -> Int {

@@ -1,6 +1,7 @@
 import ../format/ramp { Color, between }
 import ../picture { Picture }
 import ../sample { Part, Sneaker }
+import ../test_pictures { as_lessons, everyone }
 import ./artwork { Artwork }
 
 fn materials_of(pictures: [Picture]) -> (Panel, List<Curve>) {
@@ -11,7 +12,7 @@ fn materials_of(pictures: [Picture]) -> (Panel, List<Curve>) {
     variants: pictures.map(image => image.pixels[..]),
   }
 
-  artwork = Artwork.of(pictures.map(image => image), List.filled_by(pictures.size, at => at))
+  artwork = Artwork.of(as_lessons(pictures), everyone(pictures))
   (panel, discover(panel, artwork.is_same, 3).materials.map(material => material.curve))
 }
 

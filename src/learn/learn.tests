@@ -3,16 +3,11 @@ import ../format/mixing { Mixing }
 import ../format/ramp { Color }
 import ../picture { error_between }
 import ../sample { Sneaker }
-
-fn everyone(pictures: [Picture]) -> List<Int> { List.filled_by(pictures.size, at => at) }
+import ../test_pictures { as_lessons, everyone }
 
 fn learn_at(pictures: [Picture], teachers: [Int], limit: u8) -> Learned {
-  learn(
-    pictures.map(image => image),
-    teachers,
-    Tolerance.without_swatches(limit, pictures[0].pixels.size),
-    limit,
-  )
+  tolerance = Tolerance.without_swatches(limit, pictures[0].pixels.size)
+  learn(as_lessons(pictures), teachers, tolerance, limit)
 }
 
 test "the ramps alone explain the inside of each part, even past a signature's lanes" {
@@ -65,7 +60,7 @@ test "whatever a layout can paint is fitted back, however few pixels a material 
 
   var ramps = [List<Ramp>()]
   for stops in fit_to_layout(
-    panel_of(pictures.map(image => image), [0]),
+    panel_of(as_lessons(pictures), [0]),
     layout,
     members_of(layout, layout.cells.map(_ => false)),
   ) {
@@ -105,7 +100,7 @@ test "a cell has the alpha that most variants have" {
 test "reading a run of signatures agrees with reading each" (start: u8, count: u8) {
   sneaker = Sneaker(30)
   pictures = List.filled_by(3, number => sneaker.colorway(number, grain: 9))
-  panel = panel_of(pictures.map(image => image), everyone(pictures))
+  panel = panel_of(as_lessons(pictures), everyone(pictures))
 
   var signatures = List.filled(count, Signature {})
   panel.read_signatures(start, edit signatures)
@@ -171,7 +166,7 @@ test "whatever all the teachers have is painted or covered, in each variant that
 
   tolerance = Tolerance { limit, swatches: List.filled_by(24 * 16, _ => rng.below(9) == 0) }
   teachers = pictures[1..]
-  learned = learn(pictures.map(image => image), everyone(pictures)[1..], tolerance, limit)
+  learned = learn(as_lessons(pictures), everyone(pictures)[1..], tolerance, limit)
   for variant, original in pictures {
     painted = learned.layout.paint(learned.ramps[variant])
     for at, pixel in original.pixels {
@@ -188,7 +183,7 @@ test "whatever all the teachers have is painted or covered, in each variant that
 test "pixels at which two grainy pictures agree by chance aren't covered" {
   sneaker = Sneaker(90)
   pictures = List.filled_by(2, number => sneaker.colorway(number, grain: 1))
-  agreed = Artwork.of(pictures.map(image => image), [0, 1]).is_same.count(is_same => is_same)
+  agreed = Artwork.of(as_lessons(pictures), [0, 1]).is_same.count(is_same => is_same)
   expect agreed > 100
   expect learn_at(pictures, [0, 1], 0).covered.count(is_covered => is_covered) <= agreed / 20
 }
