@@ -5,16 +5,6 @@ import server/scenarios {
 }
 import ./format/published { golden_file }
 
-// Red, green and blue are in a pack, with these options. pink.png and gray.png aren't yet.
-fn with_pack(options: Str, scene: fn()) {
-  with_pictures(() => {
-    write_file("pink.png", png.encode(Sneaker(96).colorway(3)))
-    write_file("gray.png", png.encode(Sneaker(96).colorway(4)))
-    expect run_command("pack red.png green.png blue.png -o pack {options}").exit_code == 0
-    scene()
-  })
-}
-
 test "an added colorway meets the pack's settings, with the originals and the mask gone"
     with scenarios {
   with_pictures(() => {
@@ -258,7 +248,7 @@ test "an older pack refuses a limit that none of its additions was made with" wi
 }
 
 test "pack doesn't lower an older pack's limit" with scenarios {
-  with_tiny_pack(true, () => {
+  with_tiny_pack(:older, () => {
     expect_refused(
       "pack b.png -o pack --limit 30",
       "pack/a.cwa: it was made with limit 0, and no addition with 30",
@@ -283,7 +273,7 @@ test "pack checks the limit of an older pack that shares, or that has no common 
 }
 
 test "a junk addition doesn't stop pack, which then keeps to its limit" with scenarios {
-  scenarios.run(main, autostart: false, () => {
+  with_empty_disk(() => {
     expect run_command("sample -o pics --count 3 --width 60") == CommandResult {}
     write_file("old/common.cwc", "")
     write_file("old/junk.cwa", "junk")
@@ -328,10 +318,6 @@ test "in a folder without settings, pack and add refuse the same limits, in the 
     expect packed.stderr == added.stderr.replace("one/", "two/")
     expect is_right or all_files() == before
   })
-}
-
-fn saved_settings() -> Settings {
-  settings.decode(bytes_at("pack/settings.cws"), bytes_at("pack/common.cwc"))
 }
 
 test "an older pack of several limits takes any one of them" with scenarios {
@@ -409,29 +395,19 @@ test "an older pack whose common part has lost all its bytes is refused" with sc
   })
 }
 
-// a.png is in a pack, and b.png and c.png aren't yet.
-fn with_tiny_pack(is_older: Bool, scene: fn()) {
-  with_tiny_pictures(() => {
-    write_file("c.png", png.encode(Picture.filled(1, 1, [200; 4])))
-    expect run_command("pack a.png -o pack -e 0").exit_code == 0
-    if is_older { remove_file("pack/settings.cws") }
-    scene()
-  })
-}
-
 test "two runs at once end as if one had come after the other" with scenarios {
   set_time_limit(120s)
-  (is_older, second) = each(
-    (false, "add c.png b.png -o pack"),
-    (false, "add other/b.png -o pack"),
-    (false, "add other/C.png -o pack"),
-    (true, "add other/d.png -o pack -e 7"),
-    (true, "add other/d.png -o pack -e 0 --drop-hidden"),
-    (true, "add other/d.png -o pack"),
-    (true, "pack other/d.png -o pack -e 7"),
+  (age, second) = each(
+    (Age.current, "add c.png b.png -o pack"),
+    (Age.current, "add other/b.png -o pack"),
+    (Age.current, "add other/C.png -o pack"),
+    (Age.older, "add other/d.png -o pack -e 7"),
+    (Age.older, "add other/d.png -o pack -e 0 --drop-hidden"),
+    (Age.older, "add other/d.png -o pack"),
+    (Age.older, "pack other/d.png -o pack -e 7"),
   )
 
-  with_tiny_pack(is_older, () => {
+  with_tiny_pack(age, () => {
     for name in ["b", "C", "d"] { write_file("other/{name}.png", bytes_at("a.png")) }
     check_concurrent("add b.png c.png -o pack -e 0", second)
   })
@@ -449,7 +425,7 @@ test "an add and the pack that makes its folder can run at once" with scenarios 
 }
 
 test "whatever fails, add changes nothing published, and a second run finishes" with scenarios {
-  with_tiny_pack(each(false, true), () => {
+  with_tiny_pack(each(Age.all), () => {
     names = ["a.cwa", "common.cwc", "settings.cws", "b.cwa", "c.cwa"]
     expect run_command("pack a.png b.png c.png -o finished -e 0").exit_code == 0
     whole = names.map(name => read_file_bytes("finished/{name}"))
@@ -472,7 +448,7 @@ test "whatever fails, add changes nothing published, and a second run finishes" 
 }
 
 test "an addition that a second run found there survives a power cut" with scenarios {
-  with_tiny_pack(false, () => {
+  with_tiny_pack(:current, () => {
     faults = "error(Disk.sync_yielding, 2, failed(other)), late_power_loss(after_failed_sync, 1)"
     expect simulate(replay: faults, () => run_command("add b.png -o pack")).exit_code == 1
     expect run_command("add b.png -o pack").stdout.contains("already there")
@@ -481,8 +457,9 @@ test "an addition that a second run found there survives a power cut" with scena
   })
 }
 
-test "three small samples are packed and added, one run after another" with scenarios {
-  scenarios.run(main, autostart: false, () => {
+test "add keeps to the saved limit and swatches, and knows which pictures are already there"
+    with scenarios {
+  with_empty_disk(() => {
     options = "--limit 1 --swatch 20,20,8,8"
     expect run_command("sample -o pics --count 3 --width 60") == CommandResult {}
     expect run_command("pack pics/sneaker-01.png -o pack {options}").stdout.lines() == [
@@ -521,7 +498,7 @@ test "three small samples are packed and added, one run after another" with scen
 }
 
 test "packing an older pack again gives it its settings" with scenarios {
-  with_tiny_pack(true, () => {
+  with_tiny_pack(:older, () => {
     expect run_command("pack a.png -o pack -e 0").exit_code == 0
     expect run_command("add b.png -o pack").stdout.contains("worst error 0")
   })
@@ -581,8 +558,9 @@ test "an older pack saves a stated --drop-hidden, unless a given picture's addit
   })
 }
 
-test "three small samples are packed and added, with --drop-hidden and without" with scenarios {
-  scenarios.run(main, autostart: false, () => {
+test "a stated --drop-hidden needs --limit, and has to match the saved settings either way"
+    with scenarios {
+  with_empty_disk(() => {
     expect run_command("sample -o pics --count 3 --width 60") == CommandResult {}
     packing = "pack pics/sneaker-01.png pics/sneaker-02.png -o pack --limit 1"
     expect run_command("{packing} --drop-hidden").stdout.lines() == [
@@ -624,7 +602,7 @@ test "three small samples are packed and added, with --drop-hidden and without" 
 
 // This file was published with alpha 252 at most of its pixels.
 test "a published addition that's see-through is still already there" with scenarios {
-  scenarios.run(main, autostart: false, () => {
+  with_empty_disk(() => {
     write_file("old.png", golden_file("original.png"))
     write_file("pack/old.cwa", golden_file("independent.cwa"))
     write_file("pack/common.cwc", "")
@@ -635,7 +613,7 @@ test "a published addition that's see-through is still already there" with scena
 }
 
 test "a colorway is opaque even where a published common part's logo isn't" with scenarios {
-  scenarios.run(main, autostart: false, () => {
+  with_empty_disk(() => {
     for name in ["common.cwc", "plain.cwa"] {
       write_file("pack/{name}", golden_file("tagged/{name}"))
     }

@@ -4,34 +4,17 @@ import crc
 import random
 import server/scenarios {
   CommandResult, check_all_or_nothing, check_concurrent, main_host, power_loss, read_file_bytes,
-  run_command, write_file,
+  remove_file, run_command, write_file,
 }
 import sha256
 import ./picture { Pixel }
 import ./png/zlib
 
-fn picture_at(path: Str) -> Picture { png.decode(read_file_bytes(path) else panic("no {path}")) }
-
-test "sample draws different colorways, and replaces no file" with scenarios {
-  scenarios.run(main, autostart: false, () => {
-    expect run_command("sample -o in --count 2 --width 30") == CommandResult {}
-    expect picture_at("in/sneaker-01.png").height == 20
-    expect picture_at("in/sneaker-01.png") != picture_at("in/sneaker-02.png")
-    expect run_command("sample -o in --count 1 --width 9").exit_code == 1
-    expect picture_at("in/sneaker-01.png").height == 20
-  })
-}
-
-test "sample draws as many colorways as it allows" with scenarios {
-  scenarios.run(main, autostart: false, () => {
-    expect run_command("sample -o in --count 999 --width 1") == CommandResult {}
-    expect picture_at("in/sneaker-999.png").width == 1
-  })
-}
+fn with_empty_disk(scene: fn()) { scenarios.run(main, autostart: false, scene) }
 
 // Starts with three small colorways: red.png, green.png and blue.png.
 fn with_pictures(scene: fn()) {
-  scenarios.run(main, autostart: false, () => {
+  with_empty_disk(() => {
     sneaker = Sneaker(96)
     for number, name in ["red", "green", "blue"] {
       write_file("{name}.png", png.encode(sneaker.colorway(number)))
@@ -41,21 +24,119 @@ fn with_pictures(scene: fn()) {
   })
 }
 
-fn refusal(message: Str) -> CommandResult {
-  CommandResult { exit_code: 1, stderr: "colorway: {message}\n" }
+// Red, green and blue are in a pack, with these options. pink.png and gray.png aren't yet.
+fn with_pack(options: Str, scene: fn()) {
+  with_pictures(() => {
+    write_file("pink.png", png.encode(Sneaker(96).colorway(3)))
+    write_file("gray.png", png.encode(Sneaker(96).colorway(4)))
+    expect run_command("pack red.png green.png blue.png -o pack {options}").exit_code == 0
+    scene()
+  })
 }
 
-fn printed(lines: [Str]) -> CommandResult { CommandResult { stdout: "{lines.join("\n")}\n" } }
+// Starts with a.png and b.png, which have one pixel each.
+fn with_tiny_pictures(scene: fn()) {
+  with_empty_disk(() => {
+    write_file("a.png", png.encode(Picture.filled(1, 1, [10; 4])))
+    write_file("b.png", png.encode(Picture.filled(1, 1, [99; 4])))
+    scene()
+  })
+}
+
+// An older pack is from before there was a settings.cws.
+type Age = current | older
+
+// a.png is in a pack, and b.png and c.png aren't yet.
+fn with_tiny_pack(age: Age, scene: fn()) {
+  with_tiny_pictures(() => {
+    write_file("c.png", png.encode(Picture.filled(1, 1, [200; 4])))
+    expect run_command("pack a.png -o pack -e 0").exit_code == 0
+    if age is :older { remove_file("pack/settings.cws") }
+    scene()
+  })
+}
+
+// Writes NAME.png in two folders. In masked/, a noisy backdrop is still there under the clear
+// pixels, and in blanked/ it isn't. Each colorway is cut out a little differently.
+fn write_cut_out(name: Str, number: Size) {
+  var rng = random.new(number), masked = Sneaker(96).colorway(number)
+  masked.color_chunks.contents[0] = [12, 13, 0, 1]
+  var blanked = copy masked
+  for at in 0..96 * 64 {
+    edge = 10 + number
+    if at % 96 > edge { continue }
+    noise = [u8(rng.below(256)), u8(rng.below(256)), u8(rng.below(256)), u8(Int(at % 96 == edge))]
+    masked.pixels[at] = noise
+    blanked.pixels[at] = if at % 96 == edge { noise } else { [0; 4] }
+  }
+
+  write_file("masked/{name}.png", png.encode(masked))
+  write_file("blanked/{name}.png", png.encode(blanked))
+}
+
+// Starts with red.png, green.png, blue.png and pink.png, in masked/ and in blanked/.
+fn with_cut_outs(scene: fn()) {
+  with_empty_disk(() => {
+    for number, name in ["red", "green", "blue", "pink"] { write_cut_out(name, number) }
+    scene()
+  })
+}
+
+fn three_in(folder: Str) -> Text { "{folder}/red.png {folder}/green.png {folder}/blue.png" }
 
 fn bytes_at(path: Str) -> List<u8> { read_file_bytes(path) else panic("no {path}") }
 
+fn picture_at(path: Str) -> Picture { png.decode(bytes_at(path)) }
+
+fn saved_settings() -> Settings {
+  settings.decode(bytes_at("pack/settings.cws"), bytes_at("pack/common.cwc"))
+}
+
+// Returns the files that a pack of the tiny pictures would have.
+fn contents_of(folder: Str) -> List<List<u8>?> {
+  ["a.cwa", "b.cwa", "common.cwc", "settings.cws"].map(name => read_file_bytes("{folder}/{name}"))
+}
+
 fn all_files() -> Map<Text, List<u8>> { main_host().edit_disk(disk => copy disk.files) }
+
+fn printed(lines: [Str]) -> CommandResult { CommandResult { stdout: "{lines.join("\n")}\n" } }
+
+fn refusal(message: Str) -> CommandResult {
+  CommandResult { exit_code: 1, stderr: "colorway: {message}\n" }
+}
 
 fn expect_refused(command: Str, message: Str) {
   before = all_files()
   expect run_command(command) == refusal(message)
   is_unchanged = all_files() == before
   expect is_unchanged
+}
+
+fn png_chunk(name: Str, contents: [u8]) -> List<u8> {
+  chunk = concat([name, contents])
+  concat([u32(contents.size).be_bytes(), chunk, crc.crc32(0, chunk).be_bytes()])
+}
+
+// Returns the PNG file with one more chunk, right after its header.
+fn with_chunk(file: [u8], name: Str, contents: [u8]) -> List<u8> {
+  concat([file[..33], png_chunk(name, contents), file[33..]])
+}
+
+test "sample draws different colorways, and replaces no file" with scenarios {
+  with_empty_disk(() => {
+    expect run_command("sample -o in --count 2 --width 30") == CommandResult {}
+    expect picture_at("in/sneaker-01.png").height == 20
+    expect picture_at("in/sneaker-01.png") != picture_at("in/sneaker-02.png")
+    expect run_command("sample -o in --count 1 --width 9").exit_code == 1
+    expect picture_at("in/sneaker-01.png").height == 20
+  })
+}
+
+test "sample draws as many colorways as it allows" with scenarios {
+  with_empty_disk(() => {
+    expect run_command("sample -o in --count 999 --width 1") == CommandResult {}
+    expect picture_at("in/sneaker-999.png").width == 1
+  })
 }
 
 test "a variant comes back within the limit" with scenarios {
@@ -74,10 +155,10 @@ test "the report gives each file's real size, storage and worst error" with scen
     report = run_command("pack flat.png red.png green.png blue.png -o pack -e 1").stdout
     lines = report.lines().map(line => line.replace(",", "").words().list().join(" "))
     sizes = ["flat.cwa", "red.cwa", "green.cwa", "blue.cwa", "common.cwc"].map(name => {
-      (read_file_bytes("pack/{name}") else panic("it was packed")).size
+      bytes_at("pack/{name}").size
     })
 
-    shared = common.decode(read_file_bytes("pack/common.cwc") else panic("it was packed"))
+    shared = common.decode(bytes_at("pack/common.cwc"))
     expect lines == [
       "flat.cwa {sizes[0]} bytes independent worst error 0",
       "red.cwa {sizes[1]} bytes shared worst error 1",
@@ -141,26 +222,16 @@ test "swatches are exact, whether a rectangle or a mask marks them" with scenari
   })
 }
 
-fn png_chunk(name: Str, contents: [u8]) -> List<u8> {
-  chunk = concat([name, contents])
-  concat([u32(contents.size).be_bytes(), chunk, crc.crc32(0, chunk).be_bytes()])
-}
-
-// Returns the PNG file with one more chunk, right after its header.
-fn with_chunk(file: [u8], name: Str, contents: [u8]) -> List<u8> {
-  concat([file[..33], png_chunk(name, contents), file[33..]])
-}
-
 test "a Display P3 picture comes back tagged as Display P3" with scenarios {
   with_pictures(() => {
     for name in ["red.png", "green.png", "blue.png"] {
-      plain = read_file_bytes(name) else panic("it was written")
+      plain = bytes_at(name)
       write_file(name, with_chunk(plain, "cICP", [12, 13, 0, 1]))
     }
 
     expect run_command("pack red.png green.png blue.png -o pack --swatch 40,30,4,4").exit_code == 0
     expect run_command("unpack pack/green.cwa -c pack/common.cwc -o out.png") == CommandResult {}
-    file = read_file_bytes("out.png") else panic("it was unpacked")
+    file = bytes_at("out.png")
     is_tagged = file[37..45] == concat(["cICP", [12, 13, 0, 1]])
     expect is_tagged
   })
@@ -206,7 +277,7 @@ test "a mask is accepted just if it marks a pixel, however faintly and wherever"
 
   var mask = Picture.filled(2, 2, each([u8(0), 0, 0, 0], [u8(0), 0, 0, 255], [u8(9), 9, 9, 0]))
   mask.pixels[each(0, 3)] = odd_one
-  scenarios.run(main, autostart: false, () => {
+  with_empty_disk(() => {
     write_file("a.png", png.encode(Picture.filled(2, 2, [10; 4])))
     write_file("mask.png", png.encode(mask))
     expect run_command("pack a.png -o pack --swatch-mask mask.png").exit_code == Int(not is_mark)
@@ -264,7 +335,7 @@ test "an interrupted pack is finished by running it again" with scenarios {
   with_pictures(() => {
     whole = run_command("pack red.png green.png blue.png -o whole -e 0")
     expect run_command("sample -o pack --count 1 --width 1").exit_code == 0
-    write_file("pack/red.cwa", read_file_bytes("whole/red.cwa") else panic("it was packed"))
+    write_file("pack/red.cwa", bytes_at("whole/red.cwa"))
     expect run_command("pack red.png green.png blue.png -o pack -e 0") == whole
     for name in ["red.cwa", "green.cwa", "blue.cwa", "common.cwc", "settings.cws"] {
       expect read_file_bytes("pack/{name}") == read_file_bytes("whole/{name}")
@@ -274,25 +345,17 @@ test "an interrupted pack is finished by running it again" with scenarios {
 
 test "an original in the output folder isn't replaced, whatever its name" with scenarios {
   with_pictures(() => {
-    original = read_file_bytes("red.png") else panic("it was written")
+    original = bytes_at("red.png")
     write_file("red.cwa", original)
     expect run_command("pack green.png red.cwa -o .").exit_code == 1
     expect read_file_bytes("red.cwa") == original and read_file_bytes("green.cwa") is none
   })
 }
 
-fn with_tiny_pictures(scene: fn()) {
-  scenarios.run(main, autostart: false, () => {
-    write_file("a.png", png.encode(Picture.filled(1, 1, [10; 4])))
-    write_file("b.png", png.encode(Picture.filled(1, 1, [99; 4])))
-    scene()
-  })
-}
-
 test "a file of the right size with other contents isn't taken for the pack's" with scenarios {
   with_tiny_pictures(() => {
     expect run_command("pack a.png -o pack").exit_code == 0
-    write_file("pack/a.cwa", (read_file_bytes("pack/a.cwa") else panic("it was packed")).reversed())
+    write_file("pack/a.cwa", bytes_at("pack/a.cwa").reversed())
     expect run_command("pack a.png -o pack")
       == refusal("pack/a.cwa: it exists, and isn't from this pack")
   })
@@ -302,12 +365,8 @@ test "a pack remembers its size, limit and swatches" with scenarios {
   with_pictures(() => {
     expect run_command("pack red.png green.png blue.png -o pack -e 1 --swatch 2,1,3,1").exit_code
       == 0
-    [some(file), some(common_file)] = ["settings.cws", "common.cwc"].map(
-      name => read_file_bytes("pack/{name}")
-    ) else panic("it was packed")
-
     swatches = List.filled_by(96 * 64, at => 98 <= at <= 100)
-    expect settings.decode(file, common_file)
+    expect saved_settings()
       == Settings { width: 96, height: 64, tolerance: Tolerance { limit: 1, swatches } }
   })
 }
@@ -324,7 +383,7 @@ test "pack refuses a folder that has other settings, and saves nothing" with sce
 
 test "the report can't be rewritten by a picture's name" with scenarios {
   with_tiny_pictures(() => {
-    write_file("x\u{1b}[2K.png", read_file_bytes("a.png") else panic("it was written"))
+    write_file("x\u{1b}[2K.png", bytes_at("a.png"))
     expect run_command("pack x\u{1b}[2K.png -o pack").stdout.starts_with("x\u{fffd}[2K.cwa ")
     expect read_file_bytes("pack/x\u{1b}[2K.cwa") is not none
   })
@@ -335,10 +394,6 @@ test "of two packs into one folder at once, one is saved whole and the other ref
   with_tiny_pictures(() => {
     check_concurrent("pack a.png b.png -o pack -e 0", "pack a.png b.png -o pack -e 7")
   })
-}
-
-fn contents_of(folder: Str) -> List<List<u8>?> {
-  ["a.cwa", "b.cwa", "common.cwc", "settings.cws"].map(name => read_file_bytes("{folder}/{name}"))
 }
 
 test "whatever fails, nothing is lost or left half written, and a second run finishes"
@@ -386,7 +441,7 @@ test "a damaged file is refused by name, and no picture is written" with scenari
   name = each("pack/red.cwa", "pack/common.cwc")
   with_pictures(() => {
     expect run_command("pack red.png green.png blue.png -o pack -e 0").exit_code == 0
-    var file = read_file_bytes(name) else panic("it was packed")
+    var file = bytes_at(name)
     file[file.size / 2] ^= 1
     write_file(name, file)
     expect run_command("unpack pack/red.cwa -c pack/common.cwc -o out.png")
@@ -408,7 +463,7 @@ test "a file that's cut short anywhere is the one that's named" with scenarios {
   name = each("pack/red.cwa", "pack/common.cwc")
   with_pictures(() => {
     expect run_command("pack red.png green.png blue.png -o pack -e 0").exit_code == 0
-    whole = read_file_bytes(name) else panic("it was packed")
+    whole = bytes_at(name)
     for size in 0..whole.size {
       if 32 < size < whole.size - 8 and size % 97 != 0 { continue }
       write_file(name, whole[..size])
@@ -441,7 +496,7 @@ test "a lone picture with no color chunks packs to the same bytes on any machine
     (" --swatch-mask pics/sneaker-02.png", "1,647", 0, "ab4508ca084591f5"),
   )
 
-  scenarios.run(main, autostart: false, () => {
+  with_empty_disk(() => {
     expect run_command("sample -o pics --count 2 --width 60") == CommandResult {}
     expect run_command("pack pics/sneaker-01.png -o pack{options}").stdout.lines() == [
       "sneaker-01.cwa       {size} bytes  independent, worst error {worst_error}",
@@ -449,14 +504,14 @@ test "a lone picture with no color chunks packs to the same bytes on any machine
       "total                {size} bytes  1 variant",
     ]
 
-    file = read_file_bytes("pack/sneaker-01.cwa") else panic("it was packed")
+    file = bytes_at("pack/sneaker-01.cwa")
     expect codec.hex(sha256.sha256(file)[..8]) == fingerprint
   })
 }
 
 test "a picture that was unpacked wholly black marks nothing" with scenarios {
   swatch = each("", " --swatch 20,20,4,4")
-  scenarios.run(main, autostart: false, () => {
+  with_empty_disk(() => {
     expect run_command("sample -o pics --count 2 --width 60") == CommandResult {}
     expect run_command("pack pics/sneaker-01.png -o flat --limit 255").exit_code == 0
     expect run_command("unpack flat/sneaker-01.cwa -o black.png") == CommandResult {}
@@ -484,34 +539,6 @@ test "show draws the overlay as it is" with scenarios {
   })
 }
 
-// Writes NAME.png in two folders. In masked/, a noisy backdrop is still there under the clear
-// pixels, and in blanked/ it isn't. Each colorway is cut out a little differently.
-fn write_cut_out(name: Str, number: Size) {
-  var rng = random.new(number), masked = Sneaker(96).colorway(number)
-  masked.color_chunks.contents[0] = [12, 13, 0, 1]
-  var blanked = copy masked
-  for at in 0..96 * 64 {
-    edge = 10 + number
-    if at % 96 > edge { continue }
-    noise = [u8(rng.below(256)), u8(rng.below(256)), u8(rng.below(256)), u8(Int(at % 96 == edge))]
-    masked.pixels[at] = noise
-    blanked.pixels[at] = if at % 96 == edge { noise } else { [0; 4] }
-  }
-
-  write_file("masked/{name}.png", png.encode(masked))
-  write_file("blanked/{name}.png", png.encode(blanked))
-}
-
-// Starts with red.png, green.png, blue.png and pink.png, in masked/ and in blanked/.
-fn with_cut_outs(scene: fn()) {
-  scenarios.run(main, autostart: false, () => {
-    for number, name in ["red", "green", "blue", "pink"] { write_cut_out(name, number) }
-    scene()
-  })
-}
-
-fn three_in(folder: Str) -> Text { "{folder}/red.png {folder}/green.png {folder}/blue.png" }
-
 test "--drop-hidden gives the report and files of pictures that were blanked by hand"
     with scenarios {
   options = each("-e 0", "-e 3", "-e 3 --swatch 40,30,9,9")
@@ -536,7 +563,7 @@ test "only --drop-hidden blanks a pixel, and only a clear one that isn't a swatc
     (" --drop-hidden --swatch-mask mask.png", [clear, faint, black]),
   )
 
-  scenarios.run(main, autostart: false, () => {
+  with_empty_disk(() => {
     write_file("a.png", png.encode(Picture { width: 3, height: 1, pixels: [clear, faint, clear] }))
     write_file("mask.png", png.encode(Picture {
       width: 3,
@@ -563,7 +590,7 @@ test "--drop-hidden is one of the settings, even if no pixel is clear" with scen
 }
 
 test "an opaque picture comes back opaque" with scenarios {
-  scenarios.run(main, autostart: false, () => {
+  with_empty_disk(() => {
     expect run_command("sample -o pics --count 1 --width 60") == CommandResult {}
     expect run_command("pack pics/sneaker-01.png -o solo{each("", " --limit 20")}").exit_code == 0
     expect run_command("unpack solo/sneaker-01.cwa -o back.png") == CommandResult {}
@@ -575,7 +602,7 @@ test "an opaque picture comes back opaque" with scenarios {
 test "a shop packs six colorways, adds two, and unpacks one with just its own common part"
     with scenarios {
   set_time_limit(120s)
-  scenarios.run(main, autostart: false, () => {
+  with_empty_disk(() => {
     expect run_command("sample -o pics --count 8 --width 120") == CommandResult {}
     names = List.filled_by(8, at => "pics/sneaker-0{at + 1}.png")
     options = "--limit 20 --swatch 10,20,100,48"
