@@ -5,7 +5,7 @@ import math
 import os
 import random
 
-from harness import read_png, run, write_png
+from harness import check_pixels, rectangle_marks, run, write_png
 
 WIDTH, HEIGHT, VARIANTS, ADDED = 240, 160, 6, 2
 NUMBERS = range(VARIANTS + ADDED)
@@ -13,6 +13,7 @@ rng = random.Random(1)
 
 # This is a row of pixels, from the backdrop into the product.
 SWATCH = (0, 80, 60, 1)
+swatches = rectangle_marks(SWATCH, WIDTH, HEIGHT)
 
 
 def cut_out():
@@ -56,9 +57,5 @@ for limit in (0, 3):
     pack_and_add("masked", marked, "-e", str(limit), "--drop-hidden", "--swatch", ",".join(map(str, SWATCH)))
     for number, original in enumerate(originals):
         run("unpack", f"{marked}/{number}.cwa", "-c", f"{marked}/common.cwc", "-o", f"{marked}/{number}.png")
-        decoded = read_png(f"{marked}/{number}.png", WIDTH, HEIGHT)
-        for at, (before, after) in enumerate(zip(original, decoded, strict=True)):
-            is_swatch = 0 <= at % WIDTH - SWATCH[0] < SWATCH[2] and 0 <= at // WIDTH - SWATCH[1] < SWATCH[3]
-            wanted = before if before[3] or is_swatch else bytes(4)
-            error = max(abs(a - b) for a, b in zip(wanted, after))
-            assert error <= (0 if is_swatch else limit), (limit, number, at, before, after)
+        wanted = [pixel if pixel[3] or is_swatch else bytes(4) for pixel, is_swatch in zip(original, swatches)]
+        check_pixels(f"{marked}/{number}.png", WIDTH, HEIGHT, wanted, limit, swatches)

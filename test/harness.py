@@ -1,4 +1,4 @@
-"""What the Python scripts share: running the built program, and PNG files by Python's own zlib."""
+"""What the Python scripts share: running the built program, PNG files by Python's own zlib, and comparing pixels."""
 import os
 import struct
 import subprocess
@@ -63,3 +63,18 @@ def read_png(path, width, height):
         above = row
     assert len(pixels) == width * height
     return pixels
+
+
+def rectangle_marks(rectangle, width, height):
+    """Marks each pixel that --swatch LEFT,TOP,WIDTH,HEIGHT keeps exact."""
+    left, top, across, down = rectangle
+    return [0 <= x - left < across and 0 <= y - top < down for y in range(height) for x in range(width)]
+
+
+def check_pixels(path, width, height, wanted, limit, swatches):
+    """Asserts that an unpacked picture is within the limit, is exact at the swatches, and kept its opacity."""
+    decoded = read_png(path, width, height)
+    for at, (before, after, is_swatch) in enumerate(zip(wanted, decoded, swatches, strict=True)):
+        error = max(abs(a - b) for a, b in zip(before, after))
+        assert error <= (0 if is_swatch else limit), (path, at, before, after)
+        assert before[3] not in (0, 255) or after[3] == before[3], (path, at, before, after)

@@ -7,7 +7,7 @@ masks and a cut-out background, and one of them is noise. The last few are added
 import math
 import random
 
-from harness import read_png, run, write_png
+from harness import check_pixels, rectangle_marks, run, write_png
 
 WIDTH, HEIGHT, VARIANTS, NOISE_VARIANT = 180, 120, 10, 6
 ADDED = 3
@@ -41,6 +41,7 @@ for number, pixels in enumerate(originals):
 shown = [b"\0\0\1\xff", b"\xff\xff\xff\1", b"\0\0\0\xff", b"\xff\xff\xff\0"]
 mask = rng.choices(shown, weights=[1, 1, 50, 50], k=WIDTH * HEIGHT)
 write_png("mask.png", WIDTH, HEIGHT, mask)
+swatches = [is_covered or pixel in shown[:2] for is_covered, pixel in zip(rectangle_marks(SWATCH, WIDTH, HEIGHT), mask)]
 
 for limit in (0, 4):
     pack = f"pack-{limit}"
@@ -53,10 +54,4 @@ for limit in (0, 4):
         assert is_shared or number == NOISE_VARIANT, report
         common = ["-c", f"{pack}/common.cwc"] if is_shared else []
         run("unpack", f"{pack}/{number}.cwa", *common, "-o", f"{pack}/{number}.png")
-        decoded = read_png(f"{pack}/{number}.png", WIDTH, HEIGHT)
-        for at, (before, after) in enumerate(zip(original, decoded, strict=True)):
-            is_covered = 0 <= at % WIDTH - SWATCH[0] < SWATCH[2] and 0 <= at // WIDTH - SWATCH[1] < SWATCH[3]
-            is_swatch = is_covered or mask[at] in shown[:2]
-            error = max(abs(a - b) for a, b in zip(before, after))
-            assert error <= (0 if is_swatch else limit), (limit, number, at, before, after)
-            assert before[3] not in (0, 255) or after[3] == before[3], (limit, number, at, before, after)
+        check_pixels(f"{pack}/{number}.png", WIDTH, HEIGHT, original, limit, swatches)
