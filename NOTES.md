@@ -44,4 +44,3 @@ None.
 - Among six or more variants, a region of the product that differs in just one is a print, and goes in that variant's patches.
 - Among two or three variants, pixels that agree are taken for chance, and patched, if they aren't in a straight run of 8 and a ramp comes within 8 levels of meeting the limit there.
 - `show` draws the overlay in its own colors, in both of its pictures.
-- There's no decoder for browsers.
